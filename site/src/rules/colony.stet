@@ -1,0 +1,135 @@
+// One coral colony: how it pays for its eggs, and how it chooses the moment to release them. Other
+// modules can only change a Colony through these methods, so its claims hold whatever they do.
+import ./calendar { Minute, dusk, watch_minutes }
+import ./lamp { Spot }
+import ./species { Genes, Species }
+
+pub const egg_cost = 100
+pub const adult_age = 2
+pub const eggs_per_minute = 2
+
+// Only water that's warmer than this, in hundredths of a degree, ripens eggs.
+pub const warm_water = 2700
+
+// A colony's year, in order. Warmth makes it `ripe`, and an evening with no darkness makes it
+// `primed`. A dark evening then makes it `ready`. If autumn comes first, it has `missed` its night.
+pub type Stage = growing | ripe | primed | ready | spawning | spent | missed
+
+// `earned` is the food that it has put by this year, of which `savings` isn't spent yet. It holds
+// `eggs`, and has let go of `released`. `warmth`, `darkness` and `waited` are what it has felt, to
+// compare with its genes.
+pub type Colony {
+  pub readonly id: Int,
+  pub readonly species: Species,
+  pub readonly genes: Genes,
+  pub readonly spot: Spot,
+  pub readonly age: Int,
+  pub readonly stage: Stage = :growing,
+  pub readonly earned: Int = 0,
+  pub readonly savings: Int = 0,
+  pub readonly eggs: Int = 0,
+  pub readonly released: Int = 0,
+  pub readonly warmth: Int = 0,
+  pub readonly darkness: Int = 0,
+  pub readonly waited: Int = 0,
+  pub readonly has_seen_bright_evening: Bool = false,
+}
+  // Every egg that it holds or has released was paid for, and it's never in debt.
+  claim @earned == @savings + egg_cost * (@eggs + @released)
+  claim @savings >= 0 and @eggs >= 0 and @released >= 0
+  // No egg leaves until the colony's own cues have all been met.
+  claim if @released > 0 { @stage is :spawning | :spent }
+  claim if @stage is not :growing { @warmth >= @genes.warmth }
+  claim if @stage is :primed | :ready | :spawning | :spent { @has_seen_bright_evening }
+  claim if @stage is :ready | :spawning | :spent { @darkness >= @genes.darkness }
+  claim every method {
+    @id == old @id and @species == old @species and @genes == old @genes
+  }
+
+pub fn Colony.new(id: Int, species: Species, genes: Genes, spot: Spot, age: Int) -> Colony {
+  Colony { id, species, genes, spot, age }
+}
+
+// The same colony a year older, with no eggs and no memory of last year's cues.
+pub fn Colony.next_year(self) -> Colony { Colony(@id, @species, @genes, @spot, @age + 1) }
+
+// Larger colonies catch more food, and young ones put it all into growing.
+pub fn Colony.daily_income(self) -> Int {
+  if @age < adult_age { 0 } else { 12 + 4 * min(@age, 6) }
+}
+
+// Warmth picks the season.
+pub fn Colony.pass_day(edit self, temperature: Int) {
+  claim @earned <= old @earned + @daily_income()
+  claim @warmth <= old @warmth + max(temperature - warm_water, 0)
+  claim @darkness == old @darkness and @has_seen_bright_evening == old @has_seen_bright_evening
+
+  if @stage == :growing {
+    income = @daily_income()
+    bought = (@savings + income) / egg_cost
+    @earned += income
+    @savings += income - bought * egg_cost
+    @eggs += bought
+    @warmth += max(temperature - warm_water, 0)
+    if @eggs > 0 and @warmth >= @genes.warmth { @stage = :ripe }
+  } else if @stage is :ripe | :primed and temperature < warm_water {
+    // The eggs are absorbed again.
+    @savings += @eggs * egg_cost
+    @eggs = 0
+    @stage = :missed
+  }
+}
+
+// Darkness picks the night. `is_dark` says whether any light falls on this colony.
+pub fn Colony.pass_minute(edit self, minute: Minute, is_dark: Bool) {
+  // It only counts the darkness that it really has after sunset, and begins again each evening.
+  spec gain = if is_dark and calendar.is_watch(minute) { 1 } else { 0 }
+  claim @darkness <= max(old @darkness + gain, gain)
+  claim if minute == dusk and old @stage is :ripe | :primed { @darkness == gain }
+  claim if old @stage == :primed and minute != dusk { @darkness == old @darkness + gain }
+  claim if old @stage == :primed and gain == 1 and @darkness >= @genes.darkness { @stage == :ready }
+  claim @earned == old @earned and @warmth == old @warmth
+
+  if @stage == :ready {
+    @waited += 1
+    if @waited >= @genes.patience { @stage = :spawning }
+  } else if @stage is :ripe | :primed and calendar.is_watch(minute) {
+    @watch(minute, is_dark)
+  }
+}
+
+fn Colony.watch(edit self, minute: Minute, is_dark: Bool) {
+  require @stage is :ripe | :primed
+
+  if minute == dusk { @darkness = 0 }
+  if is_dark { @darkness += 1 }
+  if @stage == :primed and @darkness >= @genes.darkness { @stage = :ready }
+  if minute == dusk + watch_minutes - 1 and @darkness == 0 {
+    @has_seen_bright_evening = true
+    @stage = :primed
+  }
+}
+
+// Scent picks the minute. It can hurry a colony that's ready, and does nothing to any other.
+pub fn Colony.smell(edit self, species: Species) {
+  claim if old @stage == :ready and species == @species {
+    self == Colony { ..old self, stage: :spawning }
+  } else {
+    self == old self
+  }
+
+  if @stage == :ready and species == @species { @stage = :spawning }
+}
+
+// Lets go of one minute's eggs, and returns how many that was.
+pub fn Colony.release(edit self) -> Int {
+  claim result == (if old @stage == :spawning { min(old @eggs, eggs_per_minute) } else { 0 })
+  claim @released == old @released + result and @earned == old @earned
+
+  if @stage != :spawning { return 0 }
+  count = min(@eggs, eggs_per_minute)
+  @eggs -= count
+  @released += count
+  if @eggs == 0 { @stage = :spent }
+  count
+}
