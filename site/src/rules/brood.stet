@@ -22,7 +22,7 @@ pub type Brood { pub readonly eggs: List<Egg> = [] }
   claim every method { keeps_the_past(old @eggs, @eggs) }
 
 // No egg is forgotten, fertilized a second time, or changed in any way after its end.
-spec fn keeps_the_past(before: [Egg], after: [Egg]) -> Bool {
+pub spec fn keeps_the_past(before: [Egg], after: [Egg]) -> Bool {
   after.size >= before.size and every i, egg in before {
     after[i].mother == egg.mother
       and (egg.father is none or after[i].father == egg.father)

@@ -1,0 +1,115 @@
+// All the colonies and this year's eggs. The rest of the program says what drifted where, and the
+// reef decides what comes of it.
+import random { Rng }
+import ./brood { Brood, Fate }
+import ./calendar { Day, Minute }
+import ./colony { Colony }
+import ./lamp { Lamp, Spot }
+import ./moon { Moon }
+import ./species { Genes, Species }
+
+pub type Reef { pub readonly colonies: List<Colony>, pub readonly brood: Brood, next_id: Int }
+  // No two colonies have the same id.
+  claim every coral in @colonies { coral.id < @next_id }
+  claim every i, a in @colonies {
+    every j, b in @colonies { i == j or a.id != b.id }
+  }
+  // The eggs in the record are just those that the colonies have released, and so have paid for.
+  claim @brood.eggs.size == @colonies.sum(coral => coral.released)
+  claim every egg in @brood.eggs { egg.mother.id < @next_id }
+  claim every coral in @colonies {
+    @brood.eggs.count(egg => egg.mother.id == coral.id) == coral.released
+  }
+  // Until the year ends, an egg keeps the father that it has.
+  claim every method except [begin_year] { brood.keeps_the_past(old @brood.eggs, @brood.eggs) }
+  // A larva that settles is the only source of new colonies.
+  claim every method except [settle] { @colonies.size <= old @colonies.size }
+
+pub data Founder { species: Species, genes: Genes, spot: Spot, age: Int }
+
+pub fn Reef.new(founders: [Founder]) -> Reef {
+  var colonies = List<Colony>()
+  for id, founder in founders {
+    colonies.push(Colony(id, founder.species, founder.genes, founder.spot, founder.age))
+  }
+
+  Reef { colonies, brood: Brood(), next_id: founders.size }
+}
+
+// Deeper water is a little cooler, so deep colonies ripen later.
+pub fn temperature_at(spot: Spot, day: Day) -> Int { calendar.temperature(day) - spot.y / 16 }
+
+pub fn Reef.pass_day(edit self, day: Day) {
+  for edit coral in @colonies { coral.pass_day(temperature_at(coral.spot, day)) }
+}
+
+pub fn Reef.pass_minute(edit self, minute: Minute, moon: Moon, lamp: Lamp) {
+  // A colony that the lamp doesn't reach goes by the moon alone. One that it reaches has no dark.
+  claim @colonies.size == old @colonies.size
+  claim every i, coral in old @colonies {
+    if lamp.reaches(coral.spot) {
+      @colonies[i] == after_minute(coral, minute, false)
+    } else {
+      @colonies[i] == after_minute(coral, minute, not moon.shines(minute))
+    }
+  }
+
+  is_sky_dark = not moon.shines(minute)
+  for edit coral in @colonies {
+    coral.pass_minute(minute, is_sky_dark and not lamp.reaches(coral.spot))
+  }
+}
+
+spec fn after_minute(coral: Colony, minute: Minute, is_dark: Bool) -> Colony {
+  var later = coral
+  later.pass_minute(minute, is_dark)
+  later
+}
+
+// Here and below, `index` is a colony's position in `colonies`.
+pub fn Reef.smell(edit self, index: Size, species: Species) { @colonies[index].smell(species) }
+
+// The eggs that it releases, if any, go at the end of the brood.
+pub fn Reef.release(edit self, index: Size) { @brood.collect(edit @colonies[index]) }
+
+pub fn Reef.fertilize(edit self, egg: Size, donor: Size) -> Bool { @brood.fertilize(egg, donor) }
+
+pub fn Reef.lose(edit self, egg: Size, fate: Fate) {
+  require fate is :eaten | :perished
+
+  _ = @brood.end(egg, fate)
+}
+
+pub fn Reef.is_vacant(self, spot: Spot) -> Bool { not @colonies.any(coral => coral.spot == spot) }
+
+// Makes a new colony of a larva, unless the place is taken or the egg isn't a living larva.
+pub fn Reef.settle(edit self, egg: Size, spot: Spot, edit rng: Rng) -> Bool {
+  require egg < @brood.eggs.size
+  spec larva = old @brood.eggs[egg]
+  claim result == (larva.father is not none and larva.fate == :adrift and old @is_vacant(spot))
+  claim if not result { @colonies == old @colonies }
+  claim if result {
+    @colonies.size == old @colonies.size + 1
+      and @brood.eggs[egg].fate == :settled
+      and @colonies[@colonies.size - 1].species == larva.mother.species
+  }
+
+  mother = @brood.eggs[egg].mother
+  father = @brood.eggs[egg].father else return false
+  if not @is_vacant(spot) or not @brood.end(egg, :settled) { return false }
+  genes = Genes.of_child(mother.genes, father.genes, edit rng)
+  @colonies.push(Colony(@next_id, mother.species, genes, spot, 0))
+  @next_id += 1
+  true
+}
+
+// The colonies that are `dying` make room, and the rest begin again with no eggs.
+pub fn Reef.begin_year(edit self, dying: [Int]) {
+  var survivors = List<Colony>()
+  for coral in @colonies {
+    if not dying.has(coral.id) { survivors.push(coral.next_year()) }
+  }
+
+  @colonies = survivors
+  @brood = Brood()
+}

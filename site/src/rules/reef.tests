@@ -1,0 +1,56 @@
+import ./calendar { dusk, minutes_per_day, watch_minutes }
+import ./helpers { quick_genes }
+
+const full_moon = Moon { age: 15 * minutes_per_day }
+const new_moon = Moon { age: 0 }
+const lit = Lamp { is_lit: true, aim: 1300 }
+const bare_rock = Spot { x: 900, y: 750 }
+
+// Two brain corals out of the lamp's reach, and one under it.
+fn ripe_reef() -> Reef {
+  var reef = Reef([200, 300, 1300].map(x => Founder {
+    species: :brain,
+    genes: quick_genes,
+    spot: Spot { x, y: 750 },
+    age: 4,
+  }))
+
+  for day in 0..225 { reef.pass_day(day) }
+  reef
+}
+
+fn pass_evening(edit reef: Reef, moon: Moon, lamp: Lamp) {
+  for minute in dusk..dusk + watch_minutes { reef.pass_minute(minute, moon, lamp) }
+}
+
+fn stages(reef: Reef) -> List<colony.Stage> { reef.colonies.map(coral => coral.stage) }
+
+test "the lamp hides the dark night from the colony under it" {
+  var reef = ripe_reef()
+  pass_evening(edit reef, full_moon, lit)
+  pass_evening(edit reef, new_moon, lit)
+  expect stages(reef) == [:spawning, :spawning, :primed]
+}
+
+test "the colony under the lamp mistakes it for a full moon, and spawns alone" {
+  var reef = ripe_reef()
+  pass_evening(edit reef, new_moon, lit)
+  pass_evening(edit reef, new_moon, Lamp {})
+  expect stages(reef) == [:ripe, :ripe, :spawning]
+}
+
+test "a larva settles on bare rock, and is on next year's reef" {
+  var reef = ripe_reef(), rng = random.new(1)
+  pass_evening(edit reef, full_moon, Lamp {})
+  pass_evening(edit reef, new_moon, Lamp {})
+  reef.release(0)
+  reef.release(1)
+  expect reef.fertilize(0, 2)
+  expect not reef.settle(1, bare_rock, edit rng)
+  expect not reef.settle(0, reef.colonies[2].spot, edit rng)
+  expect reef.settle(0, bare_rock, edit rng)
+
+  reef.begin_year([1])
+  expect reef.colonies.map(coral => (coral.id, coral.age)) == [(0, 5), (2, 5), (3, 1)]
+  expect reef.brood.eggs.is_empty() and not reef.is_vacant(bare_rock)
+}
