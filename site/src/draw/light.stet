@@ -1,0 +1,76 @@
+// The light at one moment. Everything is colored by it, which makes the parts look like one place.
+import math { tau }
+import shading { Camera2d, Rgb, Vec2, abs, cos, exp, noise, rgb, saturate, smoothstep, vec2 }
+import ../rules/calendar { minutes_per_day, noon }
+import ../sea/stage { waterline }
+import ../sea/world { World }
+
+pub const moon_color = rgb(0.62, 0.74, 1)
+
+// `pixel` is the size of one pixel on the stage. `day`, `twilight` and `moonlight` run from 0 to 1.
+// `moon_phase` is an angle, which is 0 when the moon is new.
+pub data Light {
+  time: F32,
+  view: Camera2d,
+  pixel: F32,
+  day: F32,
+  twilight: F32,
+  sun_at: Vec2,
+  moon_at: Vec2,
+  moon_phase: F32,
+  moonlight: F32,
+}
+
+pub fn Light.of(world: World, width: Int, height: Int) -> Light {
+  view = stage.camera(F32(width) / F32(height))
+  sun_angle = world.time_of_day() - F32(noon)
+  lag = F32(world.moon.age) / F32(calendar.days_per_month)
+  sun_height = cos(to_radians(sun_angle))
+  moon_height = cos(to_radians(sun_angle - lag))
+  day = smoothstep(-0.13, 0.3, sun_height)
+  fullness = 0.5 - 0.5 * cos(to_radians(lag))
+  Light {
+    // An F32 would make the waves judder after some hours, so their clock goes round.
+    time: F32(world.seconds % 7200.0),
+    view,
+    pixel: view.size.y / F32(height),
+    day,
+    twilight: smoothstep(-0.3, 0, sun_height) * smoothstep(0.45, 0.02, sun_height),
+    sun_at: stage.place_in_sky(sun_angle),
+    moon_at: stage.place_in_sky(sun_angle - lag),
+    moon_phase: to_radians(lag),
+    moonlight: smoothstep(-0.03, 0.15, moon_height) * smoothstep(0.2, 0.9, fullness) * (1 - day),
+  }
+}
+
+fn to_radians(minutes: F32) -> F32 { minutes / F32(minutes_per_day) * F32(tau) }
+
+// How much of a pixel is covered by a shape, given how far outside the shape it is.
+pub fn Light.coverage(self, outside: F32) -> F32 { saturate(0.5 - outside / (@pixel * 1.4)) }
+
+// The sun's and the moon's light together, as it enters the water.
+pub fn Light.from_above(self) -> Rgb {
+  rgb(1, 1, 0.88).mix(rgb(1.5, 0.72, 0.42), @twilight) * @day + moon_color * (@moonlight * 0.3)
+}
+
+// The color of open water.
+pub fn Light.water(self, at: Vec2) -> Rgb {
+  depth = saturate((at.y - waterline) / 560)
+  by_day = rgb(0.03, 0.46, 0.55).mix(rgb(0.004, 0.11, 0.28), depth.sqrt())
+  by_night = rgb(0.006, 0.026, 0.085).mix(rgb(0.002, 0.008, 0.032), depth.sqrt())
+  dusk = rgb(0.07, 0.035, 0.08) * (@twilight * exp(-depth * 3))
+  (by_night * (1 + @moonlight * 1.6)).mix(by_day, @day * @day) + dusk
+}
+
+// The net of bright lines that waves focus light into, from 0 to 1.
+pub fn Light.caustics(self, at: Vec2) -> F32 {
+  drift = vec2(0.45, 0.2) * @time
+  (1 - abs(noise(at * 0.03 + drift) - noise(at.rotate(vec2(0.03, 0.02)) - drift))).powi(10)
+}
+
+// Noise at three scales, from 0 to 1. Turning each one hides the grid that it's made on.
+pub fn rough_noise(at: Vec2) -> F32 {
+  noise(at) * 0.57
+    + noise(at.rotate(vec2(1.7, 1.2))) * 0.29
+    + noise(at.rotate(vec2(1.9, 4.1))) * 0.14
+}

@@ -1,0 +1,49 @@
+// The whole simulation. It doesn't use the GPU, so it outlasts one that the browser takes away.
+import ../rules/calendar { Date, minutes_per_day }
+import ../rules/lamp { Lamp }
+import ../rules/moon { Moon }
+
+// The world opens just before sunset, three nights after August's full moon.
+const opening_day = 228
+const opening_minute = calendar.sunset - 40
+
+const minutes_per_second: F32 = 12
+
+// `seconds` is how long the water has been moving, and `spare_minutes` is the part of a minute that
+// the clock has yet to count.
+pub type World {
+  pub readonly date: Date,
+  pub readonly moon: Moon,
+  pub readonly lamp: Lamp = Lamp {},
+  pub readonly seconds: F64 = 0.0,
+  spare_minutes: F32 = 0,
+}
+
+// The year so far is really lived through, so the first night is like any other.
+pub fn World.new() -> World {
+  var world = World {
+    date: Date { year: 1, day: 0, minute: calendar.sunset },
+    moon: Moon { age: 0 },
+  }
+
+  world.pass_minutes(opening_day * minutes_per_day + opening_minute - calendar.sunset)
+  world
+}
+
+// The time of day in minutes, with its fraction, so that the sky turns smoothly.
+pub fn World.time_of_day(self) -> F32 { F32(@date.minute) + @spare_minutes }
+
+pub fn World.step(edit self, seconds: F32) {
+  @seconds += seconds
+  @spare_minutes += seconds * minutes_per_second
+  minutes = @spare_minutes.floor()
+  @spare_minutes -= minutes
+  @pass_minutes(minutes.to_int_clamped())
+}
+
+fn World.pass_minutes(edit self, count: Int) {
+  for _ in 0..count {
+    @date = @date.next_minute()
+    @moon = @moon.next_minute()
+  }
+}
