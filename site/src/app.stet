@@ -9,7 +9,7 @@ const step_seconds = 1.0 / 60.0
 
 var screen: HTMLCanvasElement? = none
 var has_gpu: Bool? = none
-var sea = World()
+var sea = World(1)
 
 // A browser may take its GPU away, as after a long sleep, and then have none for a while.
 task find_gpu {

@@ -1,4 +1,9 @@
+import shading
 import test_tabs { BrowserTab, TestColor, css, open_blank_tab, open_tab, wait }
+
+import ./rules/species { Species }
+import ./sea/life
+import ./sea/world { World }
 
 with test_tabs
 
@@ -40,6 +45,39 @@ test "the sun sets over blue water, and night falls" {
   watch(tab, 10s)
   expect brightness(color(tab, 1100.0, 200.0)) < brightness(west) / 2
   expect brightness(color(tab, 600.0, 400.0)) < brightness(blue) * 2 / 3
+}
+
+// Whether any pixel near a place passes a test, since corals and eggs don't fill the space they
+// take.
+fn is_near(tab: BrowserTab, at: shading.Vec2, matches: fn(TestColor) -> Bool) -> Bool {
+  for dx in -2..=2 {
+    for dy in -2..=2 {
+      if matches(color(tab, F64(at.x) + F64(dx) * 4.0, F64(at.y) + F64(dy) * 4.0)) { return true }
+    }
+  }
+
+  false
+}
+
+fn has_color_of(kind: Species, seen: TestColor) -> Bool {
+  match kind {
+    :staghorn => seen.r > seen.g + 15 and seen.g > seen.b + 25
+    :plate => min(seen.g, seen.b) > max(seen.r + 25, 160)
+    :brain => seen.g > seen.r + 10 and seen.g > seen.b + 30
+    :fan => seen.b > seen.r + 15 and seen.r > seen.g + 20
+  }
+}
+
+test "each kind of coral stands in its place, in its own color" {
+  set_time_limit(120s)
+  (tab, twin) = (open_reef(), World(1))
+  for kind in Species.all {
+    kin = twin.reef.colonies.filter(coral => coral.species == kind)
+    nearest = kin.max_by(coral => coral.spot.y) else panic("every kind is there")
+    heart = life.heart(nearest, twin.date.day)
+    expect is_near(tab, heart, seen => has_color_of(kind, seen))
+    expect not is_near(tab, heart + shading.vec2(0, 110), seen => has_color_of(kind, seen))
+  }
 }
 
 test "a browser without WebGPU is told so" {

@@ -1,6 +1,6 @@
 // The light at one moment. Everything is colored by it, which makes the parts look like one place.
 import math { tau }
-import shading { Camera2d, Rgb, Vec2, abs, cos, exp, noise, rgb, saturate, smoothstep, vec2 }
+import shading { Camera2d, Quad, Rgb, Vec2, abs, cos, exp, noise, rgb, saturate, smoothstep, vec2 }
 import ../rules/calendar { minutes_per_day, noon }
 import ../sea/stage { waterline }
 import ../sea/world { World }
@@ -45,6 +45,14 @@ pub fn Light.of(world: World, width: Int, height: Int) -> Light {
 
 fn to_radians(minutes: F32) -> F32 { minutes / F32(minutes_per_day) * F32(tau) }
 
+pub fn Light.top(self) -> F32 { @view.top_left.y }
+pub fn Light.bottom(self) -> F32 { @view.top_left.y + @view.size.y }
+
+// A strip across the whole window.
+pub fn Light.band(self, top: F32, bottom: F32) -> Quad {
+  Quad.rectangle(vec2(stage.width, top + bottom) / 2, vec2(@view.size.x + 20, bottom - top), 0)
+}
+
 // How much of a pixel is covered by a shape, given how far outside the shape it is.
 pub fn Light.coverage(self, outside: F32) -> F32 { saturate(0.5 - outside / (@pixel * 1.4)) }
 
@@ -57,9 +65,15 @@ pub fn Light.from_above(self) -> Rgb {
 pub fn Light.water(self, at: Vec2) -> Rgb {
   depth = saturate((at.y - waterline) / 560)
   by_day = rgb(0.03, 0.46, 0.55).mix(rgb(0.004, 0.11, 0.28), depth.sqrt())
-  by_night = rgb(0.006, 0.026, 0.085).mix(rgb(0.002, 0.008, 0.032), depth.sqrt())
+  by_night = rgb(0.006, 0.018, 0.06).mix(rgb(0.003, 0.009, 0.034), depth.sqrt())
   dusk = rgb(0.07, 0.035, 0.08) * (@twilight * exp(-depth * 3))
-  (by_night * (1 + @moonlight * 1.6)).mix(by_day, @day * @day) + dusk
+  (by_night * (1 + @moonlight * 1.1)).mix(by_day, @day * @day) + dusk
+}
+
+// How a surface of this color looks on a terrace. The farther ones fade into the water.
+pub fn Light.shade(self, color: Rgb, at: Vec2, terrace: F32) -> Rgb {
+  dappled = @from_above() * rgb(0.85, 1, 1) * (0.85 + @caustics(at) * 0.9)
+  (color * (dappled + rgb(0.13, 0.22, 0.42))).mix(@water(at), 0.42 - terrace * 0.17)
 }
 
 // The net of bright lines that waves focus light into, from 0 to 1.

@@ -1,21 +1,31 @@
 // Draws a world from back to front, and then makes its bright parts glow.
 import browser
+import gpu
 import graphics { Fragment, Frame, RenderPass, Texture }
 import shading { Rgb, Vec2, black, direction, exp, gray, random, smoothstep, transparent, vec2 }
+import ../sea/seabed
+import ../sea/stage { horizon, waterline }
 import ../sea/world { World }
+import ./corals { Corals, Look }
 import ./light { Light }
+import ./rocks { Terrace }
+import ./sky
 import ./water
 
-pub type Picture {}
+pub type Picture { terraces: List<Terrace>, corals: Corals }
 
-pub fn Picture.new() -> Picture { Picture {} }
+pub fn Picture.new() -> Picture {
+  Picture { terraces: List.filled_by(seabed.terrace_count, k => Terrace(k)), corals: Corals() }
+}
 
 pub fn Picture.draw(edit self, world: World, canvas: HTMLCanvasElement) {
+  @corals.follow(world.reef)
   var frame = Frame.new(canvas)
   lighting = Light.of(world, frame.width, frame.height)
   scene = frame.render_to_texture(frame.width, frame.height, transparent, (edit pass) => {
     pass.camera = lighting.view
-    @draw_scene(edit pass, lighting)
+    draw_backdrop(edit pass, lighting)
+    @draw_reef(edit pass, world, lighting)
   })
 
   // The second blur fills the gaps between the first one's samples.
@@ -23,8 +33,37 @@ pub fn Picture.draw(edit self, world: World, canvas: HTMLCanvasElement) {
   frame.render_to_screen(black, (edit pass) => pass.fill(pixel => develop(pixel, scene, glow)))
 }
 
-fn Picture.draw_scene(self, edit pass: RenderPass, lighting: Light) {
-  pass.fill(pixel => water.backdrop(pixel.position_2d(), lighting))
+fn draw_backdrop(edit pass: RenderPass, lighting: Light) {
+  above = gpu.Buffer.of([lighting.band(lighting.top(), horizon + 2)])
+  below = gpu.Buffer.of([lighting.band(waterline - 8, 700)])
+  between = gpu.Buffer.of([lighting.band(horizon, waterline + 8)])
+  pass.draw_quads(
+    above,
+    :replace,
+    band => band,
+    (pixel, _) => sky.color_at(pixel.position_2d(), lighting).opaque(),
+  )
+  pass.draw_quads(
+    below,
+    :replace,
+    band => band,
+    (pixel, _) => water.depths(pixel.position_2d(), lighting).opaque(),
+  )
+  pass.draw_quads(
+    between,
+    :alpha,
+    band => band,
+    (pixel, _) => water.surface(pixel.position_2d(), lighting),
+  )
+}
+
+fn Picture.draw_reef(self, edit pass: RenderPass, world: World, lighting: Light) {
+  looks =
+    gpu.Buffer.of(world.reef.colonies.map(coral => Look.of(coral, world.date.day, lighting.time)))
+  for number, terrace in @terraces {
+    terrace.draw(edit pass, lighting)
+    @corals.draw(edit pass, number, looks, lighting)
+  }
 }
 
 const blur_samples = 20
@@ -52,5 +91,5 @@ fn develop(pixel: Fragment, scene: Texture, glow: Texture) -> Rgb {
   color = scene.sample(pixel.uv).rgb() + haze * (0.08 + smoothstep(0.3, 2.5, haze.r + haze.g) * 0.3)
   vignette = 1.25 - (pixel.uv - vec2(0.5, 0.45)).length_squared() * 0.7
   grain = 0.98 + random(pixel.column() +% pixel.row() *% 4099) * 0.04
-  (color * (vignette * grain)).map(amount => 1 - exp(-amount))
+  (color * (vignette * grain)).map(amount => (1 - exp(-amount * 1.25)).pow(1.22))
 }

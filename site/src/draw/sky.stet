@@ -42,7 +42,8 @@ fn stars(at: Vec2, light: Light) -> Rgb {
 fn sun(at: Vec2, light: Light) -> Rgb {
   distance = (at - light.sun_at).length()
   disk = light.coverage(distance - 22) * smoothstep(horizon + 3, horizon, light.sun_at.y)
-  light.from_above() * (disk * 7 + exp(-distance / 40) * 0.9)
+  rgb(1.4, 1.2, 0.9).mix(rgb(1.5, 0.7, 0.3), light.twilight)
+    * ((disk * 7 + exp(-distance / 40)) * light.day)
 }
 
 fn with_moon(behind: Rgb, at: Vec2, light: Light) -> Rgb {

@@ -1,5 +1,5 @@
 // The sea: its surface out to the horizon, and the open water under it.
-import shading { Rgb, Vec2, abs, exp, noise, rgb, saturate, sin, smoothstep, vec2 }
+import shading { Rgb, Rgba, Vec2, abs, exp, noise, rgb, saturate, sin, smoothstep, vec2 }
 import ../sea/stage { horizon, waterline }
 import ./light { Light, moon_color, rough_noise }
 import ./sky
@@ -9,13 +9,11 @@ pub fn surface_y(x: F32, time: F32) -> F32 {
   waterline + sin(x * 0.011 + time * 0.9) * 3.2 + sin(x * 0.027 - time * 1.3) * 1.6
 }
 
-// All that's behind the reef.
-pub fn backdrop(at: Vec2, light: Light) -> Rgb {
-  if at.y < horizon { return sky.color_at(at, light) }
+// The top of the sea, which is clear below the waterline.
+pub fn surface(at: Vec2, light: Light) -> Rgba {
   depth = at.y - surface_y(at.x, light.time)
-  side = if depth < 0 { from_above(at, light) } else { from_below(at, depth, light) }
-  meniscus = exp(-abs(depth) / (0.6 + light.pixel * 0.6))
-  side + (sky.glow(vec2(at.x, 150), light) * 0.7 + rgb(0.03, 0.07, 0.14)) * meniscus
+  meniscus = sky.glow(vec2(at.x, 150), light) * 0.7 + rgb(0.03, 0.07, 0.14)
+  (from_above(at, light) + meniscus * exp(-abs(depth) / 1.5)).with_alpha(light.coverage(depth))
 }
 
 fn from_above(at: Vec2, light: Light) -> Rgb {
@@ -32,7 +30,9 @@ fn from_above(at: Vec2, light: Light) -> Rgb {
     + (light.from_above() * (sun_path * 2) + moon_color * (moon_path * 1.3)) * sparkle
 }
 
-fn from_below(at: Vec2, depth: F32, light: Light) -> Rgb {
+// The water behind the reef.
+pub fn depths(at: Vec2, light: Light) -> Rgb {
+  depth = max(at.y - surface_y(at.x, light.time), 0)
   shimmer = light.caustics(vec2(at.x * 0.7, 2600 / (depth + 14))) * exp(-depth / 22)
   shafts =
     rays(at, light.sun_at, light) * light.day + rays(at, light.moon_at, light) * light.moonlight

@@ -3,6 +3,7 @@
 pub const minutes_per_day = 1440
 pub const days_per_month = 30
 pub const days_per_year = 360
+pub const sunrise = 6 * 60
 pub const noon = 12 * 60
 pub const sunset = 18 * 60
 
@@ -22,6 +23,9 @@ pub fn Date.next_minute(self) -> Date {
 }
 
 pub fn is_watch(minute: Minute) -> Bool { dusk <= minute < dusk + watch_minutes }
+
+// Nothing happens to a coral from minute to minute in the daytime.
+pub fn is_night(minute: Minute) -> Bool { minute >= sunset or minute < sunrise }
 
 // Temperatures are in hundredths of a degree Celsius.
 const warmest = 2950

@@ -1,31 +1,34 @@
 // The whole simulation. It doesn't use the GPU, so it outlasts one that the browser takes away.
+import random { Rng }
 import ../rules/calendar { Date, minutes_per_day }
 import ../rules/lamp { Lamp }
 import ../rules/moon { Moon }
+import ../rules/reef { Reef }
+import ./life
 
 // The world opens just before sunset, three nights after August's full moon.
 const opening_day = 228
-const opening_minute = calendar.sunset - 40
+const opening_minute = calendar.sunset - 45
 
 const minutes_per_second: F32 = 12
 
 // `seconds` is how long the water has been moving, and `spare_minutes` is the part of a minute that
 // the clock has yet to count.
 pub type World {
-  pub readonly date: Date,
-  pub readonly moon: Moon,
+  pub readonly reef: Reef,
+  pub readonly date: Date = Date { year: 1, day: 0, minute: calendar.sunset },
+  pub readonly moon: Moon = Moon { age: 0 },
   pub readonly lamp: Lamp = Lamp {},
   pub readonly seconds: F64 = 0.0,
   spare_minutes: F32 = 0,
+  rng: Rng,
 }
 
 // The year so far is really lived through, so the first night is like any other.
-pub fn World.new() -> World {
-  var world = World {
-    date: Date { year: 1, day: 0, minute: calendar.sunset },
-    moon: Moon { age: 0 },
-  }
-
+pub fn World.new(seed: Int) -> World {
+  var rng = random.new(seed)
+  founded = life.found_reef(edit rng)
+  var world = World { reef: founded, rng }
   world.pass_minutes(opening_day * minutes_per_day + opening_minute - calendar.sunset)
   world
 }
@@ -45,5 +48,7 @@ fn World.pass_minutes(edit self, count: Int) {
   for _ in 0..count {
     @date = @date.next_minute()
     @moon = @moon.next_minute()
+    if @date.minute == calendar.noon { @reef.pass_day(@date.day) }
+    if calendar.is_night(@date.minute) { @reef.pass_minute(@date.minute, @moon, @lamp) }
   }
 }

@@ -1,0 +1,47 @@
+// A colony's life apart from spawning: how the reef is founded, how a colony grows and when it
+// dies.
+import random { Rng }
+import shading { Vec2, exp, smoothstep, vec2 }
+import ../rules/calendar { Day, days_per_year }
+import ../rules/colony { Colony }
+import ../rules/reef { Founder, Reef }
+import ../rules/species { Genes, Species }
+import ./seabed
+import ./stage
+
+const founders_per_species = 15
+
+// A full-grown colony on the middle terrace is about this tall.
+pub const full_height: F32 = 96
+
+pub fn found_reef(edit rng: Rng) -> Reef {
+  var founders = List<Founder>()
+  for k, site in rng.sample(seabed.sites, founders_per_species * Species.all.size) {
+    kind = Species.all[k % Species.all.size]
+    genes = Genes.of_founder(kind, edit rng)
+    founders.push(Founder { species: kind, genes, spot: site.spot, age: rng.between(2, 8) })
+  }
+
+  Reef(founders)
+}
+
+// A colony lives for 8 to 13 years, which its id decides.
+pub fn is_in_last_year(coral: Colony) -> Bool { coral.age >= 8 + coral.id * 5 % 6 }
+
+// How far a dying colony has faded, from 0 to 1. That begins after the spawning season.
+pub fn decay(coral: Colony, day: Day) -> F32 {
+  if is_in_last_year(coral) { smoothstep(290, F32(days_per_year), F32(day)) } else { 0 }
+}
+
+// Its height on the stage, where nearer terraces look larger.
+pub fn height(coral: Colony, day: Day) -> F32 {
+  years = F32(coral.age) + F32(day) / F32(days_per_year)
+  grown = 1.1 - 1.17 * exp(-max(years, 0.6) / 3)
+  nearness = 0.84 + 0.16 * F32(seabed.terrace_of(coral.spot))
+  full_height * grown * nearness * (0.85 + shading.random(coral.id) * 0.3)
+}
+
+// The middle of the colony.
+pub fn heart(coral: Colony, day: Day) -> Vec2 {
+  stage.place_of(coral.spot) - vec2(0, height(coral, day) * 0.42)
+}
