@@ -3,13 +3,12 @@ import browser
 import gpu
 import graphics
 import ./draw/picture { Picture }
-import ./sea/world { World }
+import ./session
 
 const step_seconds = 1.0 / 60.0
 
 var screen: HTMLCanvasElement? = none
 var has_gpu: Bool? = none
-var sea = World(1)
 
 // A browser may take its GPU away, as after a long sleep, and then have none for a while.
 task find_gpu {
@@ -36,12 +35,13 @@ task play {
     unspent = min(unspent + (now - last_frame) / 1000.0, 6.5 * step_seconds)
     last_frame = now
     while unspent >= step_seconds {
-      @sea.step(F32(step_seconds))
+      session.step(F32(step_seconds))
       unspent -= step_seconds
     }
 
     graphics.resize_to_display(canvas, most_pixels: 2_500_000)
-    painter.draw(@sea, canvas)
+    painter.follow(session.sea)
+    painter.draw(session.sea, canvas)
   }
 }
 
@@ -51,6 +51,10 @@ view Page() {
       role="img"
       aria-label="A coral reef under the evening sky"
       on.mount={@screen = element}
+      on.pointerdown={session.press(event)}
+      on.pointermove={session.move(event)}
+      on.pointerup={session.let_go()}
+      on.pointercancel={session.let_go()}
     ></canvas>
     if @has_gpu == false {
       <p class="no-gpu">"This page needs a browser that has WebGPU."</p>

@@ -16,16 +16,16 @@ fn open_reef() -> BrowserTab {
   tab.resize(800, 450)
   tab.set_frame_rate(10)
   tab.visit("/")
-  wait(200ms)
+  tab.set_gpu_drawing(false)
   tab
 }
 
 // A GPU in software is slow, so only the last two frames are drawn.
-fn watch(tab: BrowserTab, time: Duration) {
-  tab.set_gpu_drawing(false)
+fn look_after(tab: BrowserTab, time: Duration) {
   wait(time - 200ms)
   tab.set_gpu_drawing(true)
   wait(200ms)
+  tab.set_gpu_drawing(false)
 }
 
 // The color of a place on the stage.
@@ -38,11 +38,12 @@ fn brightness(seen: TestColor) -> Int { seen.r + seen.g + seen.b }
 test "the sun sets over blue water, and night falls" {
   set_time_limit(120s)
   tab = open_reef()
+  look_after(tab, 300ms)
   (west, blue) = (color(tab, 1100.0, 200.0), color(tab, 600.0, 400.0))
   expect west.r > west.b + 30 and blue.b > blue.r + 30
   expect brightness(color(tab, 1192.0, 184.0)) > 700
 
-  watch(tab, 10s)
+  look_after(tab, 10s)
   expect brightness(color(tab, 1100.0, 200.0)) < brightness(west) / 2
   expect brightness(color(tab, 600.0, 400.0)) < brightness(blue) * 2 / 3
 }
@@ -71,6 +72,7 @@ fn has_color_of(kind: Species, seen: TestColor) -> Bool {
 test "each kind of coral stands in its place, in its own color" {
   set_time_limit(120s)
   (tab, twin) = (open_reef(), World(1))
+  look_after(tab, 300ms)
   for kind in Species.all {
     kin = twin.reef.colonies.filter(coral => coral.species == kind)
     nearest = kin.max_by(coral => coral.spot.y) else panic("every kind is there")
@@ -78,6 +80,37 @@ test "each kind of coral stands in its place, in its own color" {
     expect is_near(tab, heart, seen => has_color_of(kind, seen))
     expect not is_near(tab, heart + shading.vec2(0, 110), seen => has_color_of(kind, seen))
   }
+}
+
+fn drag(tab: BrowserTab, path: [(F64, F64)]) {
+  for k, (x, y) in path {
+    tab.point_at(css(canvas), x / 2.0, y / 2.0)
+    if k == 0 { tab.pointer_down() }
+  }
+
+  tab.pointer_up()
+}
+
+// How many of the pixels along a level line pass a test.
+fn count_along(tab: BrowserTab, y: F64, from: Int, to: Int, matches: fn(TestColor) -> Bool) -> Int {
+  var count = 0
+  for x in from..to by 4 {
+    if matches(color(tab, F64(x), y)) { count += 1 }
+  }
+
+  count
+}
+
+fn is_spark(seen: TestColor) -> Bool { seen.g > 140 and seen.g > seen.r + 40 }
+
+test "plankton light up where the water is stirred at night" {
+  set_time_limit(120s)
+  tab = open_reef()
+  wait(8s)
+  drag(tab, [(300.0, 400.0), (400.0, 400.0), (500.0, 400.0), (600.0, 400.0)])
+  look_after(tab, 300ms)
+  expect count_along(tab, 400.0, 350, 650, is_spark) >= 2
+  expect count_along(tab, 400.0, 950, 1250, is_spark) == 0
 }
 
 test "a browser without WebGPU is told so" {

@@ -30,8 +30,7 @@ pub fn Light.of(world: World, width: Int, height: Int) -> Light {
   day = smoothstep(-0.13, 0.3, sun_height)
   fullness = 0.5 - 0.5 * cos(to_radians(lag))
   Light {
-    // An F32 would make the waves judder after some hours, so their clock goes round.
-    time: F32(world.seconds % 7200.0),
+    time: world.wave_time(),
     view,
     pixel: view.size.y / F32(height),
     day,

@@ -8,24 +8,44 @@ import ../sea/stage { horizon, waterline }
 import ../sea/world { World }
 import ./corals { Corals, Look }
 import ./light { Light }
+import ./plankton
 import ./rocks { Terrace }
 import ./sky
 import ./water
 
-pub type Picture { terraces: List<Terrace>, corals: Corals }
-
-pub fn Picture.new() -> Picture {
-  Picture { terraces: List.filled_by(seabed.terrace_count, k => Terrace(k)), corals: Corals() }
+// `seconds` is the world's time at the last frame.
+pub type Picture {
+  terraces: List<Terrace>,
+  corals: Corals,
+  specks: gpu.Buffer<plankton.Speck>,
+  seconds: F64 = 0.0,
 }
 
-pub fn Picture.draw(edit self, world: World, canvas: HTMLCanvasElement) {
+pub fn Picture.new() -> Picture {
+  Picture {
+    terraces: List.filled_by(seabed.terrace_count, k => Terrace(k)),
+    corals: Corals(),
+    specks: plankton.scatter(),
+  }
+}
+
+// Brings what's kept on the GPU up to date with the world.
+pub fn Picture.follow(edit self, world: World) {
+  elapsed = F32((world.seconds - @seconds).clamp(0.0, 0.5))
+  @seconds = world.seconds
+  swirls = gpu.Buffer.of(world.current.swirls)
   @corals.follow(world.reef)
+  plankton.step(edit @specks, elapsed, world.wave_time(), swirls, world.current.drift)
+}
+
+pub fn Picture.draw(self, world: World, canvas: HTMLCanvasElement) {
   var frame = Frame.new(canvas)
   lighting = Light.of(world, frame.width, frame.height)
   scene = frame.render_to_texture(frame.width, frame.height, transparent, (edit pass) => {
     pass.camera = lighting.view
     draw_backdrop(edit pass, lighting)
     @draw_reef(edit pass, world, lighting)
+    plankton.draw(edit pass, @specks, lighting)
   })
 
   // The second blur fills the gaps between the first one's samples.

@@ -1,9 +1,11 @@
 // The whole simulation. It doesn't use the GPU, so it outlasts one that the browser takes away.
 import random { Rng }
+import shading { Vec2 }
 import ../rules/calendar { Date, minutes_per_day }
 import ../rules/lamp { Lamp }
 import ../rules/moon { Moon }
 import ../rules/reef { Reef }
+import ./current { Current }
 import ./life
 
 // The world opens just before sunset, three nights after August's full moon.
@@ -19,6 +21,7 @@ pub type World {
   pub readonly date: Date = Date { year: 1, day: 0, minute: calendar.sunset },
   pub readonly moon: Moon = Moon { age: 0 },
   pub readonly lamp: Lamp = Lamp {},
+  pub readonly current: Current = Current(),
   pub readonly seconds: F64 = 0.0,
   spare_minutes: F32 = 0,
   rng: Rng,
@@ -36,8 +39,14 @@ pub fn World.new(seed: Int) -> World {
 // The time of day in minutes, with its fraction, so that the sky turns smoothly.
 pub fn World.time_of_day(self) -> F32 { F32(@date.minute) + @spare_minutes }
 
+// An F32 would make the waves judder after some hours, so their clock goes round.
+pub fn World.wave_time(self) -> F32 { F32(@seconds % 7200.0) }
+
+pub fn World.stir(edit self, at: Vec2, stroke: Vec2) { @current.stir(at, stroke) }
+
 pub fn World.step(edit self, seconds: F32) {
   @seconds += seconds
+  @current.step(seconds)
   @spare_minutes += seconds * minutes_per_second
   minutes = @spare_minutes.floor()
   @spare_minutes -= minutes
