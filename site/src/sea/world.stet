@@ -7,12 +7,13 @@ import ../rules/moon { Moon }
 import ../rules/reef { Reef }
 import ./current { Current }
 import ./life
+import ./spawn { Spawn }
 
 // The world opens just before sunset, three nights after August's full moon.
 const opening_day = 228
 const opening_minute = calendar.sunset - 45
 
-const minutes_per_second: F32 = 12
+const minutes_per_second: F32 = 8
 
 // `seconds` is how long the water has been moving, and `spare_minutes` is the part of a minute that
 // the clock has yet to count.
@@ -22,6 +23,7 @@ pub type World {
   pub readonly moon: Moon = Moon { age: 0 },
   pub readonly lamp: Lamp = Lamp {},
   pub readonly current: Current = Current(),
+  pub readonly spawn: Spawn = Spawn(),
   pub readonly seconds: F64 = 0.0,
   spare_minutes: F32 = 0,
   rng: Rng,
@@ -47,6 +49,7 @@ pub fn World.stir(edit self, at: Vec2, stroke: Vec2) { @current.stir(at, stroke)
 pub fn World.step(edit self, seconds: F32) {
   @seconds += seconds
   @current.step(seconds)
+  @spawn.step(edit @reef, @current, @wave_time(), seconds, edit @rng)
   @spare_minutes += seconds * minutes_per_second
   minutes = @spare_minutes.floor()
   @spare_minutes -= minutes
@@ -58,6 +61,9 @@ fn World.pass_minutes(edit self, count: Int) {
     @date = @date.next_minute()
     @moon = @moon.next_minute()
     if @date.minute == calendar.noon { @reef.pass_day(@date.day) }
-    if calendar.is_night(@date.minute) { @reef.pass_minute(@date.minute, @moon, @lamp) }
+    if calendar.is_night(@date.minute) {
+      @reef.pass_minute(@date.minute, @moon, @lamp)
+      @spawn.pass_minute(edit @reef, @date.day, edit @rng)
+    }
   }
 }
