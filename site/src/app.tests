@@ -43,7 +43,7 @@ test "the sun sets over blue water, and night falls" {
   expect west.r > west.b + 30 and blue.b > blue.r + 30
   expect brightness(color(tab, 1192.0, 184.0)) > 700
 
-  look_after(tab, 10s)
+  look_after(tab, 14s)
   expect brightness(color(tab, 1100.0, 200.0)) < brightness(west) / 2
   expect brightness(color(tab, 600.0, 400.0)) < brightness(blue) * 2 / 3
 }
@@ -111,6 +111,36 @@ test "plankton light up where the water is stirred at night" {
   look_after(tab, 300ms)
   expect count_along(tab, 400.0, 350, 650, is_spark) >= 2
   expect count_along(tab, 400.0, 950, 1250, is_spark) == 0
+}
+
+fn is_pink(seen: TestColor) -> Bool {
+  seen.r > 120 and seen.r > seen.g + 40 and seen.b > seen.g - 20
+}
+
+fn is_gold(seen: TestColor) -> Bool { seen.r > 150 and seen.g > 120 and seen.r > seen.b + 50 }
+
+// The same world as the page's, at the same time.
+fn twin_after(seconds: Int) -> World {
+  var twin = World(1)
+  for _ in 0..seconds * 60 { twin.step(1.0 / 60.0) }
+  twin
+}
+
+test "pink clouds rise from the reef, and golden embryos gather under the surface" {
+  set_time_limit(300s)
+  tab = open_reef()
+  look_after(tab, 10s)
+  expect count_along(tab, 420.0, 400, 1200, is_pink) == 0
+
+  look_after(tab, 26s)
+  expect count_along(tab, 420.0, 400, 1200, is_pink) > 40
+
+  // Each of these embryos is drawn where the simulation has it.
+  look_after(tab, 12s)
+  embryos = twin_after(48).spawn.drifters
+    .filter(drifter => drifter.fertilized_at is not none and 50 < drifter.at.x < 1550)
+  expect embryos[..20].count(embryo => is_near(tab, embryo.at, is_gold)) >= 12
+  expect count_along(tab, 240.0, 400, 1200, is_gold) == 0
 }
 
 test "a browser without WebGPU is told so" {

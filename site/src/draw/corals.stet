@@ -22,7 +22,7 @@ pub table flesh_color(kind: Species) -> Rgb {
   :fan      => rgb(0.46, 0.17, 0.95)
 }
 
-const bundle_color = rgb(1.9, 0.42, 0.62)
+const bundle_color = rgb(1.7, 0.2, 0.45)
 
 // `blush` is how plainly its eggs show, and `sway` is how far its top leans.
 pub data Look { root: Vec2, size: F32, terrace: F32, color: Rgb, blush: F32, sway: F32 }
@@ -117,17 +117,17 @@ fn color_at(pixel: Fragment, piece: Piece, look: Look, light: Light) -> Rgba? {
 
   flesh = look.color.mix(gray(1), skin.pallor) * (skin.tone * (0.4 + saturate(from_root.length())))
   pulse = 0.75 + 0.25 * sin(light.time * 3 + look.root.x)
-  eggs = bundle_color * (look.blush.powi(2) * pulse * (beads(at - look.root) + 0.07))
 
   // Living coral is fluorescent, which keeps its color in the dark.
-  (light.shade(flesh, at, look.terrace) + flesh * (0.1 + look.terrace * 0.06) + eggs).with_alpha(
-    covered
-  )
+  lit = light.shade(flesh, at, look.terrace) + flesh * (0.1 + look.terrace * 0.06)
+  lit.mix(bundle_color * pulse, look.blush.powi(2) * saturate(beads(at - look.root)))
+    .with_alpha(covered)
 }
 
 fn beads(at: Vec2) -> F32 {
   cell = at.rotate(vec2(0.16, 0.1))
-  smoothstep(0.34, 0.14, (cell - cell.map(floor) - 0.5).length()) * noise(cell.map(floor)) * 1.6
+  smoothstep(0.34, 0.14, (cell - cell.map(floor) - 0.5).length()) * noise(cell.map(floor)).powi(2)
+    * 2.2
 }
 
 // Where a point is on the oval that spans `from` and `to`, whose outline is 1 from its middle.

@@ -6,7 +6,9 @@ import shading { Rgb, Vec2, black, direction, exp, gray, random, smoothstep, tra
 import ../sea/seabed
 import ../sea/stage { horizon, waterline }
 import ../sea/world { World }
+import ./clouds { Clouds }
 import ./corals { Corals, Look }
+import ./eggs
 import ./light { Light }
 import ./plankton
 import ./rocks { Terrace }
@@ -17,6 +19,7 @@ import ./water
 pub type Picture {
   terraces: List<Terrace>,
   corals: Corals,
+  clouds: Clouds,
   specks: gpu.Buffer<plankton.Speck>,
   seconds: F64 = 0.0,
 }
@@ -25,6 +28,7 @@ pub fn Picture.new() -> Picture {
   Picture {
     terraces: List.filled_by(seabed.terrace_count, k => Terrace(k)),
     corals: Corals(),
+    clouds: Clouds(),
     specks: plankton.scatter(),
   }
 }
@@ -35,6 +39,7 @@ pub fn Picture.follow(edit self, world: World) {
   @seconds = world.seconds
   swirls = gpu.Buffer.of(world.current.swirls)
   @corals.follow(world.reef)
+  @clouds.step(world, swirls, elapsed)
   plankton.step(edit @specks, elapsed, world.wave_time(), swirls, world.current.drift)
 }
 
@@ -46,6 +51,9 @@ pub fn Picture.draw(self, world: World, canvas: HTMLCanvasElement) {
     draw_backdrop(edit pass, lighting)
     @draw_reef(edit pass, world, lighting)
     plankton.draw(edit pass, @specks, lighting)
+    eggs.draw_scent(edit pass, world.spawn.traces, lighting)
+    @clouds.draw(edit pass, lighting)
+    eggs.draw(edit pass, world.spawn.drifters, lighting)
   })
 
   // The second blur fills the gaps between the first one's samples.

@@ -69,7 +69,14 @@ fn Spawn.release(edit self, index: Size, edit corals: Reef, day: Day, edit rng: 
   }
 }
 
-pub fn Spawn.step(edit self, edit corals: Reef, water: Current, time: F32, seconds: F32, edit rng: Rng) {
+pub fn Spawn.step(
+  edit self,
+  edit corals: Reef,
+  water: Current,
+  time: F32,
+  seconds: F32,
+  edit rng: Rng,
+) {
   scent.spread(edit @traces, water, time, seconds)
   for edit cloud in @clouds {
     cloud.at += (water.at(cloud.at, time) + buoyancy(cloud.at, 0.5)) * seconds
