@@ -43,7 +43,7 @@ test "the sun sets over blue water, and night falls" {
   expect west.r > west.b + 30 and blue.b > blue.r + 30
   expect brightness(color(tab, 1192.0, 184.0)) > 700
 
-  look_after(tab, 14s)
+  look_after(tab, 9s)
   expect brightness(color(tab, 1100.0, 200.0)) < brightness(west) / 2
   expect brightness(color(tab, 600.0, 400.0)) < brightness(blue) * 2 / 3
 }
@@ -106,7 +106,7 @@ fn is_spark(seen: TestColor) -> Bool { seen.g > 140 and seen.g > seen.r + 40 }
 test "plankton light up where the water is stirred at night" {
   set_time_limit(120s)
   tab = open_reef()
-  wait(8s)
+  wait(7s)
   drag(tab, [(300.0, 400.0), (400.0, 400.0), (500.0, 400.0), (600.0, 400.0)])
   look_after(tab, 300ms)
   expect count_along(tab, 400.0, 350, 650, is_spark) >= 2
@@ -129,18 +129,25 @@ fn twin_after(seconds: Int) -> World {
 test "pink clouds rise from the reef, and golden embryos gather under the surface" {
   set_time_limit(300s)
   tab = open_reef()
-  look_after(tab, 10s)
+  look_after(tab, 8s)
   expect count_along(tab, 420.0, 400, 1200, is_pink) == 0
 
-  look_after(tab, 26s)
+  look_after(tab, 18s)
   expect count_along(tab, 420.0, 400, 1200, is_pink) > 40
 
   // Each of these embryos is drawn where the simulation has it.
-  look_after(tab, 12s)
-  embryos = twin_after(48).spawn.drifters
+  look_after(tab, 10s)
+  embryos = twin_after(36).spawn.drifters
     .filter(drifter => drifter.fertilized_at is not none and 50 < drifter.at.x < 1550)
   expect embryos[..20].count(embryo => is_near(tab, embryo.at, is_gold)) >= 12
   expect count_along(tab, 240.0, 400, 1200, is_gold) == 0
+
+  // A new colony has a golden halo, where there was bare rock.
+  twin = twin_after(50)
+  recruit = twin.reef.colonies.first_where(coral => coral.age == 0 and coral.spot.y > 740)
+    else panic("some larvae settle")
+  look_after(tab, 14s)
+  expect is_near(tab, life.heart(recruit, twin.date.day) + shading.vec2(0, 19), is_gold)
 }
 
 test "a browser without WebGPU is told so" {

@@ -1,8 +1,11 @@
 // Draws each egg and larva where the simulation has it, and the rings of scent.
 import gpu
 import graphics { Fragment, RenderPass }
-import shading { Quad, Rgb, Rgba, Vec2, exp, noise, rgb, smoothstep, vec2 }
+import shading { Quad, Rgb, Rgba, Vec2, exp, noise, rgb, sin, smoothstep, vec2 }
+import ../rules/calendar { Day }
+import ../rules/reef { Reef }
 import ../rules/species { Species }
+import ../sea/life
 import ../sea/scent { Trace, trace_seconds }
 import ../sea/spawn { Drifter, egg_seconds }
 import ../sea/stage { waterline }
@@ -41,6 +44,22 @@ pub fn draw(edit pass: RenderPass, drifters: [Drifter], light: Light) {
     (pixel, bead) => {
       outside = (pixel.position_2d() - bead.at).length() - bead.radius
       (bead.color * (1.2 - pixel.uv.y * 0.6)).with_alpha(light.coverage(outside) * bead.opacity)
+    },
+  )
+}
+
+// This year's new colonies are tiny, so each one has a halo until the autumn.
+pub fn draw_recruits(edit pass: RenderPass, living: Reef, day: Day, light: Light) {
+  places = living.colonies.filter(coral => coral.age == 0).map(coral => life.heart(coral, day))
+  strength = smoothstep(340, 290, F32(day))
+  pass.draw_quads(
+    gpu.Buffer.of(places),
+    :add,
+    at => Quad.square(at, 36),
+    (pixel, at) => {
+      distance = (pixel.position_2d() - at).length()
+      ring = exp(-((distance - 19 - sin(light.time * 2.5 + at.x) * 1.5) / 1.3).powi(2))
+      embryo_color.with_alpha((ring * 0.4 + smoothstep(36, 0, distance).powi(2) * 0.22) * strength)
     },
   )
 }

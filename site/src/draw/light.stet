@@ -2,6 +2,7 @@
 import math { tau }
 import shading { Camera2d, Quad, Rgb, Vec2, abs, cos, exp, noise, rgb, saturate, smoothstep, vec2 }
 import ../rules/calendar { minutes_per_day, noon }
+import ../sea/pace
 import ../sea/stage { waterline }
 import ../sea/world { World }
 
@@ -19,6 +20,7 @@ pub data Light {
   moon_at: Vec2,
   moon_phase: F32,
   moonlight: F32,
+  shows_moon: Bool,
 }
 
 pub fn Light.of(world: World, width: Int, height: Int) -> Light {
@@ -39,6 +41,8 @@ pub fn Light.of(world: World, width: Int, height: Int) -> Light {
     moon_at: stage.place_in_sky(sun_angle - lag),
     moon_phase: to_radians(lag),
     moonlight: smoothstep(-0.03, 0.15, moon_height) * smoothstep(0.2, 0.9, fullness) * (1 - day),
+    // While the months race by, the moon would only be a flicker.
+    shows_moon: not world.is_skipping or pace.has_ripe_eggs(world.reef),
   }
 }
 

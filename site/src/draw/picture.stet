@@ -50,6 +50,7 @@ pub fn Picture.draw(self, world: World, canvas: HTMLCanvasElement) {
     pass.camera = lighting.view
     draw_backdrop(edit pass, lighting)
     @draw_reef(edit pass, world, lighting)
+    eggs.draw_recruits(edit pass, world.reef, world.date.day, lighting)
     plankton.draw(edit pass, @specks, lighting)
     eggs.draw_scent(edit pass, world.spawn.traces, lighting)
     @clouds.draw(edit pass, lighting)

@@ -51,7 +51,7 @@ fn with_moon(behind: Rgb, at: Vec2, light: Light) -> Rgb {
   sunk = saturate((light.moon_at.y - horizon) / 3) * moon_radius
   offset = (at - light.moon_at - vec2(0, sunk)) / moon_radius
   covered = light.coverage((offset.length() - 1) * moon_radius)
-  if covered == 0 { return behind }
+  if covered == 0 or not light.shows_moon { return behind }
 
   // The moon is a ball, which the sun lights from the right while it waxes.
   bulge = sqrt(max(1 - offset.length_squared(), 0))

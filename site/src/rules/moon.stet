@@ -13,7 +13,7 @@ pub type HourAngle = Int where -noon <= it < noon
 // `age` is the minutes since the moon was new.
 pub data Moon { age: Int } where 0 <= age < month_minutes
 
-pub fn Moon.next_minute(self) -> Moon { Moon { age: (@age + 1) % month_minutes } }
+pub fn Moon.after(self, minutes: Size) -> Moon { Moon { age: (@age + minutes) % month_minutes } }
 
 // The minutes by which it trails the sun. That's 0 when it's new, and half a day when it's full.
 pub fn Moon.lag(self) -> Minute { @age / days_per_month }
@@ -38,10 +38,9 @@ pub fn Moon.shines(self, minute: Minute) -> Bool {
 
 // How long the sky will stay dark during this evening's watch, for a moon as it is at dusk.
 pub fn Moon.dark_minutes(self) -> Int {
-  var moon = self, dark = 0
-  for minute in dusk..dusk + calendar.watch_minutes {
-    if not moon.shines(minute) { dark += 1 }
-    moon = moon.next_minute()
+  var dark = 0
+  for minutes in 0..calendar.watch_minutes {
+    if not @after(minutes).shines(dusk + minutes) { dark += 1 }
   }
 
   dark

@@ -9,9 +9,11 @@ pub table Species | title: Str       | darkness: Int | patience: Int {
   fan             | "Sea fan"        | 102           | 56
 }
 
+pub const least_darkness = 40
+
 // Warmth is in hundredths of a degree-day.
 pub type Warmth = Int where 3000 <= it <= 9000
-pub type Darkness = Int where 40 <= it <= 170
+pub type Darkness = Int where least_darkness <= it <= 170
 pub type Patience = Int where 5 <= it <= 240
 
 // A colony ripens once it has felt `warmth`, and is ready after `darkness` minutes of dark. It then
@@ -42,7 +44,7 @@ fn inherit(mother: Int, father: Int, most_change: Int, edit rng: Rng) -> Int {
 fn Genes.nearest(warmth: Int, darkness: Int, patience: Int) -> Genes {
   Genes {
     warmth: warmth.clamp(3000, 9000),
-    darkness: darkness.clamp(40, 170),
+    darkness: darkness.clamp(least_darkness, 170),
     patience: patience.clamp(5, 240),
   }
 }

@@ -1,22 +1,21 @@
 // The whole simulation. It doesn't use the GPU, so it outlasts one that the browser takes away.
 import random { Rng }
-import shading { Vec2 }
+import shading { Vec2, exp, mix }
 import ../rules/calendar { Date, minutes_per_day }
 import ../rules/lamp { Lamp }
 import ../rules/moon { Moon }
 import ../rules/reef { Reef }
 import ./current { Current }
 import ./life
+import ./pace
+import ./record { Record }
 import ./spawn { Spawn }
 
-// The world opens just before sunset, three nights after August's full moon.
+// The world opens three evenings after August's full moon.
 const opening_day = 228
-const opening_minute = calendar.sunset - 45
 
-const minutes_per_second: F32 = 8
-
-// `seconds` is how long the water has been moving, and `spare_minutes` is the part of a minute that
-// the clock has yet to count.
+// `seconds` is how long the water has been moving. `speed` is the clock's, in minutes a second, and
+// `spare` is the part of a minute that it has yet to count, or of a day while it's skipping days.
 pub type World {
   pub readonly reef: Reef,
   pub readonly date: Date = Date { year: 1, day: 0, minute: calendar.sunset },
@@ -24,8 +23,12 @@ pub type World {
   pub readonly lamp: Lamp = Lamp {},
   pub readonly current: Current = Current(),
   pub readonly spawn: Spawn = Spawn(),
+  pub readonly past_years: List<Record> = [],
   pub readonly seconds: F64 = 0.0,
-  spare_minutes: F32 = 0,
+  pub readonly is_skipping: Bool = false,
+  is_tonight_wanted: Bool = false,
+  speed: F32 = 0,
+  spare: F32 = 0,
   rng: Rng,
 }
 
@@ -34,36 +37,76 @@ pub fn World.new(seed: Int) -> World {
   var rng = random.new(seed)
   founded = life.found_reef(edit rng)
   var world = World { reef: founded, rng }
-  world.pass_minutes(opening_day * minutes_per_day + opening_minute - calendar.sunset)
+  while (world.date.day, world.date.minute) != (opening_day, pace.evening) { world.pass_minute() }
   world
 }
 
 // The time of day in minutes, with its fraction, so that the sky turns smoothly.
-pub fn World.time_of_day(self) -> F32 { F32(@date.minute) + @spare_minutes }
+pub fn World.time_of_day(self) -> F32 {
+  F32(@date.minute) + (if @is_skipping { 0 } else { @spare })
+}
 
 // An F32 would make the waves judder after some hours, so their clock goes round.
 pub fn World.wave_time(self) -> F32 { F32(@seconds % 7200.0) }
 
+pub fn World.this_year(self) -> Record { Record.of(@date.year, @reef) }
+
+// ## What the viewer does
+
 pub fn World.stir(edit self, at: Vec2, stroke: Vec2) { @current.stir(at, stroke) }
+
+// ## Time
 
 pub fn World.step(edit self, seconds: F32) {
   @seconds += seconds
   @current.step(seconds)
   @spawn.step(edit @reef, @current, @wave_time(), seconds, edit @rng)
-  @spare_minutes += seconds * minutes_per_second
-  minutes = @spare_minutes.floor()
-  @spare_minutes -= minutes
-  @pass_minutes(minutes.to_int_clamped())
+  if @is_skipping { @skip_days(seconds) } else { @run_clock(seconds) }
 }
 
-fn World.pass_minutes(edit self, count: Int) {
-  for _ in 0..count {
-    @date = @date.next_minute()
-    @moon = @moon.next_minute()
-    if @date.minute == calendar.noon { @reef.pass_day(@date.day) }
-    if calendar.is_night(@date.minute) {
-      @reef.pass_minute(@date.minute, @moon, @lamp)
-      @spawn.pass_minute(edit @reef, @date.day, edit @rng)
-    }
+fn World.run_clock(edit self, seconds: F32) {
+  is_dark_for_any = not @moon.shines(@date.minute) and pace.is_any_waiting(@reef, @lamp)
+  goal =
+    pace.minutes_per_second(@reef, @date.minute, is_dark_for_any, @has_spawn(), @is_tonight_wanted)
+  @speed = mix(goal, @speed, exp(seconds * (if goal < @speed { -8 } else { -1.5 })))
+  @spare += seconds * @speed
+  while @spare >= 1 {
+    @spare -= 1
+    @pass_minute()
+    if @date.minute == pace.afternoon and @can_skip_today() { (@is_skipping, @spare) = (true, 0) }
   }
+}
+
+fn World.skip_days(edit self, seconds: F32) {
+  @spare += seconds * pace.days_per_second(@reef)
+  while @spare >= 1 and @can_skip_today() {
+    @spare -= 1
+    for _ in 0..minutes_per_day { @pass_minute() }
+  }
+
+  if not @can_skip_today() { (@is_skipping, @spare, @speed) = (false, 0, 0) }
+}
+
+fn World.has_spawn(self) -> Bool { not @spawn.drifters.is_empty() }
+
+fn World.can_skip_today(self) -> Bool {
+  not (@is_tonight_wanted or @has_spawn() or pace.is_promising(@reef, @moon, @lamp))
+}
+
+fn World.pass_minute(edit self) {
+  if @date.next_minute().year != @date.year { @end_year() }
+  @date = @date.next_minute()
+  @moon = @moon.after(1)
+  if @date.minute == calendar.noon { @reef.pass_day(@date.day) }
+  if @date.minute == pace.end_of_watch { @is_tonight_wanted = false }
+  if calendar.is_night(@date.minute) {
+    @reef.pass_minute(@date.minute, @moon, @lamp)
+    @spawn.pass_minute(edit @reef, @date.day, edit @rng)
+  }
+}
+
+fn World.end_year(edit self) {
+  @past_years.push(@this_year())
+  @reef.begin_year(@reef.colonies.filter(life.is_in_last_year).map(coral => coral.id))
+  @spawn = Spawn()
 }

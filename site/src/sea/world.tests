@@ -1,23 +1,34 @@
+import ../rules/species
+
 fn run_for(edit world: World, seconds: Int) {
   for _ in 0..seconds * 10 { world.step(0.1) }
 }
 
-fn fertilized(world: World) -> Int { world.reef.brood.eggs.count(egg => egg.father is not none) }
+// Stops once the days begin to be skipped, when the first spawning is over.
+fn finish_night(edit world: World) {
+  while not world.is_skipping { world.step(0.1) }
+}
+
+fn finish_year(edit world: World) {
+  year = world.date.year
+  while world.date.year == year { world.step(0.1) }
+}
+
 fn recruits(world: World) -> Int { world.reef.colonies.count(coral => coral.age == 0) }
 
 test "left alone, the reef spawns together and leaves new colonies" {
   var world = World(1)
-  run_for(edit world, 100)
+  finish_night(edit world)
   eggs = world.reef.brood.eggs
   expect world.reef.colonies.count(coral => coral.stage == :spent) == 60
-  expect fertilized(world) > eggs.size / 3
+  expect world.this_year().fertilized > eggs.size / 3
   expect recruits(world) >= 8
   expect world.spawn.drifters.is_empty() and eggs.all(egg => egg.fate != :adrift)
 }
 
 test "scent brings most colonies to spawn before their patience runs out" {
   var world = World(1)
-  run_for(edit world, 50)
+  finish_night(edit world)
   hurried =
     world.reef.colonies.count(coral => coral.released > 0 and coral.waited < coral.genes.patience)
 
@@ -27,10 +38,37 @@ test "scent brings most colonies to spawn before their patience runs out" {
 
 test "a gale sweeps the spawn off the reef" {
   var world = World(1)
-  for _ in 0..100 {
+  while not world.is_skipping {
     world.stir(shading.vec2(-900, 300), shading.vec2(-2000, 0))
     run_for(edit world, 1)
   }
 
-  expect world.reef.brood.eggs.size > 3000 and recruits(world) <= 2
+  // Only eggs from the harbor end are still near the reef when they hatch, and that's at its far
+  // end.
+  expect world.reef.brood.eggs.size > 3000 and recruits(world) < 5
+  expect world.reef.colonies.all(coral => coral.age > 0 or coral.spot.x < 700)
+}
+
+test "the new colonies are on next year's reef, and the oldest are gone" {
+  var world = World(1)
+  dying = world.reef.colonies.count(life.is_in_last_year)
+  finish_year(edit world)
+  first = world.past_years[0]
+  expect dying > 0 and (first.year, first.colonies, first.spawned) == (1, 60, 60)
+  expect world.reef.colonies.count(coral => coral.age == 1) == first.settled
+  expect world.reef.colonies.size == 60 - dying + first.settled
+}
+
+test "left alone, all four species last for twenty years, and none spawns on a day that's skipped" {
+  set_time_limit(300s)
+  var world = World(each(1..=3))
+  while world.date.year <= 20 {
+    (was_skipping, eggs) = (world.is_skipping, world.reef.brood.eggs.size)
+    world.step(0.1)
+    expect not was_skipping or world.reef.brood.eggs.size <= eggs
+  }
+
+  for kind in species.Species.all {
+    expect world.reef.colonies.count(coral => coral.species == kind) >= 6
+  }
 }

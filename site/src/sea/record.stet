@@ -1,0 +1,17 @@
+// What came of one year's spawning.
+import ../rules/reef { Reef }
+
+pub data Record { year: Int, colonies: Int, spawned: Int, eggs: Int, fertilized: Int, settled: Int }
+
+// `colonies` leaves out this year's recruits, which are counted in `settled`.
+pub fn Record.of(year: Int, corals: Reef) -> Record {
+  eggs = corals.brood.eggs
+  Record {
+    year,
+    colonies: corals.colonies.count(coral => coral.age > 0),
+    spawned: corals.colonies.count(coral => coral.released > 0),
+    eggs: eggs.size,
+    fertilized: eggs.count(egg => egg.father is not none),
+    settled: eggs.count(egg => egg.fate == :settled),
+  }
+}
