@@ -53,8 +53,8 @@ view Page() {
       on.mount={@screen = element}
       on.pointerdown={session.press(event)}
       on.pointermove={session.move(event)}
-      on.pointerup={session.let_go()}
-      on.pointercancel={session.let_go()}
+      on.pointerup={session.let_go(event)}
+      on.pointercancel={session.cancel(event)}
     ></canvas>
     if @has_gpu == false {
       <p class="no-gpu">"This page needs a browser that has WebGPU."</p>

@@ -150,6 +150,33 @@ test "pink clouds rise from the reef, and golden embryos gather under the surfac
   expect is_near(tab, life.heart(recruit, twin.date.day) + shading.vec2(0, 19), is_gold)
 }
 
+test "the lamp lights the water along its beam, wherever it's aimed" {
+  set_time_limit(200s)
+  tab = open_reef()
+  wait(7s)
+  drag(tab, [(1330.0, 150.0)])
+  look_after(tab, 300ms)
+  expect is_lamplit(color(tab, 1255.0, 400.0)) and not is_lamplit(color(tab, 1080.0, 400.0))
+  expect brightness(color(tab, 1330.0, 151.0)) > 700
+
+  drag(tab, [(1330.0, 150.0), (1080.0, 400.0)])
+  look_after(tab, 300ms)
+  expect is_lamplit(color(tab, 1080.0, 400.0)) and not is_lamplit(color(tab, 1255.0, 400.0))
+}
+
+fn is_lamplit(seen: TestColor) -> Bool { seen.r > 80 and seen.r > seen.b }
+
+test "the moon goes where it's dragged, and lights the water" {
+  set_time_limit(200s)
+  tab = open_reef()
+  look_after(tab, 8s)
+  (empty_sky, dark_water) = (color(tab, 354.0, 106.0), color(tab, 400.0, 330.0))
+  drag(tab, [(220.0, 220.0), (346.0, 99.0)])
+  look_after(tab, 300ms)
+  expect brightness(color(tab, 354.0, 106.0)) > 550 and brightness(empty_sky) < 250
+  expect brightness(color(tab, 400.0, 330.0)) > brightness(dark_water) + 40
+}
+
 test "a browser without WebGPU is told so" {
   expect open_tab("/").is_visible("This page needs a browser that has WebGPU.")
 }

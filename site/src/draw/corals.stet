@@ -5,13 +5,13 @@ import shading {
   Quad, Rgb, Rgba, Vec2, abs, cos, direction, floor, gray, noise, rgb, saturate, sin, smoothstep,
   sqrt, vec2,
 }
-import ../rules/calendar { Day }
 import ../rules/colony { Colony }
 import ../rules/reef { Reef }
 import ../rules/species { Species }
 import ../sea/life
 import ../sea/seabed
 import ../sea/stage
+import ../sea/world { World }
 import ./light { Light }
 import ./skeletons { Piece }
 
@@ -24,10 +24,12 @@ pub table flesh_color(kind: Species) -> Rgb {
 
 const bundle_color = rgb(1.7, 0.2, 0.45)
 
-// `blush` is how plainly its eggs show, and `sway` is how far its top leans.
-pub data Look { root: Vec2, size: F32, terrace: F32, color: Rgb, blush: F32, sway: F32 }
+// `blush` is how plainly its eggs show, and `sway` is how far its top leans. The lamp lights all of a
+// colony or none of it, as the rules have it.
+pub data Look { root: Vec2, size: F32, terrace: F32, color: Rgb, blush: F32, sway: F32, is_lit: Bool }
 
-pub fn Look.of(coral: Colony, day: Day, time: F32) -> Look {
+pub fn Look.of(coral: Colony, world: World) -> Look {
+  (day, time) = (world.date.day, world.wave_time())
   root = stage.place_of(coral.spot)
   decay = life.decay(coral, day)
   flesh = flesh_color(coral.species).mix(rgb(0.7, 0.55, 0.4), shading.random(coral.id + 7) * 0.1)
@@ -38,6 +40,7 @@ pub fn Look.of(coral: Colony, day: Day, time: F32) -> Look {
     color: flesh.mix(gray(0.9), saturate(decay * 3)),
     blush: blush(coral),
     sway: sin(time * 0.9 - root.x * 0.008) * (if coral.species == :fan { 0.09 } else { 0 }),
+    is_lit: world.lamp.reaches(coral.spot),
   }
 }
 
@@ -119,7 +122,8 @@ fn color_at(pixel: Fragment, piece: Piece, look: Look, light: Light) -> Rgba? {
   pulse = 0.75 + 0.25 * sin(light.time * 3 + look.root.x)
 
   // Living coral is fluorescent, which keeps its color in the dark.
-  lit = light.shade(flesh, at, look.terrace) + flesh * (0.1 + look.terrace * 0.06)
+  lamplight = if look.is_lit { light.lamp * 0.8 } else { 0 }
+  lit = light.shade_under_lamp(flesh, at, look.terrace, lamplight) + flesh * (0.1 + look.terrace * 0.06)
   lit.mix(bundle_color * pulse, look.blush.powi(2) * saturate(beads(at - look.root)))
     .with_alpha(covered)
 }

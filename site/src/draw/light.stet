@@ -2,13 +2,15 @@
 import math { tau }
 import shading { Camera2d, Quad, Rgb, Vec2, abs, cos, exp, noise, rgb, saturate, smoothstep, vec2 }
 import ../rules/calendar { minutes_per_day, noon }
+import ../rules/lamp
 import ../sea/pace
 import ../sea/stage { waterline }
 import ../sea/world { World }
 
 pub const moon_color = rgb(0.62, 0.74, 1)
+pub const lamp_color = rgb(1.9, 1.15, 0.4)
 
-// `pixel` is the size of one pixel on the stage. `day`, `twilight` and `moonlight` run from 0 to 1.
+// `pixel` is the size of one pixel on the stage. `day`, `twilight`, `moonlight` and `lamp` run from 0 to 1.
 // `moon_phase` is an angle, which is 0 when the moon is new.
 pub data Light {
   time: F32,
@@ -21,6 +23,8 @@ pub data Light {
   moon_phase: F32,
   moonlight: F32,
   shows_moon: Bool,
+  lamp: F32,
+  lamp_aim: F32,
 }
 
 pub fn Light.of(world: World, width: Int, height: Int) -> Light {
@@ -43,6 +47,8 @@ pub fn Light.of(world: World, width: Int, height: Int) -> Light {
     moonlight: smoothstep(-0.03, 0.15, moon_height) * smoothstep(0.2, 0.9, fullness) * (1 - day),
     // While the months race by, the moon would only be a flicker.
     shows_moon: not world.is_skipping or pace.has_ripe_eggs(world.reef),
+    lamp: if world.lamp.is_lit { 1 - day * 0.7 } else { 0 },
+    lamp_aim: F32(world.lamp.aim),
   }
 }
 
@@ -73,10 +79,22 @@ pub fn Light.water(self, at: Vec2) -> Rgb {
   (by_night * (1 + @moonlight * 1.1)).mix(by_day, @day * @day) + dusk
 }
 
+// How much of the lamp's light falls on a place. This is the cone of Lamp.reaches, with a soft edge.
+pub fn Light.beam(self, at: Vec2) -> F32 {
+  offset = at - stage.place_of(lamp.bulb)
+  drop = max(offset.y, 0.001) / F32(lamp.throw)
+  off_axis = abs(offset.x - (@lamp_aim - F32(lamp.bulb.x)) * drop) / (F32(lamp.spread) * drop)
+  @lamp * smoothstep(1.04, 0.9, off_axis)
+}
+
 // How a surface of this color looks on a terrace. The farther ones fade into the water.
 pub fn Light.shade(self, color: Rgb, at: Vec2, terrace: F32) -> Rgb {
+  @shade_under_lamp(color, at, terrace, @beam(at) * 1.6)
+}
+
+pub fn Light.shade_under_lamp(self, color: Rgb, at: Vec2, terrace: F32, lamplight: F32) -> Rgb {
   dappled = @from_above() * rgb(0.85, 1, 1) * (0.85 + @caustics(at) * 0.9)
-  (color * (dappled + rgb(0.13, 0.22, 0.42))).mix(@water(at), 0.42 - terrace * 0.17)
+  (color * (dappled + lamp_color * lamplight + rgb(0.13, 0.22, 0.42))).mix(@water(at), 0.42 - terrace * 0.17)
 }
 
 // The net of bright lines that waves focus light into, from 0 to 1.

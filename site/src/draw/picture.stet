@@ -9,7 +9,9 @@ import ../sea/world { World }
 import ./clouds { Clouds }
 import ./corals { Corals, Look }
 import ./eggs
+import ./harbor
 import ./light { Light }
+import ./moon_track
 import ./plankton
 import ./rocks { Terrace }
 import ./sky
@@ -49,7 +51,10 @@ pub fn Picture.draw(self, world: World, canvas: HTMLCanvasElement) {
   scene = frame.render_to_texture(frame.width, frame.height, transparent, (edit pass) => {
     pass.camera = lighting.view
     draw_backdrop(edit pass, lighting)
+    moon_track.draw(edit pass, lighting)
+    harbor.draw(edit pass, lighting)
     @draw_reef(edit pass, world, lighting)
+    harbor.draw_beam(edit pass, lighting)
     eggs.draw_recruits(edit pass, world.reef, world.date.day, lighting)
     plankton.draw(edit pass, @specks, lighting)
     eggs.draw_scent(edit pass, world.spawn.traces, lighting)
@@ -88,7 +93,7 @@ fn draw_backdrop(edit pass: RenderPass, lighting: Light) {
 
 fn Picture.draw_reef(self, edit pass: RenderPass, world: World, lighting: Light) {
   looks =
-    gpu.Buffer.of(world.reef.colonies.map(coral => Look.of(coral, world.date.day, lighting.time)))
+    gpu.Buffer.of(world.reef.colonies.map(coral => Look.of(coral, world)))
   for number, terrace in @terraces {
     terrace.draw(edit pass, lighting)
     @corals.draw(edit pass, number, looks, lighting)

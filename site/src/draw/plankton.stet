@@ -44,7 +44,7 @@ pub fn draw(edit pass: RenderPass, specks: gpu.Buffer<Speck>, light: Light) {
     (pixel, speck) => {
       twinkle = saturate(sin(light.time * 0.8 + speck.home.x * 3)).powi(8)
       color =
-        light.from_above() * 0.1 + rgb(0.1, 0.75, 1.1) * (0.02 + twinkle * 0.14 + speck.glow * 1.8)
+        light.from_above() * 0.05 + rgb(0.1, 0.75, 1.1) * (0.02 + twinkle * 0.14 + speck.glow * 1.8)
       alive = smoothstep(0, 0.1, speck.age) * smoothstep(1, 0.9, speck.age)
       underwater = smoothstep(waterline, waterline + 8, speck.at.y)
       color.with_alpha(smoothstep(0.55, 0.1, (pixel.uv - 0.5).length()) * alive * underwater)

@@ -13,7 +13,7 @@ pub const end_of_watch = dusk + watch_minutes
 
 const spawning: F32 = 6
 const drifting: F32 = 13
-const watching: F32 = 16
+pub const watching: F32 = 16
 const hurrying: F32 = 260
 
 // `is_wanted` says that the viewer has moved the moon or the lamp, and will want to see what

@@ -4,6 +4,7 @@ import math { pi }
 import shading { Camera2d, Vec2, cos, sin, vec2 }
 import ../rules/calendar { noon }
 import ../rules/lamp { Spot }
+import ../rules/moon { HourAngle }
 
 pub const width: F32 = 1600
 pub const height: F32 = 900
@@ -29,6 +30,18 @@ pub fn place_in_sky(hour_angle: F32) -> Vec2 {
   angle = hour_angle / F32(noon) * F32(pi)
   lift = cos(angle) * (if cos(angle) > 0 { sky_radius.y } else { hidden_depth })
   sky_center + vec2(sin(angle) * sky_radius.x, -lift)
+}
+
+// The place on that oval that's in the direction of a point.
+pub fn hour_angle_toward(at: Vec2) -> HourAngle {
+  offset = at - sky_center
+  lift = if offset.y < 0 { -offset.y / sky_radius.y } else { max(-offset.y / hidden_depth, -1) }
+  angle = (offset.x / sky_radius.x).atan2(lift)
+  (angle / F32(pi) * F32(noon)).round().to_int_clamped(-noon, noon - 1)
+}
+
+test "pointing at a place in the sky gives its hour angle" {
+  for angle in -700..=700 by 50 { expect hour_angle_toward(place_in_sky(F32(angle))) == angle }
 }
 
 test "every window shows the whole stage" {

@@ -3,7 +3,7 @@ import random { Rng }
 import shading { Vec2, exp, mix }
 import ../rules/calendar { Date, minutes_per_day }
 import ../rules/lamp { Lamp }
-import ../rules/moon { Moon }
+import ../rules/moon { HourAngle, Moon }
 import ../rules/reef { Reef }
 import ./current { Current }
 import ./life
@@ -54,6 +54,24 @@ pub fn World.this_year(self) -> Record { Record.of(@date.year, @reef) }
 // ## What the viewer does
 
 pub fn World.stir(edit self, at: Vec2, stroke: Vec2) { @current.stir(at, stroke) }
+
+pub fn World.move_moon(edit self, hour_angle: HourAngle) {
+  @moon = Moon.placed(hour_angle, @date.minute)
+  @attend()
+}
+
+pub fn World.set_lamp(edit self, setting: Lamp) {
+  @lamp = setting
+  @attend()
+}
+
+pub fn World.switch_lamp(edit self) { @set_lamp(Lamp { ..@lamp, is_lit: not @lamp.is_lit }) }
+
+// The clock slows down for the viewer, and won't skip the coming night.
+fn World.attend(edit self) {
+  @is_tonight_wanted = true
+  @speed = min(@speed, pace.watching)
+}
 
 // ## Time
 

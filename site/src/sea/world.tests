@@ -49,6 +49,48 @@ test "a gale sweeps the spawn off the reef" {
   expect world.reef.colonies.all(coral => coral.age > 0 or coral.spot.x < 700)
 }
 
+test "colonies under the lamp miss their night, and all the others spawn" {
+  var world = World(1)
+  world.switch_lamp()
+  finish_night(edit world)
+  adults = world.reef.colonies.filter(coral => coral.age > 0)
+  expect adults.count(coral => world.lamp.reaches(coral.spot)) > 10
+  for coral in adults {
+    expect (coral.released == 0) == world.lamp.reaches(coral.spot)
+  }
+}
+
+test "a moon that's kept up all evening puts the spawning off" {
+  var world = World(1)
+  while world.date.minute < pace.end_of_watch {
+    world.move_moon(-300)
+    world.step(0.1)
+  }
+
+  expect world.reef.brood.eggs.is_empty()
+  finish_year(edit world)
+  expect world.past_years[0].spawned == 60
+}
+
+// The lamp lets each of the colonies on its edge go on a different night, as it swings away.
+test "colonies that spawn apart have far fewer of their eggs fertilized" {
+  var together = World(1), apart = World(1)
+  finish_year(edit together)
+  apart.set_lamp(Lamp { is_lit: true, aim: 700 })
+  finish_night(edit apart)
+  before = apart.this_year()
+  for aim in 760..=1500 by 60 {
+    apart.set_lamp(Lamp { is_lit: true, aim })
+    apart.step(0.1)
+    finish_night(edit apart)
+  }
+
+  (late_eggs, late_fertilized) =
+    (apart.this_year().eggs - before.eggs, apart.this_year().fertilized - before.fertilized)
+  expect late_eggs > 500 and late_fertilized * 3 < late_eggs
+  expect together.past_years[0].fertilized * 3 > together.past_years[0].eggs * 2
+}
+
 test "the new colonies are on next year's reef, and the oldest are gone" {
   var world = World(1)
   dying = world.reef.colonies.count(life.is_in_last_year)
