@@ -3,7 +3,8 @@ import browser
 import gpu
 import graphics
 import ./draw/picture { Picture }
-import ./session
+import ./page/panels
+import ./page/session
 
 const step_seconds = 1.0 / 60.0
 
@@ -46,7 +47,7 @@ task play {
 }
 
 view Page() {
-  <main>
+  <main class="dark">
     <canvas
       role="img"
       aria-label="A coral reef under the evening sky"
@@ -58,6 +59,9 @@ view Page() {
     ></canvas>
     if @has_gpu == false {
       <p class="no-gpu">"This page needs a browser that has WebGPU."</p>
+    } else {
+      <panels.Heading/>
+      <footer><panels.Cues/><panels.Tally/></footer>
     }
   </main>
 }

@@ -1,5 +1,5 @@
 import shading
-import test_tabs { BrowserTab, TestColor, css, open_blank_tab, open_tab, wait }
+import test_tabs { BrowserTab, TestColor, becomes_true, css, open_blank_tab, open_tab, wait }
 
 import ./rules/species { Species }
 import ./sea/life
@@ -175,6 +175,22 @@ test "the moon goes where it's dragged, and lights the water" {
   look_after(tab, 300ms)
   expect brightness(color(tab, 354.0, 106.0)) > 550 and brightness(empty_sky) < 250
   expect brightness(color(tab, 400.0, 330.0)) > brightness(dark_water) + 40
+}
+
+test "the page tells the date, the cues and the count of eggs" {
+  set_time_limit(200s)
+  tab = open_reef()
+  expect tab.texts(css(".date")) == ["Year 1, August 19, 17:15"]
+  expect tab.texts(css(".cues b")) == ["Warmth", "Darkness", "Scent"]
+  expect tab.texts(css(".cues span"))[..2] == ["29.0 °C", "3 nights past full"]
+  expect tab.texts(css(".cues small")) == ["60 of 60 ripened", "0 ready", "0 spawned"]
+  expect tab.texts(css(".tally dd")) == ["0", "0", "0"]
+
+  expect becomes_true(90s, () => tab.texts(css(".date")) == ["Year 1, October"])
+  year = twin_after(90).past_years[0]
+  expect tab.texts(css(".cues small")) == ["60 of 60 ripened", "60 ready", "60 spawned"]
+  expect tab.texts(css(".tally dd")) == ["3,929", year.fertilized.with_commas(), "{year.settled}"]
+  expect tab.texts(css(".story")) == ["This year’s 3,929 eggs left {year.settled} new colonies."]
 }
 
 test "a browser without WebGPU is told so" {

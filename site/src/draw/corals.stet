@@ -24,9 +24,17 @@ pub table flesh_color(kind: Species) -> Rgb {
 
 const bundle_color = rgb(1.7, 0.2, 0.45)
 
-// `blush` is how plainly its eggs show, and `sway` is how far its top leans. The lamp lights all of a
-// colony or none of it, as the rules have it.
-pub data Look { root: Vec2, size: F32, terrace: F32, color: Rgb, blush: F32, sway: F32, is_lit: Bool }
+// `blush` is how plainly its eggs show, and `sway` is how far its top leans. The lamp lights all of
+// a colony or none of it, as the rules have it.
+pub data Look {
+  root: Vec2,
+  size: F32,
+  terrace: F32,
+  color: Rgb,
+  blush: F32,
+  sway: F32,
+  is_lit: Bool,
+}
 
 pub fn Look.of(coral: Colony, world: World) -> Look {
   (day, time) = (world.date.day, world.wave_time())
@@ -123,7 +131,8 @@ fn color_at(pixel: Fragment, piece: Piece, look: Look, light: Light) -> Rgba? {
 
   // Living coral is fluorescent, which keeps its color in the dark.
   lamplight = if look.is_lit { light.lamp * 0.8 } else { 0 }
-  lit = light.shade_under_lamp(flesh, at, look.terrace, lamplight) + flesh * (0.1 + look.terrace * 0.06)
+  lit = light.shade_under_lamp(flesh, at, look.terrace, lamplight)
+    + flesh * (0.1 + look.terrace * 0.06)
   lit.mix(bundle_color * pulse, look.blush.powi(2) * saturate(beads(at - look.root)))
     .with_alpha(covered)
 }

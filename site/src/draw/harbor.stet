@@ -13,8 +13,18 @@ const deck_y: F32 = 226
 pub fn draw(edit pass: RenderPass, light: Light) {
   (left, right) = (bulb.x - 70, light.view.top_left.x + light.view.size.x + 10)
   area = Quad.rectangle(vec2((left + right) / 2, 250), vec2(right - left, 380), 0)
-  pass.draw_quads(gpu.Buffer.of([area]), :alpha, quad => quad, (pixel, _) => headland(pixel.position_2d(), light))
-  pass.draw_quads(gpu.Buffer.of([area]), :alpha, quad => quad, (pixel, _) => pier(pixel.position_2d(), light))
+  pass.draw_quads(
+    gpu.Buffer.of([area]),
+    :alpha,
+    quad => quad,
+    (pixel, _) => headland(pixel.position_2d(), light),
+  )
+  pass.draw_quads(
+    gpu.Buffer.of([area]),
+    :alpha,
+    quad => quad,
+    (pixel, _) => pier(pixel.position_2d(), light),
+  )
 }
 
 // The distance to a box, which is negative inside it.
@@ -30,8 +40,9 @@ fn headland(at: Vec2, light: Light) -> Rgba {
   plot = floor(at.x / 27)
   storeys = 6 + random(plot.to_int_clamped(0, 1000)) * 9
   on_house = vec2(at.x - plot * 27 - 13.5, horizon + 4 - at.y)
-  house = light.coverage(max(abs(on_house.x) - 10, on_house.y - storeys - 8 + abs(on_house.x) * 0.7))
-    * shading.step(53, plot)
+  house = light.coverage(
+    max(abs(on_house.x) - 10, on_house.y - storeys - 8 + abs(on_house.x) * 0.7)
+  ) * shading.step(53, plot)
   window = light.coverage(to_box(on_house, vec2(storeys - 10, storeys * 0.6), vec2(1.5, 2)))
 
   haze = sky.glow(vec2(at.x, horizon - 30), light)
@@ -65,13 +76,18 @@ fn pier(at: Vec2, light: Light) -> Rgba {
 pub fn draw_beam(edit pass: RenderPass, light: Light) {
   if light.lamp == 0 { return }
   area = Quad.rectangle(vec2(1100, 450), vec2(1640, 900), 0)
-  pass.draw_quads(gpu.Buffer.of([area]), :add, quad => quad, (pixel, _) => {
-    at = pixel.position_2d()
-    (offset, distance) = (at - bulb, (at - bulb).length())
-    shafts = 0.6 + noise(vec2(offset.x / max(offset.y, 1) * 22, light.time * 0.5)) * 0.8
-    murk = if at.y < waterline { rgb(0.5, 0.5, 0.5) } else { rgb(0.72, 1, 0.85) * shafts }
-    scattered = murk * (light.beam(at) * exp(distance / -210) * 0.55)
-    halo = exp(distance / -22) * smoothstep(-30, 0, offset.y)
-    (lamp_color * (scattered + halo)).opaque()
-  })
+  pass.draw_quads(
+    gpu.Buffer.of([area]),
+    :add,
+    quad => quad,
+    (pixel, _) => {
+      at = pixel.position_2d()
+      (offset, distance) = (at - bulb, (at - bulb).length())
+      shafts = 0.6 + noise(vec2(offset.x / max(offset.y, 1) * 22, light.time * 0.5)) * 0.8
+      murk = if at.y < waterline { rgb(0.5, 0.5, 0.5) } else { rgb(0.72, 1, 0.85) * shafts }
+      scattered = murk * (light.beam(at) * exp(distance / -210) * 0.55)
+      halo = exp(distance / -22) * smoothstep(-30, 0, offset.y)
+      (lamp_color * (scattered + halo)).opaque()
+    },
+  )
 }

@@ -10,8 +10,8 @@ import ../sea/world { World }
 pub const moon_color = rgb(0.62, 0.74, 1)
 pub const lamp_color = rgb(1.9, 1.15, 0.4)
 
-// `pixel` is the size of one pixel on the stage. `day`, `twilight`, `moonlight` and `lamp` run from 0 to 1.
-// `moon_phase` is an angle, which is 0 when the moon is new.
+// `pixel` is the size of one pixel on the stage. `day`, `twilight`, `moonlight` and `lamp` run from
+// 0 to 1. `moon_phase` is an angle, which is 0 when the moon is new.
 pub data Light {
   time: F32,
   view: Camera2d,
@@ -79,7 +79,8 @@ pub fn Light.water(self, at: Vec2) -> Rgb {
   (by_night * (1 + @moonlight * 1.1)).mix(by_day, @day * @day) + dusk
 }
 
-// How much of the lamp's light falls on a place. This is the cone of Lamp.reaches, with a soft edge.
+// How much of the lamp's light falls on a place. This is the cone of Lamp.reaches, with a soft
+// edge.
 pub fn Light.beam(self, at: Vec2) -> F32 {
   offset = at - stage.place_of(lamp.bulb)
   drop = max(offset.y, 0.001) / F32(lamp.throw)
@@ -94,7 +95,10 @@ pub fn Light.shade(self, color: Rgb, at: Vec2, terrace: F32) -> Rgb {
 
 pub fn Light.shade_under_lamp(self, color: Rgb, at: Vec2, terrace: F32, lamplight: F32) -> Rgb {
   dappled = @from_above() * rgb(0.85, 1, 1) * (0.85 + @caustics(at) * 0.9)
-  (color * (dappled + lamp_color * lamplight + rgb(0.13, 0.22, 0.42))).mix(@water(at), 0.42 - terrace * 0.17)
+  (color * (dappled + lamp_color * lamplight + rgb(0.13, 0.22, 0.42))).mix(
+    @water(at),
+    0.42 - terrace * 0.17,
+  )
 }
 
 // The net of bright lines that waves focus light into, from 0 to 1.

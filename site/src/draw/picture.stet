@@ -92,8 +92,7 @@ fn draw_backdrop(edit pass: RenderPass, lighting: Light) {
 }
 
 fn Picture.draw_reef(self, edit pass: RenderPass, world: World, lighting: Light) {
-  looks =
-    gpu.Buffer.of(world.reef.colonies.map(coral => Look.of(coral, world)))
+  looks = gpu.Buffer.of(world.reef.colonies.map(coral => Look.of(coral, world)))
   for number, terrace in @terraces {
     terrace.draw(edit pass, lighting)
     @corals.draw(edit pass, number, looks, lighting)

@@ -1,8 +1,8 @@
 // What the page knows, and what the viewer can do to it.
 import shading { Vec2, vec2 }
-import ./sea/hand { Grip }
-import ./sea/stage
-import ./sea/world { World }
+import ../sea/hand { Grip }
+import ../sea/stage
+import ../sea/world { World }
 
 pub var sea = World(1)
 

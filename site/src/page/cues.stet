@@ -1,0 +1,56 @@
+// How far the reef has got with each of its three cues.
+import ../rules/colony { Colony, adult_age }
+import ../rules/lamp { Spot }
+import ../rules/reef
+import ../sea/world { World }
+import ./words
+
+// `progress` is in percent. `reading` is what the corals feel, and `outcome` is how many have
+// acted.
+pub data Cue { key name: Text, reading: Text, outcome: Text, progress: Int }
+
+const middle_of_reef = Spot { x: 800, y: 700 }
+
+pub fn of(sea: World) -> List<Cue> {
+  adults = sea.reef.colonies.filter(coral => coral.age >= adult_age)
+  degrees = F64(reef.temperature_at(middle_of_reef, sea.date.day)) / 100.0
+  ripened = adults.count(coral => coral.stage != :growing)
+  readied = adults.count(coral => coral.stage is :ready | :spawning | :spent)
+  spawned = adults.count(coral => coral.released > 0)
+  [
+    Cue {
+      name: "Warmth",
+      reading: "{degrees.to_fixed(1)} °C",
+      outcome: "{ripened} of {adults.size} ripened",
+      progress: mean(adults, coral => percent(coral.warmth, coral.genes.warmth)),
+    },
+    Cue {
+      name: "Darkness",
+      reading: if sea.is_skipping { "" } else { words.phase(sea.moon) },
+      outcome: "{readied} ready",
+      progress: mean(adults, darkness_percent),
+    },
+    Cue {
+      name: "Scent",
+      reading: if sea.spawn.traces.is_empty() { "" } else { "In the water" },
+      outcome: "{spawned} spawned",
+      progress: percent(spawned, adults.size),
+    },
+  ]
+}
+
+// Darkness doesn't count toward anything until a colony has had its bright evening.
+fn darkness_percent(coral: Colony) -> Int {
+  if coral.stage is :ripe | :missed { 0 } else { percent(coral.darkness, coral.genes.darkness) }
+}
+
+fn percent(part: Int, whole: Int) -> Int { min(100 * part / max(whole, 1), 100) }
+
+fn mean(corals: [Colony], measure: fn(Colony) -> Int) -> Int {
+  corals.sum(measure) / max(corals.size, 1)
+}
+
+test "the reef opens ripe, with its darkness still to come" {
+  expect of(World(1)).map(cue => (cue.outcome, cue.progress))[..1] == [("60 of 60 ripened", 100)]
+  expect of(World(1)).map(cue => cue.outcome)[1..] == ["0 ready", "0 spawned"]
+}

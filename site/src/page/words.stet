@@ -1,0 +1,112 @@
+// What the page says about the world.
+import ../rules/calendar { Date, days_per_month, minutes_per_day }
+import ../rules/colony { Stage }
+import ../rules/moon { Moon }
+import ../sea/world { World }
+
+const months: List<Text> =
+  "January February March April May June July August September October November December".words()
+    .list()
+    .map(word => Text(word))
+
+// The hour stands still while days are skipped, so it's left out.
+pub fn date(today: Date, is_skipping: Bool) -> Text {
+  month = "Year {today.year}, {months[today.day / days_per_month]}"
+  if is_skipping { return month }
+  "{month} {today.day % days_per_month + 1}, {today.minute / 60}:{(today.minute % 60).zero_pad(2)}"
+}
+
+pub fn phase(tonight: Moon) -> Text {
+  past_full = (tonight.age + minutes_per_day / 2) / minutes_per_day - days_per_month / 2
+  match past_full {
+    0 => "Full moon"
+    1..=7 => "{past_full.with_noun("night", "nights")} past full"
+    8..=13 => "Waning moon"
+    -13..=-1 => "Waxing moon"
+    else => "New moon"
+  }
+}
+
+fn count_at(sea: World, stage: Stage) -> Int {
+  sea.reef.colonies.count(coral => coral.stage == stage)
+}
+
+// One sentence on what's most worth noticing now.
+pub fn story(sea: World) -> Text {
+  if sea.reef.colonies.is_empty() { return "The last colony has died. You can found a new reef." }
+  spawning_story(sea) else waiting_story(sea) else resting_story(sea)
+}
+
+fn spawning_story(sea: World) -> Text? {
+  drifters = sea.spawn.drifters
+  if count_at(sea, :spawning) > 0 and count_at(sea, :ready) > 0 {
+    return "Rings of scent spread, and neighbors of the same kind answer."
+  }
+
+  if drifters.count(drifter => drifter.goal is not none) * 4 > drifters.size {
+    return "Larvae swim down in search of bare rock. Only a few will live."
+  }
+
+  if not drifters.is_empty() {
+    return "An egg turns gold if it meets another colony’s cloud in time."
+  }
+
+  if count_at(sea, :ready) > 0 {
+    return "It has been dark for long enough. Which will go first?"
+  }
+
+  none
+}
+
+fn waiting_story(sea: World) -> Text? {
+  primed = sea.reef.colonies.filter(coral => coral.stage == :primed)
+  if primed.is_empty() {
+    if count_at(sea, :ripe) == 0 { return none }
+    return "Warm water has ripened the eggs. Now the corals wait for a bright evening."
+  }
+
+  if primed.all(coral => sea.lamp.reaches(coral.spot)) {
+    return "The lamp hides the night from {primed.size.with_noun("colony", "colonies")}."
+  }
+
+  if not calendar.is_watch(sea.date.minute) {
+    return "The corals are waiting for a long darkness after sunset."
+  }
+
+  if sea.moon.shines(sea.date.minute) {
+    return "The moon is up, and the corals hold on to their eggs."
+  }
+
+  "No moon shines. The corals are counting the minutes of darkness."
+}
+
+fn resting_story(sea: World) -> Text {
+  year = sea.this_year()
+  if year.eggs == 0 {
+    return "The corals feed, and put what they can spare into eggs."
+  }
+
+  "This year’s {year.eggs.with_noun("egg", "eggs")} left {year.settled.with_noun("new colony", "new colonies")}."
+}
+
+expect date(Date { year: 3, day: 228, minute: 1085 }, false) == "Year 3, August 19, 18:05"
+expect date(Date { year: 3, day: 359, minute: 900 }, true) == "Year 3, December"
+
+expect [0, 7, 15, 16, 18, 25].map(day => phase(Moon { age: day * minutes_per_day })) == [
+  "New moon", "Waxing moon", "Full moon", "1 night past full", "3 nights past full", "Waning moon",
+]
+
+test "the story follows a year from the first evening to the next ripening" {
+  var sea = World(1), told = List<Text>()
+  while sea.date.year == 1 or count_at(sea, :primed) == 0 {
+    sea.step(0.1)
+    opening = story(sea).words().list()[..3].join(" ")
+    if not told.has(opening) { told.push(opening) }
+  }
+
+  expect told[..6] == [
+    "The corals are", "No moon shines.", "It has been", "Rings of scent", "An egg turns",
+    "Larvae swim down",
+  ]
+  expect told[6].starts_with("This year’s") and told[7..] == ["The corals feed,", "Warm water has"]
+}
