@@ -18,6 +18,7 @@ main > header > * { margin: 0; }
 h1 { font-size: 1.2rem; font-weight: 500; white-space: nowrap; }
 .date { grid-area: 2 / 1; font-variant-numeric: tabular-nums; opacity: 0.85; }
 .story { grid-area: 1 / 2; font: italic 1.1rem var(--font-heading); color: #ffe3ee; text-align: center; }
+.hint { grid-area: 2 / 2; text-align: center; font-size: 0.9rem; opacity: 0.8; }
 
 main > footer {
   position: fixed; inset: auto 0 0; padding: 1rem 1.1rem 0.5rem;
@@ -39,9 +40,13 @@ main > footer {
 .tally .eggs dd { color: #ff8fb5; }
 .tally .gold dd { color: #ffd56b; }
 
+.buttons { display: flex; gap: 0.2rem; pointer-events: auto; }
+.buttons [aria-pressed="true"] { color: #ffd56b; }
+dialog { pointer-events: auto; }
+
 @media (max-width: 900px) {
   main > header { display: block; }
-  .story { margin-top: 0.3rem; text-align: left; }
+  .story, .hint { margin-top: 0.3rem; text-align: left; }
 }
 
 @media (max-width: 560px) {

@@ -3,6 +3,7 @@ import browser
 import gpu
 import graphics
 import ./draw/picture { Picture }
+import ./page/controls
 import ./page/panels
 import ./page/session
 
@@ -47,10 +48,10 @@ task play {
 }
 
 view Page() {
-  <main class="dark">
+  <main class="dark" on.keydown={controls.press_key(event)}>
     <canvas
       role="img"
-      aria-label="A coral reef under the evening sky"
+      aria-label="A coral reef seen from the side, with the sky above it and a harbor lamp on the right"
       on.mount={@screen = element}
       on.pointerdown={session.press(event)}
       on.pointermove={session.move(event)}
@@ -61,7 +62,7 @@ view Page() {
       <p class="no-gpu">"This page needs a browser that has WebGPU."</p>
     } else {
       <panels.Heading/>
-      <footer><panels.Cues/><panels.Tally/></footer>
+      <footer><panels.Cues/><panels.Tally/><controls.Buttons/></footer>
     }
   </main>
 }

@@ -193,6 +193,39 @@ test "the page tells the date, the cues and the count of eggs" {
   expect tab.texts(css(".story")) == ["This year’s 3,929 eggs left {year.settled} new colonies."]
 }
 
+fn date_shown(tab: BrowserTab) -> Text { tab.texts(css(".date"))[0] }
+
+test "the buttons pause the world, hurry it and light the lamp" {
+  set_time_limit(120s)
+  tab = open_reef()
+  tab.click("Pause")
+  wait(2s)
+  expect date_shown(tab) == "Year 1, August 19, 17:15"
+
+  // At its usual speed, the clock would only have reached six.
+  tab.click("Faster")
+  wait(3s)
+  expect date_shown(tab).starts_with("Year 1, August 19, 19:")
+
+  expect tab.attribute("Lamp", "aria-pressed") == "false"
+  tab.click("Lamp")
+  expect tab.attribute("Lamp", "aria-pressed") == "true"
+}
+
+test "the keys move the moon and light the lamp, and the help lists them" {
+  set_time_limit(120s)
+  tab = open_reef()
+  tab.press("right")
+  tab.press("right")
+  expect tab.texts(css(".cues span"))[1] == "Full moon"
+  tab.press("a")
+  expect tab.attribute("Lamp", "aria-pressed") == "true"
+  tab.press("?")
+  expect tab.has_text(css("dialog"), "Swing the lamp left")
+  tab.click("Back to the reef")
+  expect tab.count(css("dialog")) == 0
+}
+
 test "a browser without WebGPU is told so" {
   expect open_tab("/").is_visible("This page needs a browser that has WebGPU.")
 }

@@ -1,19 +1,56 @@
 // What the page knows, and what the viewer can do to it.
-import shading { Vec2, vec2 }
+import shading { Vec2, direction, vec2 }
+import ../rules/calendar { minutes_per_day, noon }
+import ../rules/lamp { Lamp, least_aim, most_aim }
 import ../sea/hand { Grip }
 import ../sea/stage
 import ../sea/world { World }
 
+// How many steps the world takes in each sixtieth of a second.
+pub table Speed | steps: Int {
+  paused        | 0
+  normal        | 1
+  fast          | 3
+}
+
 pub var sea = World(1)
+pub var speed = Speed.normal
+
+// The page shows a hint until the viewer has found out that the picture can be touched.
+pub var was_touched = false
 
 // What the pointer is holding. Any other finger is ignored until this one lifts.
 var grip: Grip? = none
 var grip_pointer = 0
 
 pub fn step(seconds: F32) {
-  @sea.step(seconds)
+  for _ in 0..@speed.steps { @sea.step(seconds) }
   if @grip is some(held) { held.hold(edit @sea) }
 }
+
+// ## Buttons and keys
+
+pub fn toggle_speed(chosen: Speed) {
+  @speed = if @speed == chosen { :normal } else { chosen }
+}
+
+pub fn switch_lamp() { @sea.switch_lamp() }
+
+pub fn swing_lamp(by: Int) {
+  @sea.set_lamp(Lamp { is_lit: true, aim: (@sea.lamp.aim + by).clamp(least_aim, most_aim) })
+}
+
+pub fn nudge_moon(minutes: Int) {
+  turned = @sea.moon.hour_angle(@sea.date.minute) + minutes
+  @sea.move_moon((turned + noon).floor_mod(minutes_per_day) - noon)
+}
+
+pub fn stir_anywhere() {
+  at = vec2(F32(200 + Random.below(1200)), F32(380 + Random.below(160)))
+  @sea.stir(at, direction(F32(Random.below(628)) / 100) * 130)
+}
+
+// ## The pointer
 
 fn place_of(event: PointerEvent) -> Vec2 {
   size = vec2(F32(max(event.width, 1.0)), F32(max(event.height, 1.0)))
@@ -27,6 +64,7 @@ pub fn press(event: PointerEvent) {
   if @grip is not none or event.button != 0 { return }
   @grip = Grip(place_of(event))
   @grip_pointer = event.id
+  @was_touched = true
 }
 
 pub fn move(event: PointerEvent) {

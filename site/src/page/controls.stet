@@ -1,0 +1,90 @@
+// The buttons and the keys, which do all that the pointer can and more.
+import icons { Icon }
+import widgets/dialog
+import widgets/shortcuts { Command }
+import widgets/tooltips
+import ./session
+
+type Action = moon_back | moon_on | lamp | aim_left | aim_right | stir | pause | hurry | help
+
+const commands: List<Command<Action>> = [
+  Command { id: :moon_back, label: "Move the moon an hour back", keys: "left" },
+  Command { id: :moon_on, label: "Move the moon an hour on", keys: "right" },
+  Command { id: :lamp, label: "Switch the lamp", keys: "l" },
+  Command { id: :aim_left, label: "Swing the lamp left", keys: "a" },
+  Command { id: :aim_right, label: "Swing the lamp right", keys: "d" },
+  Command { id: :stir, label: "Stir the water", keys: "s" },
+  Command { id: :pause, label: "Pause", keys: "p" },
+  Command { id: :hurry, label: "Go faster", keys: "f" },
+  Command { id: :help, label: "About this reef", keys: "?" },
+]
+
+var listener = shortcuts.Listener()
+var shows_help = false
+
+pub fn press_key(event: KeyEvent) {
+  if @listener.press(event, commands) is some(chosen) { run(chosen) }
+}
+
+fn run(chosen: Action) {
+  match chosen {
+    :moon_back => session.nudge_moon(-60)
+    :moon_on => session.nudge_moon(60)
+    :lamp => session.switch_lamp()
+    :aim_left => session.swing_lamp(-80)
+    :aim_right => session.swing_lamp(80)
+    :stir => session.stir_anywhere()
+    :pause => session.toggle_speed(:paused)
+    :hurry => session.toggle_speed(:fast)
+    :help => @shows_help = true
+  }
+}
+
+pub view Buttons() {
+  <div class="buttons">
+    <Tool label="Lamp" is_on={session.sea.lamp.is_lit} on.press={run(:lamp)}>
+      <Icon name={icons.lightbulb}/>
+    </Tool>
+    <Tool label="Pause" is_on={session.speed == :paused} on.press={run(:pause)}>
+      <Icon name={icons.pause}/>
+    </Tool>
+    <Tool label="Faster" is_on={session.speed == :fast} on.press={run(:hurry)}>
+      <Icon name={icons.fast_forward}/>
+    </Tool>
+    <Tool label="About" on.press={run(:help)}><Icon name={icons.info}/></Tool>
+  </div>
+  <tooltips.Tooltips/>
+  if @shows_help { <About on.close={@shows_help = false}/> }
+}
+
+view Tool(label: Str, is_on: Bool? = none, on.press, children: view()) {
+  <button
+    class="ghost icon"
+    aria-label={label}
+    data-tip={label}
+    aria-pressed={is_on}
+    on.click={on.press()}
+  >
+    children()
+  </button>
+}
+
+view About(on.close) {
+  <dialog.Dialog class="about" aria-label="About this reef" on.close={on.close()}>
+    <h2>"A coral can’t move to find a mate"</h2>
+    <p>
+      "So timing is everything. " <b>"Warmth"</b> " picks a colony’s season. "
+      <b>"Darkness"</b> " after sunset, once there has been a bright evening, picks its night. The "
+      <b>"scent"</b> " of a neighbor picks its minute."
+    </p>
+    <ul>
+      <li>"Drag the moon into the evening sky, and the corals will wait for another night."</li>
+      <li>
+        "Tap the lamp to light it, or drag from it to aim. Colonies in its beam fall out of step."
+      </li>
+      <li>"Drag through the water to mix the clouds, or to sweep them off the reef."</li>
+    </ul>
+    <shortcuts.Sheet commands={commands}/>
+    <footer><button class="primary" on.click={on.close()}>"Back to the reef"</button></footer>
+  </dialog.Dialog>
+}
