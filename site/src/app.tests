@@ -193,6 +193,15 @@ test "the page tells the date, the cues and the count of eggs" {
   expect tab.texts(css(".story")) == ["This year’s 3,929 eggs left {year.settled} new colonies."]
 }
 
+test "the yellow fish swim where the simulation has them" {
+  set_time_limit(120s)
+  tab = open_reef()
+  look_after(tab, 1s)
+  yellow = twin_after(1).fish.filter(swimmer => swimmer.school() == 0)
+  expect yellow[..4].all(swimmer => is_near(tab, swimmer.at, is_gold))
+  expect not is_near(tab, yellow[0].at + shading.vec2(0, -150), is_gold)
+}
+
 fn date_shown(tab: BrowserTab) -> Text { tab.texts(css(".date"))[0] }
 
 test "the buttons pause the world, hurry it and light the lamp" {

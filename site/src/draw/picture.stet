@@ -14,6 +14,7 @@ import ./light { Light }
 import ./moon_track
 import ./plankton
 import ./rocks { Terrace }
+import ./schools
 import ./sky
 import ./water
 
@@ -54,6 +55,7 @@ pub fn Picture.draw(self, world: World, canvas: HTMLCanvasElement) {
     moon_track.draw(edit pass, lighting)
     harbor.draw(edit pass, lighting)
     @draw_reef(edit pass, world, lighting)
+    schools.draw(edit pass, world.fish, lighting)
     harbor.draw_beam(edit pass, lighting)
     eggs.draw_recruits(edit pass, world.reef, world.date.day, lighting)
     plankton.draw(edit pass, @specks, lighting)

@@ -6,6 +6,7 @@ import ../rules/lamp { Lamp }
 import ../rules/moon { HourAngle, Moon }
 import ../rules/reef { Reef }
 import ./current { Current }
+import ./fish { Fish }
 import ./life
 import ./pace
 import ./record { Record }
@@ -23,6 +24,7 @@ pub type World {
   pub readonly lamp: Lamp = Lamp {},
   pub readonly current: Current = Current(),
   pub readonly spawn: Spawn = Spawn(),
+  pub readonly fish: List<Fish> = fish.gather(),
   pub readonly past_years: List<Record> = [],
   pub readonly seconds: F64 = 0.0,
   pub readonly is_skipping: Bool = false,
@@ -78,6 +80,7 @@ fn World.attend(edit self) {
 pub fn World.step(edit self, seconds: F32) {
   @seconds += seconds
   @current.step(seconds)
+  fish.step(edit @fish, @spawn.drifters, edit @reef, @current, @wave_time(), seconds)
   @spawn.step(edit @reef, @current, @wave_time(), seconds, edit @rng)
   if @is_skipping { @skip_days(seconds) } else { @run_clock(seconds) }
 }

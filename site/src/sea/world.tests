@@ -91,6 +91,13 @@ test "colonies that spawn apart have far fewer of their eggs fertilized" {
   expect together.past_years[0].fertilized * 3 > together.past_years[0].eggs * 2
 }
 
+test "the fish eat some of a mass spawning, but are swamped by it" {
+  var world = World(1)
+  finish_night(edit world)
+  eggs = world.reef.brood.eggs
+  expect 100 < eggs.count(egg => egg.fate == :eaten) < eggs.size / 6
+}
+
 test "the new colonies are on next year's reef, and the oldest are gone" {
   var world = World(1)
   dying = world.reef.colonies.count(life.is_in_last_year)
