@@ -13,7 +13,7 @@ import ./corals
 import ./light { Light }
 
 pub table spawn_color(kind: Species) -> Rgb {
-  :staghorn => rgb(1, 0.2, 0.22)
+  :staghorn => rgb(1, 0.18, 0.28)
   :plate    => rgb(1, 0.34, 0.55)
   :brain    => rgb(1, 0.09, 0.34)
   :fan      => rgb(0.8, 0.12, 0.72)

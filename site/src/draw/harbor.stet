@@ -35,8 +35,8 @@ fn to_box(at: Vec2, center: Vec2, half: Vec2) -> F32 {
 
 // A wooded hill, with a row of gabled houses along its foot.
 fn headland(at: Vec2, light: Light) -> Rgba {
-  height = smoothstep(1370, 1680, at.x) * (78 + rough_noise(at * 0.05) * 26)
-  hill = light.coverage(horizon + 2 - height - at.y)
+  height = smoothstep(1370, 1680, at.x) * (82 + rough_noise(at * 0.05) * 26)
+  hill = light.coverage(horizon + 6 - height - at.y)
   plot = floor(at.x / 27)
   storeys = 6 + random(plot.to_int_clamped(0, 1000)) * 9
   on_house = vec2(at.x - plot * 27 - 13.5, horizon + 4 - at.y)

@@ -5,7 +5,7 @@ import shading { Quad, Rgb, Rgba, Vec2, abs, gray, random, rgb, sign, sin, smoot
 import ../sea/fish { Fish, school_count }
 import ./light { Light }
 
-const colors: [Rgb; school_count] = [rgb(1.3, 0.9, 0.03), rgb(0.08, 0.25, 1.3), rgb(0.8, 0.95, 1)]
+const colors: [Rgb; school_count] = [rgb(1.3, 0.9, 0.03), rgb(0.12, 0.45, 1.4), rgb(0.8, 0.95, 1)]
 
 // `forward` reaches from the middle of a fish to its nose.
 data Figure { at: Vec2, forward: Vec2, girth: F32, color: Rgb, phase: F32 }

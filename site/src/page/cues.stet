@@ -1,4 +1,5 @@
 // How far the reef has got with each of its three cues.
+import ../rules/calendar { Minute, dusk }
 import ../rules/colony { Colony, adult_age }
 import ../rules/lamp { Spot }
 import ../rules/reef
@@ -28,7 +29,7 @@ pub fn of(sea: World) -> List<Cue> {
       name: "Darkness",
       reading: if sea.is_skipping { "" } else { words.phase(sea.moon) },
       outcome: "{readied} ready",
-      progress: mean(adults, darkness_percent),
+      progress: mean(adults, coral => darkness_percent(coral, sea.date.minute)),
     },
     Cue {
       name: "Scent",
@@ -39,9 +40,13 @@ pub fn of(sea: World) -> List<Cue> {
   ]
 }
 
-// Darkness doesn't count toward anything until a colony has had its bright evening.
-fn darkness_percent(coral: Colony) -> Int {
-  if coral.stage is :ripe | :missed { 0 } else { percent(coral.darkness, coral.genes.darkness) }
+// Darkness only counts once a colony has had its bright evening, and only for that night.
+fn darkness_percent(coral: Colony, minute: Minute) -> Int {
+  match coral.stage {
+    :growing | :ripe | :missed => 0
+    :primed => if minute < dusk { 0 } else { percent(coral.darkness, coral.genes.darkness) }
+    :ready | :spawning | :spent => 100
+  }
 }
 
 fn percent(part: Int, whole: Int) -> Int { min(100 * part / max(whole, 1), 100) }
@@ -51,6 +56,6 @@ fn mean(corals: [Colony], measure: fn(Colony) -> Int) -> Int {
 }
 
 test "the reef opens ripe, with its darkness still to come" {
-  expect of(World(1)).map(cue => (cue.outcome, cue.progress))[..1] == [("60 of 60 ripened", 100)]
-  expect of(World(1)).map(cue => cue.outcome)[1..] == ["0 ready", "0 spawned"]
+  expect of(World(1)).map(cue => (cue.outcome, cue.progress))
+    == [("60 of 60 ripened", 100), ("0 ready", 0), ("0 spawned", 0)]
 }
