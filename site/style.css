@@ -43,6 +43,7 @@ main > footer {
 .buttons { display: flex; gap: 0.2rem; pointer-events: auto; }
 .buttons [aria-pressed="true"] { color: #ffd56b; }
 dialog { pointer-events: auto; }
+dialog.logbook { width: 44rem; }
 
 @media (max-width: 900px) {
   main > header { display: block; }

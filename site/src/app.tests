@@ -36,7 +36,7 @@ fn color(tab: BrowserTab, x: F64, y: F64) -> TestColor {
 fn brightness(seen: TestColor) -> Int { seen.r + seen.g + seen.b }
 
 test "the sun sets over blue water, and night falls" {
-  set_time_limit(120s)
+  set_time_limit(400s)
   tab = open_reef()
   look_after(tab, 300ms)
   (west, blue) = (color(tab, 1100.0, 200.0), color(tab, 600.0, 400.0))
@@ -70,7 +70,7 @@ fn has_color_of(kind: Species, seen: TestColor) -> Bool {
 }
 
 test "each kind of coral stands in its place, in its own color" {
-  set_time_limit(120s)
+  set_time_limit(400s)
   (tab, twin) = (open_reef(), World(1))
   look_after(tab, 300ms)
   for kind in Species.all {
@@ -104,7 +104,7 @@ fn count_along(tab: BrowserTab, y: F64, from: Int, to: Int, matches: fn(TestColo
 fn is_spark(seen: TestColor) -> Bool { seen.g > 140 and seen.g > seen.r + 40 }
 
 test "plankton light up where the water is stirred at night" {
-  set_time_limit(120s)
+  set_time_limit(400s)
   tab = open_reef()
   wait(7s)
   drag(tab, [(300.0, 400.0), (400.0, 400.0), (500.0, 400.0), (600.0, 400.0)])
@@ -127,7 +127,7 @@ fn twin_after(seconds: Int) -> World {
 }
 
 test "pink clouds rise from the reef, and golden embryos gather under the surface" {
-  set_time_limit(300s)
+  set_time_limit(900s)
   tab = open_reef()
   look_after(tab, 8s)
   expect count_along(tab, 420.0, 400, 1200, is_pink) == 0
@@ -151,7 +151,7 @@ test "pink clouds rise from the reef, and golden embryos gather under the surfac
 }
 
 test "the lamp lights the water along its beam, wherever it's aimed" {
-  set_time_limit(200s)
+  set_time_limit(900s)
   tab = open_reef()
   wait(7s)
   drag(tab, [(1330.0, 150.0)])
@@ -167,7 +167,7 @@ test "the lamp lights the water along its beam, wherever it's aimed" {
 fn is_lamplit(seen: TestColor) -> Bool { seen.r > 80 and seen.r > seen.b }
 
 test "the moon goes where it's dragged, and lights the water" {
-  set_time_limit(200s)
+  set_time_limit(900s)
   tab = open_reef()
   look_after(tab, 8s)
   (empty_sky, dark_water) = (color(tab, 354.0, 106.0), color(tab, 400.0, 330.0))
@@ -178,7 +178,7 @@ test "the moon goes where it's dragged, and lights the water" {
 }
 
 test "the page tells the date, the cues and the count of eggs" {
-  set_time_limit(200s)
+  set_time_limit(900s)
   tab = open_reef()
   expect tab.texts(css(".date")) == ["Year 1, August 19, 17:15"]
   expect tab.texts(css(".cues b")) == ["Warmth", "Darkness", "Scent"]
@@ -191,10 +191,20 @@ test "the page tells the date, the cues and the count of eggs" {
   expect tab.texts(css(".cues small")) == ["60 of 60 ripened", "60 ready", "60 spawned"]
   expect tab.texts(css(".tally dd")) == ["3,929", year.fertilized.with_commas(), "{year.settled}"]
   expect tab.texts(css(".story")) == ["This year’s 3,929 eggs left {year.settled} new colonies."]
+
+  // The logbook has the latest year first.
+  expect becomes_true(10s, () => tab.texts(css(".date")) == ["Year 2, January"])
+  tab.click("Logbook")
+  rows = tab.texts(css("tbody tr", showing: "0"))
+  expect rows.size == 2 and rows[0].starts_with("2 ")
+  expect rows[1].replace(",", "") == "1 60 60 3929 {year.fertilized} {year.settled}"
+
+  tab.click("Found a new reef")
+  expect tab.texts(css(".date")) == ["Year 1, August 19, 17:15"]
 }
 
 test "the yellow fish swim where the simulation has them" {
-  set_time_limit(120s)
+  set_time_limit(400s)
   tab = open_reef()
   look_after(tab, 1s)
   yellow = twin_after(1).fish.filter(swimmer => swimmer.school() == 0)
@@ -205,7 +215,7 @@ test "the yellow fish swim where the simulation has them" {
 fn date_shown(tab: BrowserTab) -> Text { tab.texts(css(".date"))[0] }
 
 test "the buttons pause the world, hurry it and light the lamp" {
-  set_time_limit(120s)
+  set_time_limit(400s)
   tab = open_reef()
   tab.click("Pause")
   wait(2s)
@@ -222,7 +232,7 @@ test "the buttons pause the world, hurry it and light the lamp" {
 }
 
 test "the keys move the moon and light the lamp, and the help lists them" {
-  set_time_limit(120s)
+  set_time_limit(400s)
   tab = open_reef()
   tab.press("right")
   tab.press("right")

@@ -3,9 +3,20 @@ import icons { Icon }
 import widgets/dialog
 import widgets/shortcuts { Command }
 import widgets/tooltips
+import ./logbook { Logbook }
 import ./session
 
-type Action = moon_back | moon_on | lamp | aim_left | aim_right | stir | pause | hurry | help
+type Action =
+  | moon_back
+  | moon_on
+  | lamp
+  | aim_left
+  | aim_right
+  | stir
+  | pause
+  | hurry
+  | logbook
+  | help
 
 const commands: List<Command<Action>> = [
   Command { id: :moon_back, label: "Move the moon an hour back", keys: "left" },
@@ -16,11 +27,13 @@ const commands: List<Command<Action>> = [
   Command { id: :stir, label: "Stir the water", keys: "s" },
   Command { id: :pause, label: "Pause", keys: "p" },
   Command { id: :hurry, label: "Go faster", keys: "f" },
+  Command { id: :logbook, label: "Open the logbook", keys: "b" },
   Command { id: :help, label: "About this reef", keys: "?" },
 ]
 
 var listener = shortcuts.Listener()
 var shows_help = false
+var shows_logbook = false
 
 pub fn press_key(event: KeyEvent) {
   if @listener.press(event, commands) is some(chosen) { run(chosen) }
@@ -36,6 +49,7 @@ fn run(chosen: Action) {
     :stir => session.stir_anywhere()
     :pause => session.toggle_speed(:paused)
     :hurry => session.toggle_speed(:fast)
+    :logbook => @shows_logbook = true
     :help => @shows_help = true
   }
 }
@@ -51,9 +65,11 @@ pub view Buttons() {
     <Tool label="Faster" is_on={session.speed == :fast} on.press={run(:hurry)}>
       <Icon name={icons.fast_forward}/>
     </Tool>
+    <Tool label="Logbook" on.press={run(:logbook)}><Icon name={icons.book_open}/></Tool>
     <Tool label="About" on.press={run(:help)}><Icon name={icons.info}/></Tool>
   </div>
   <tooltips.Tooltips/>
+  if @shows_logbook { <Logbook on.close={@shows_logbook = false}/> }
   if @shows_help { <About on.close={@shows_help = false}/> }
 }
 

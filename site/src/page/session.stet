@@ -13,6 +13,8 @@ pub table Speed | steps: Int {
   fast          | 3
 }
 
+// The first reef is always the same one, and each new one has the next seed.
+pub var seed = 1
 pub var sea = World(1)
 pub var speed = Speed.normal
 
@@ -29,6 +31,11 @@ pub fn step(seconds: F32) {
 }
 
 // ## Buttons and keys
+
+pub fn found_new_reef() {
+  @seed += 1
+  @sea = World(@seed)
+}
 
 pub fn toggle_speed(chosen: Speed) {
   @speed = if @speed == chosen { :normal } else { chosen }

@@ -33,7 +33,10 @@ fn count_at(sea: World, stage: Stage) -> Int {
 
 // One sentence on what's most worth noticing now.
 pub fn story(sea: World) -> Text {
-  if sea.reef.colonies.is_empty() { return "The last colony has died. You can found a new reef." }
+  if sea.reef.colonies.is_empty() {
+    return "The last colony has died. You can found a new reef in the logbook."
+  }
+
   spawning_story(sea) else waiting_story(sea) else resting_story(sea)
 }
 

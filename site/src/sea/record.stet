@@ -1,7 +1,9 @@
 // What came of one year's spawning.
+import fields
 import ../rules/reef { Reef }
 
 pub data Record { year: Int, colonies: Int, spawned: Int, eggs: Int, fertilized: Int, settled: Int }
+pub Record is fields.Fields
 
 // `colonies` leaves out this year's recruits, which are counted in `settled`.
 pub fn Record.of(year: Int, corals: Reef) -> Record {
