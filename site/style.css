@@ -5,6 +5,8 @@
 :root { --font-heading: "Iowan Old Style", "Palatino Linotype", Palatino, Georgia, serif; --font-size: 14px; }
 html, body { margin: 0; height: 100%; overflow: hidden; background: #030612; }
 canvas { position: fixed; inset: 0; width: 100%; height: 100%; touch-action: none; }
+canvas.over-moon { cursor: grab; }
+canvas.over-lamp { cursor: pointer; }
 .no-gpu { position: fixed; inset: 40% 1rem auto; text-align: center; font-size: 1.2rem; }
 
 /* The heading lets the pointer through to the sky behind it. */
@@ -44,6 +46,11 @@ main > footer {
 .buttons [aria-pressed="true"] { color: #ffd56b; }
 dialog { pointer-events: auto; }
 dialog.logbook { width: 44rem; }
+
+.floating-panel.colony { width: 16rem; padding: 0.6rem 0.8rem; background: #0a0f24e6; line-height: 1.3; pointer-events: none; }
+.colony p { margin: 0.15rem 0; color: #ffc2d8; }
+.colony p.lit { color: #ffd56b; }
+.colony small { color: var(--muted-foreground); }
 
 @media (max-width: 900px) {
   main > header { display: block; }

@@ -3,6 +3,7 @@ import browser
 import gpu
 import graphics
 import ./draw/picture { Picture }
+import ./page/card
 import ./page/controls
 import ./page/panels
 import ./page/session
@@ -51,18 +52,21 @@ task play {
 view Page() {
   <main class="dark" on.keydown={controls.press_key(event)}>
     <canvas
+      class="over-{session.pointed_target.name}"
       role="img"
       aria-label="A coral reef seen from the side, with the sky above it and a harbor lamp on the right"
       on.mount={@screen = element}
       on.pointerdown={session.press(event)}
       on.pointermove={session.move(event)}
       on.pointerup={session.let_go(event)}
+      on.pointerleave={session.leave(event)}
       on.pointercancel={session.cancel(event)}
     ></canvas>
     if @has_gpu == false {
       <p class="no-gpu">"This page needs a browser that has WebGPU."</p>
     } else {
       <panels.Heading/>
+      <card.Card/>
       <footer><panels.Cues/><panels.Tally/><controls.Buttons/></footer>
     }
   </main>

@@ -245,6 +245,33 @@ test "the keys move the moon and light the lamp, and the help lists them" {
   expect tab.count(css("dialog")) == 0
 }
 
+test "pointing at a colony shows its card" {
+  set_time_limit(400s)
+  (tab, twin) = (open_reef(), World(1))
+  coral = twin.reef.colonies.min_by(coral => coral.spot.y) else panic("the reef isn't empty")
+  heart = life.heart(coral, twin.date.day)
+  tab.point_at(css(canvas), F64(heart.x) / 2.0, F64(heart.y) / 2.0)
+  expect tab.texts(css(".colony b")) == ["{coral.species.title}, {coral.age} years old"]
+  expect tab.texts(css(".colony p")) == ["Waiting for a dark evening."]
+  expect tab.has_text(
+    css(".colony"),
+    "{coral.eggs} eggs held, 0 released. It needs {coral.genes.darkness} minutes",
+  )
+
+  tab.point_at(css(canvas), 400.0, 170.0)
+  expect tab.count(css(".colony")) == 0
+}
+
+test "the reef is still there after the browser takes the GPU away" {
+  set_time_limit(400s)
+  tab = open_reef()
+  tab.click("Lamp")
+  tab.lose_gpu(missing_for: 1s)
+  look_after(tab, 4s)
+  expect tab.attribute("Lamp", "aria-pressed") == "true"
+  expect brightness(color(tab, 1330.0, 151.0)) > 650
+}
+
 test "a browser without WebGPU is told so" {
   expect open_tab("/").is_visible("This page needs a browser that has WebGPU.")
 }

@@ -3,6 +3,7 @@ import shading { Vec2, direction, vec2 }
 import ../rules/calendar { minutes_per_day, noon }
 import ../rules/lamp { Lamp, least_aim, most_aim }
 import ../sea/hand { Grip }
+import ../sea/life
 import ../sea/stage
 import ../sea/world { World }
 
@@ -24,6 +25,16 @@ pub var was_touched = false
 // What the pointer is holding. Any other finger is ignored until this one lifts.
 var grip: Grip? = none
 var grip_pointer = 0
+
+// Where the pointer rests, both on the stage and in the window.
+pub data Hover { at: Vec2, x: F64, y: F64 }
+pub var hover: Hover? = none
+
+pub live pointed_colony =
+  @hover.map(seen => life.colony_at(seen.at, @sea.reef, @sea.date.day)) else none
+
+pub live pointed_target =
+  @grip?.target else (@hover.map(seen => hand.target_at(seen.at)) else :water)
 
 pub fn step(seconds: F32) {
   for _ in 0..@speed.steps { @sea.step(seconds) }
@@ -72,14 +83,25 @@ pub fn press(event: PointerEvent) {
   @grip = Grip(place_of(event))
   @grip_pointer = event.id
   @was_touched = true
+  @hover = hover_of(event)
+}
+
+fn hover_of(event: PointerEvent) -> Hover {
+  Hover { at: place_of(event), x: event.client_x, y: event.client_y }
 }
 
 pub fn move(event: PointerEvent) {
+  @hover = if @grip is none { hover_of(event) } else { none }
   if is_holding(event) and edit @grip is some(held) { held.drag(place_of(event), edit @sea) }
 }
 
 pub fn let_go(event: PointerEvent) {
   if is_holding(event) and @grip.take() is some(held) { held.let_go(edit @sea) }
+}
+
+// A finger leaves as soon as it lifts, so what it tapped stays chosen.
+pub fn leave(event: PointerEvent) {
+  if not event.touch { @hover = none }
 }
 
 pub fn cancel(event: PointerEvent) {

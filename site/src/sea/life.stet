@@ -45,3 +45,10 @@ pub fn height(coral: Colony, day: Day) -> F32 {
 pub fn heart(coral: Colony, day: Day) -> Vec2 {
   stage.place_of(coral.spot) - vec2(0, height(coral, day) * 0.42)
 }
+
+// The colony whose middle is nearest to a place, of those that cover it.
+pub fn colony_at(at: Vec2, corals: Reef, day: Day) -> Colony? {
+  corals.colonies
+    .filter(coral => (heart(coral, day) - at).length() < max(height(coral, day) * 0.55, 20))
+    .min_by(coral => (heart(coral, day) - at).length())
+}
