@@ -86,9 +86,14 @@ pub fn Colony.pass_minute(edit self, minute: Minute, is_dark: Bool) {
   spec gain = if is_dark and calendar.is_watch(minute) { 1 } else { 0 }
   claim @darkness <= max(old @darkness + gain, gain)
   claim if minute == dusk and old @stage is :ripe | :primed { @darkness == gain }
-  claim if old @stage == :primed and minute != dusk { @darkness == old @darkness + gain }
+  claim if old @stage is :ripe | :primed and minute != dusk { @darkness == old @darkness + gain }
   claim if old @stage == :primed and gain == 1 and @darkness >= @genes.darkness { @stage == :ready }
   claim @earned == old @earned and @warmth == old @warmth
+
+  // An evening is only bright if the whole watch has gone by with no darkness.
+  claim if @has_seen_bright_evening and not old @has_seen_bright_evening {
+    minute == dusk + watch_minutes - 1 and @darkness == 0
+  }
 
   if @stage == :ready {
     @waited += 1
@@ -125,6 +130,7 @@ pub fn Colony.smell(edit self, species: Species) {
 pub fn Colony.release(edit self) -> Int {
   claim result == (if old @stage == :spawning { min(old @eggs, eggs_per_minute) } else { 0 })
   claim @released == old @released + result and @earned == old @earned
+  claim @warmth == old @warmth and @darkness == old @darkness
 
   if @stage != :spawning { return 0 }
   count = min(@eggs, eggs_per_minute)
