@@ -44,13 +44,13 @@ main > footer {
 
 .buttons { display: flex; gap: 0.2rem; pointer-events: auto; }
 .buttons [aria-pressed="true"] { color: #ffd56b; }
-dialog { pointer-events: auto; }
+dialog { background: #0d142e; pointer-events: auto; }
 dialog.logbook { width: 44rem; }
 
-.floating-panel.colony { width: 16rem; padding: 0.6rem 0.8rem; background: #0a0f24e6; line-height: 1.3; pointer-events: none; }
+.floating-panel.colony { border-radius: var(--radius); padding: 0.6rem 0.8rem; background: #0a0f24e6; line-height: 1.3; pointer-events: none; }
 .colony p { margin: 0.15rem 0; color: #ffc2d8; }
 .colony p.lit { color: #ffd56b; }
-.colony small { color: var(--muted-foreground); }
+.colony small { display: block; width: 15rem; color: var(--muted-foreground); }
 
 @media (max-width: 900px) {
   main > header { display: block; }

@@ -70,5 +70,7 @@ fn with_clouds(behind: Rgb, at: Vec2, light: Light) -> Rgb {
   color = glow(at, light) * 0.6
     + gray(light.day * (1 - light.twilight) * 0.6)
     + (rgb(1.1, 0.32, 0.22) * light.twilight.powi(2) + moon_color * near_moon * 0.5) * lit_side
-  behind.mix(color, smoothstep(0.56, 0.78, thickness) * 0.75)
+
+  // They thin out overhead, which only a tall window shows.
+  behind.mix(color, smoothstep(0.56, 0.78, thickness) * 0.75 * smoothstep(-700, 0, at.y))
 }

@@ -5,12 +5,12 @@ import ../sea/record { Record }
 import ./session
 
 const columns = [
-  data_table.column("year", "Year", numeric: true),
-  data_table.column("colonies", "Colonies", numeric: true),
-  data_table.column("spawned", "Spawned", numeric: true),
-  data_table.column("eggs", "Eggs", numeric: true),
-  data_table.column("fertilized", "Fertilized", numeric: true),
-  data_table.column("settled", "Settled", numeric: true),
+  data_table.column("year", "Year", width: 104, numeric: true),
+  data_table.column("colonies", "Colonies", width: 104, numeric: true),
+  data_table.column("spawned", "Spawned", width: 104, numeric: true),
+  data_table.column("eggs", "Eggs", width: 104, numeric: true),
+  data_table.column("fertilized", "Fertilized", width: 104, numeric: true),
+  data_table.column("settled", "Settled", width: 104, numeric: true),
 ]
 
 pub view Logbook(on.close) {

@@ -23,7 +23,7 @@ pub fn place_of(spot: Spot) -> Vec2 { vec2(F32(spot.x), F32(spot.y)) }
 // `aspect` is the window's width over its height. A tall window shows more sky and more rock.
 pub fn camera(aspect: F32) -> Camera2d {
   size = vec2(aspect, 1) * max(height, width / aspect)
-  Camera2d { top_left: (vec2(width, height) - size) * vec2(0.5, 0.55), size }
+  Camera2d { top_left: (vec2(width, height) - size) * vec2(0.5, 0.62), size }
 }
 
 pub fn place_in_sky(hour_angle: F32) -> Vec2 {
