@@ -2,7 +2,7 @@
 
 A coral reef in the browser, drawn by WebGPU and written in Stet. Each colony picks its season by the water's warmth, its night by the darkness after sunset, and its minute by the scent of a neighbor. Pink clouds rise and mingle, eggs that meet another colony's cloud turn gold, and a few of those settle as next year's colonies, with their parents' sense of timing. A year takes about a minute and a half, and the first spawning begins some twelve seconds in.
 
-- **Drag the moon** along its dotted track. While it's below the horizon, a ring marks its place. Hold it in the evening sky, and the corals wait for another night.
+- **Drag the moon** along its dotted track. While it's below the horizon, a ring marks its place. Hold it in the evening sky, away from the sun so that it's more than a crescent, and the corals wait for another night.
 - **Tap the harbor lamp** to light it, or drag from it to aim. Colonies in its beam miss the dark, or mistake it for a full moon, and then spawn alone.
 - **Drag through the water** to mix the clouds, or to sweep them off the reef.
 - **Point at a colony** to see what it's waiting for. The logbook has each year's count, and `?` lists the keys.
@@ -29,7 +29,7 @@ The proofs are about site/src/rules, and take the date, the moon and what drifte
 - That the world feeds the rules the right facts. For example, colonies under the lamp don't spawn while all the others do, and none spawns on a day that the clock skips.
 - That timing pays. Colonies that spawn together have over two thirds of their eggs fertilized, and those that the lamp has scattered have under a third.
 - That three reefs, left alone, keep all four species for twenty years. Nothing stops a viewer from killing one.
-- What the page draws and says. The tests look in the picture for the sun, the moon, each coral, the fish, the plankton, the beam, the clouds, the embryos and a new colony.
+- What the page draws and says. The tests look in the picture for the sun, the moon, the pier, each kind of coral and its blush, the fish, the plankton, the beam, the scent, the clouds, the embryos and a new colony.
 
 The pink clouds are dye that follows the same current as the eggs. They show about where the sperm is, but fertilization goes by a coarser model on the CPU. The page hasn't been run on a real GPU.
 

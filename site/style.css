@@ -44,7 +44,7 @@ main > footer {
 
 .buttons { display: flex; gap: 0.2rem; pointer-events: auto; }
 .buttons [aria-pressed="true"] { color: #ffd56b; }
-dialog { background: #0d142e; pointer-events: auto; }
+dialog { pointer-events: auto; }
 dialog.logbook { width: 44rem; }
 
 .floating-panel.colony { border-radius: var(--radius); padding: 0.6rem 0.8rem; background: #0a0f24e6; line-height: 1.3; pointer-events: none; }

@@ -3,6 +3,8 @@ import test_tabs { BrowserTab, TestColor, becomes_true, css, open_blank_tab, ope
 
 import ./rules/species { Species }
 import ./sea/life
+import ./sea/pace
+import ./sea/stage
 import ./sea/world { World }
 
 with test_tabs
@@ -41,7 +43,13 @@ test "the sun sets over blue water, and night falls" {
   look_after(tab, 300ms)
   (west, blue) = (color(tab, 1100.0, 200.0), color(tab, 600.0, 400.0))
   expect west.r > west.b + 30 and blue.b > blue.r + 30
-  expect brightness(color(tab, 1192.0, 184.0)) > 700
+  expect brightness(color(tab, 1192.0, 187.0)) > 700
+
+  // The pier stands out against the sea, and so does the ring that marks the hidden moon.
+  expect brightness(color(tab, 1440.0, 226.0)) < brightness(color(tab, 1440.0, 245.0)) - 100
+  marker = stage.place_in_sky(F32(World(1).moon.hour_angle(pace.evening)))
+  expect is_near(tab, marker + shading.vec2(0, 15), seen => brightness(seen) > 560)
+  expect not is_near(tab, marker + shading.vec2(60, 15), seen => brightness(seen) > 560)
 
   look_after(tab, 9s)
   expect brightness(color(tab, 1100.0, 200.0)) < brightness(west) / 2
@@ -147,7 +155,26 @@ test "pink clouds rise from the reef, and golden embryos gather under the surfac
   recruit = twin.reef.colonies.first_where(coral => coral.age == 0 and coral.spot.y > 740)
     else panic("some larvae settle")
   look_after(tab, 14s)
-  expect is_near(tab, life.heart(recruit, twin.date.day) + shading.vec2(0, 19), is_gold)
+  for side in [
+    shading.vec2(0, 19), shading.vec2(0, -19), shading.vec2(19, 0), shading.vec2(-19, 0),
+  ] {
+    expect is_near(tab, life.heart(recruit, twin.date.day) + side, is_gold)
+  }
+}
+
+test "ready colonies blush, and the first to spawn sends out a ring of scent" {
+  set_time_limit(400s)
+  (tab, twin) = (open_reef(), twin_after(14))
+  look_after(tab, 14s)
+  ready = twin.reef.colonies.filter(coral => coral.species == :brain and coral.stage == :ready)
+  nearest = ready.max_by(coral => coral.spot.y) else panic("the brain corals are ready by now")
+  expect is_near(tab, life.heart(nearest, twin.date.day), seen => seen.r > seen.g + 15)
+
+  // The top of the ring is in open water, which has almost no red in it.
+  first = twin.spawn.traces[0]
+  top = first.at - shading.vec2(0, first.radius() - 20)
+  expect is_near(tab, top, seen => seen.r > 25)
+  expect not is_near(tab, top - shading.vec2(0, 50), seen => seen.r > 25)
 }
 
 test "the lamp lights the water along its beam, wherever it's aimed" {
@@ -170,10 +197,10 @@ test "the moon goes where it's dragged, and lights the water" {
   set_time_limit(900s)
   tab = open_reef()
   look_after(tab, 8s)
-  (empty_sky, dark_water) = (color(tab, 354.0, 106.0), color(tab, 400.0, 330.0))
-  drag(tab, [(220.0, 220.0), (346.0, 99.0)])
+  (empty_sky, dark_water) = (color(tab, 354.0, 124.0), color(tab, 400.0, 330.0))
+  drag(tab, [(220.0, 220.0), (346.0, 117.0)])
   look_after(tab, 300ms)
-  expect brightness(color(tab, 354.0, 106.0)) > 550 and brightness(empty_sky) < 250
+  expect brightness(color(tab, 354.0, 124.0)) > 550 and brightness(empty_sky) < 250
   expect brightness(color(tab, 400.0, 330.0)) > brightness(dark_water) + 40
 }
 

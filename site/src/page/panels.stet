@@ -8,7 +8,7 @@ pub view Heading() {
     <h1>"The Night the Reef Spawns"</h1>
     <p class="date">{words.date(session.sea.date, session.sea.is_skipping)}</p>
     <p class="story">{words.story(session.sea)}</p>
-    if not session.was_touched {
+    if not session.was_touched and session.sea.seconds < 40.0 {
       <p class="hint">"Drag the moon · Tap the lamp · Stir the water"</p>
     }
   </header>

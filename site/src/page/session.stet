@@ -19,7 +19,7 @@ pub var seed = 1
 pub var sea = World(1)
 pub var speed = Speed.normal
 
-// The page shows a hint until the viewer has found out that the picture can be touched.
+// The page stops hinting once the viewer has found out that the picture can be touched.
 pub var was_touched = false
 
 // What the pointer is holding. Any other finger is ignored until this one lifts.

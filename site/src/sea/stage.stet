@@ -15,7 +15,7 @@ pub const waterline: F32 = 262
 
 // The sun and the moon go round an oval, whose lower half is squashed to fit above the waterline.
 pub const sky_center = vec2(700, horizon)
-const sky_radius = vec2(500, 160)
+const sky_radius = vec2(500, 134)
 const hidden_depth: F32 = 30
 
 pub fn place_of(spot: Spot) -> Vec2 { vec2(F32(spot.x), F32(spot.y)) }
