@@ -20,7 +20,7 @@ A year has twelve months of thirty days, and the moon rises 48 minutes later eac
 - **A colony releases only eggs that it has paid for.** What it has earned always equals its savings plus the cost of the eggs that it holds or has released, and its savings are never negative. The reef's record has just as many eggs from each colony as that colony has released.
 - **It releases them only after its own cues.** It must have felt as much warmth as its genes ask for, have ended a watch with no darkness counted, and have counted enough dark minutes in one watch. Scent can hurry a colony that's ready and of the same species, and changes no other.
 - **Each egg is fertilized at most once, by another colony of its species.** An egg that's adrift and has no father accepts any such colony that's offered, and keeps that father for the rest of the year.
-- **A new colony comes only from a fertilized egg,** which settles once, in an empty place, as its mother's species.
+- **Once the reef is founded, a new colony comes only from a fertilized egg,** which settles once, in an empty place, as its mother's species.
 - **The lamp affects only the colonies that it reaches.** In each minute, a colony that it doesn't reach changes just as it would under the moon alone, and one that it reaches counts no darkness. A lamp that's out reaches nothing, and no aim reaches the far end of the reef. A colony outside the beam can still lose a mate or a scent, if a lit neighbor doesn't spawn.
 
 ### Only tested

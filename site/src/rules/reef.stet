@@ -24,6 +24,11 @@ pub type Reef { pub readonly colonies: List<Colony>, pub readonly brood: Brood, 
   claim every method except [begin_year] { brood.keeps_the_past(old @brood.eggs, @brood.eggs) }
   // A larva that settles is the only source of new colonies.
   claim every method except [settle] { @colonies.size <= old @colonies.size }
+  claim every method except [settle] {
+    every coral in @colonies {
+      any before in old @colonies { before.id == coral.id and before.species == coral.species }
+    }
+  }
 
 pub data Founder { species: Species, genes: Genes, spot: Spot, age: Int }
 
