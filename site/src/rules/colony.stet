@@ -5,6 +5,7 @@ import ./lamp { Spot }
 import ./species { Genes, Species }
 
 pub const egg_cost = 100
+pub const most_daily_income = 36
 pub const adult_age = 2
 pub const eggs_per_minute = 2
 
@@ -42,19 +43,53 @@ pub type Colony {
   claim if @stage is not :growing { @warmth >= @genes.warmth }
   claim if @stage is :primed | :ready | :spawning | :spent { @has_seen_bright_evening }
   claim if @stage is :ready | :spawning | :spent { @darkness >= @genes.darkness }
-  claim every method {
-    @id == old @id and @species == old @species and @genes == old @genes
+  // Its patience only runs down once it's ready.
+  claim if @stage is :growing | :ripe | :primed { @waited == 0 }
+  claim if @stage == :primed { @darkness < @genes.darkness }
+  // It can't ripen with nothing to release, and one that's too young to spawn has nothing.
+  claim if @stage is :ripe | :primed | :ready | :spawning { @eggs > 0 }
+  claim if @age < adult_age { @earned == 0 }
+  claim every method { is_same_colony(old self, self) and @age == old @age }
+  // Food and each cue have one way in, and eggs have one way out.
+  claim every method except [pass_day] { @earned == old @earned and @warmth == old @warmth }
+  claim every method except [pass_minute, watch] {
+    @darkness == old @darkness
+      and @waited == old @waited
+      and @has_seen_bright_evening == old @has_seen_bright_evening
   }
+  claim every method except [release] { @released == old @released }
+
+// What a colony keeps for life.
+pub spec fn is_same_colony(a: Colony, b: Colony) -> Bool {
+  a.id == b.id and a.species == b.species and a.genes == b.genes and a.spot == b.spot
+}
+
+// It has no food, no eggs and no warmth, and remembers no evening.
+pub spec fn has_nothing(coral: Colony) -> Bool {
+  coral.stage == :growing
+    and (coral.earned, coral.savings, coral.eggs, coral.released) == (0, 0, 0, 0)
+    and (coral.warmth, coral.darkness, coral.waited) == (0, 0, 0)
+    and not coral.has_seen_bright_evening
+}
 
 pub fn Colony.new(id: Int, species: Species, genes: Genes, spot: Spot, age: Int) -> Colony {
+  claim has_nothing(result)
+  claim (result.id, result.species, result.genes, result.spot, result.age)
+    == (id, species, genes, spot, age)
+
   Colony { id, species, genes, spot, age }
 }
 
-// The same colony a year older, with no eggs and no memory of last year's cues.
-pub fn Colony.next_year(self) -> Colony { Colony(@id, @species, @genes, @spot, @age + 1) }
+pub fn Colony.next_year(self) -> Colony {
+  claim is_same_colony(self, result) and result.age == @age + 1 and has_nothing(result)
+
+  Colony(@id, @species, @genes, @spot, @age + 1)
+}
 
 // Larger colonies catch more food, and young ones put it all into growing.
 pub fn Colony.daily_income(self) -> Int {
+  claim if @age < adult_age { result == 0 } else { 0 < result <= most_daily_income }
+
   if @age < adult_age { 0 } else { 12 + 4 * min(@age, 6) }
 }
 
@@ -62,7 +97,16 @@ pub fn Colony.daily_income(self) -> Int {
 pub fn Colony.pass_day(edit self, temperature: Int) {
   claim @earned <= old @earned + @daily_income()
   claim @warmth <= old @warmth + max(temperature - warm_water, 0)
-  claim @darkness == old @darkness and @has_seen_bright_evening == old @has_seen_bright_evening
+  claim if old @stage == :growing {
+    @earned == old @earned + @daily_income()
+      and @warmth == old @warmth + max(temperature - warm_water, 0)
+      and @savings < egg_cost
+      and @stage == (if @eggs > 0 and @warmth >= @genes.warmth { :ripe } else { :growing })
+  } else if old @stage is :ripe | :primed and temperature < warm_water {
+    self == Colony { ..old self, stage: :missed, eggs: 0, savings: old @earned }
+  } else {
+    self == old self
+  }
 
   if @stage == :growing {
     income = @daily_income()
@@ -88,11 +132,20 @@ pub fn Colony.pass_minute(edit self, minute: Minute, is_dark: Bool) {
   claim if minute == dusk and old @stage is :ripe | :primed { @darkness == gain }
   claim if old @stage is :ripe | :primed and minute != dusk { @darkness == old @darkness + gain }
   claim if old @stage == :primed and gain == 1 and @darkness >= @genes.darkness { @stage == :ready }
-  claim @earned == old @earned and @warmth == old @warmth
 
   // An evening is only bright if the whole watch has gone by with no darkness.
   claim if @has_seen_bright_evening and not old @has_seen_bright_evening {
     minute == dusk + watch_minutes - 1 and @darkness == 0
+  }
+
+  // It takes its cues in order, one at a time, and goes on as soon as it has had each.
+  claim match old @stage {
+    :ripe => @stage
+      == (if minute == dusk + watch_minutes - 1 and @darkness == 0 { :primed } else { :ripe })
+    :primed => @stage == (if @darkness >= @genes.darkness { :ready } else { :primed })
+    :ready => @waited == old @waited + 1
+      and @stage == (if @waited >= @genes.patience { :spawning } else { :ready })
+    else => self == old self
   }
 
   if @stage == :ready {
@@ -129,8 +182,8 @@ pub fn Colony.smell(edit self, species: Species) {
 // Lets go of one minute's eggs, and returns how many that was.
 pub fn Colony.release(edit self) -> Int {
   claim result == (if old @stage == :spawning { min(old @eggs, eggs_per_minute) } else { 0 })
-  claim @released == old @released + result and @earned == old @earned
-  claim @warmth == old @warmth and @darkness == old @darkness
+  claim @released == old @released + result and @eggs == old @eggs - result
+  claim @stage == (if old @stage == :spawning and @eggs == 0 { :spent } else { old @stage })
 
   if @stage != :spawning { return 0 }
   count = min(@eggs, eggs_per_minute)

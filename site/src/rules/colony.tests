@@ -68,3 +68,22 @@ test "a colony that never has its night absorbs its eggs in the autumn" {
   colony.pass_day(warm_water - 1)
   expect (colony.stage, colony.eggs, colony.savings) == (:missed, 0, 840)
 }
+
+test "a colony earns more each year, from the age of two until it's six" {
+  expect [0, 1, 2, 3, 5, 6, 13].map(age => adult(age).daily_income()) == [0, 0, 20, 24, 32, 36, 36]
+}
+
+test "a colony that has spawned has to earn its eggs and have its cues all over again" {
+  var colony = readied()
+  colony.smell(:brain)
+  while colony.release() > 0 {}
+  expect colony.released == 8
+
+  // It's now five, and earns 32 a day.
+  colony = colony.next_year()
+  for _ in 0..29 { colony.pass_day(warm_water + 100) }
+  expect colony.stage == :growing
+  colony.pass_day(warm_water + 100)
+  pass_evening(edit colony, watch_minutes)
+  expect (colony.stage, colony.earned, colony.eggs, colony.savings) == (:ripe, 960, 9, 60)
+}
