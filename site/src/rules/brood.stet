@@ -30,6 +30,13 @@ pub spec fn keeps_the_past(before: [Egg], after: [Egg]) -> Bool {
   }
 }
 
+// The record is as it was, except that one egg has become `changed`.
+pub spec fn only_changes(before: [Egg], after: [Egg], egg: Size, changed: Egg) -> Bool {
+  after.size == before.size and every i, other in before {
+    after[i] == (if i == egg { changed } else { other })
+  }
+}
+
 pub fn Brood.new() -> Brood { Brood {} }
 
 // The only way to add eggs is to have a colony release them.

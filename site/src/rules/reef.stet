@@ -1,18 +1,18 @@
 // All the colonies and this year's eggs. The rest of the program says what drifted where, and the
 // reef decides what comes of it.
 import random { Rng }
-import ./brood { Brood, Fate }
+import ./brood { Brood, Egg, Fate, only_changes }
 import ./calendar { Day, Minute }
-import ./colony { Colony }
+import ./colony { Colony, has_nothing, is_same_colony }
 import ./lamp { Lamp, Spot }
 import ./moon { Moon }
 import ./species { Genes, Species }
 
 pub type Reef { pub readonly colonies: List<Colony>, pub readonly brood: Brood, next_id: Int }
-  // No two colonies have the same id.
+  // No two colonies have the same id, or stand in the same place.
   claim every coral in @colonies { coral.id < @next_id }
   claim every i, a in @colonies {
-    every j, b in @colonies { i == j or a.id != b.id }
+    every j, b in @colonies { i == j or (a.id != b.id and a.spot != b.spot) }
   }
   // The eggs in the record are just those that the colonies have released, and so have paid for.
   claim @brood.eggs.size == @colonies.sum(coral => coral.released)
@@ -26,13 +26,22 @@ pub type Reef { pub readonly colonies: List<Colony>, pub readonly brood: Brood, 
   claim every method except [settle] { @colonies.size <= old @colonies.size }
   claim every method except [settle] {
     every coral in @colonies {
-      any before in old @colonies { before.id == coral.id and before.species == coral.species }
+      any before in old @colonies { is_same_colony(before, coral) }
     }
   }
 
 pub data Founder { species: Species, genes: Genes, spot: Spot, age: Int }
 
 pub fn Reef.new(founders: [Founder]) -> Reef {
+  require every i, a in founders {
+    every j, b in founders { i == j or a.spot != b.spot }
+  }
+
+  claim result.colonies.size == founders.size and result.brood.eggs.is_empty()
+  claim every i, founder in founders {
+    result.colonies[i] == Colony(i, founder.species, founder.genes, founder.spot, founder.age)
+  }
+
   var colonies = List<Colony>()
   for id, founder in founders {
     colonies.push(Colony(id, founder.species, founder.genes, founder.spot, founder.age))
@@ -91,12 +100,17 @@ pub fn Reef.is_vacant(self, spot: Spot) -> Bool { not @colonies.any(coral => cor
 pub fn Reef.settle(edit self, egg: Size, spot: Spot, edit rng: Rng) -> Bool {
   require egg < @brood.eggs.size
   spec larva = old @brood.eggs[egg]
-  claim result == (larva.father is not none and larva.fate == :adrift and old @is_vacant(spot))
-  claim if not result { @colonies == old @colonies }
+  spec is_empty_place = every coral in old @colonies { coral.spot != spot }
+  claim result == (larva.father is not none and larva.fate == :adrift and is_empty_place)
+  claim if not result { self == old self }
+
+  // One colony is added, in that place, and no other colony or egg changes.
   claim if result {
-    @colonies.size == old @colonies.size + 1
-      and @brood.eggs[egg].fate == :settled
-      and @colonies[@colonies.size - 1].species == larva.mother.species
+    recruit = @colonies[old @colonies.size]
+    @colonies == old @colonies + [recruit]
+      and (recruit.spot, recruit.species, recruit.age) == (spot, larva.mother.species, 0)
+      and has_nothing(recruit)
+      and only_changes(old @brood.eggs, @brood.eggs, egg, Egg { ..larva, fate: :settled })
   }
 
   mother = @brood.eggs[egg].mother
@@ -110,6 +124,17 @@ pub fn Reef.settle(edit self, egg: Size, spot: Spot, edit rng: Rng) -> Bool {
 
 // The colonies that are `dying` make room, and the rest begin again with no eggs.
 pub fn Reef.begin_year(edit self, dying: [Int]) {
+  claim @brood.eggs.is_empty()
+  claim every coral in @colonies {
+    has_nothing(coral) and not dying.has(coral.id) and any before in old @colonies {
+      is_same_colony(before, coral) and coral.age == before.age + 1
+    }
+  }
+
+  claim every before in old @colonies {
+    dying.has(before.id) or any coral in @colonies { is_same_colony(before, coral) }
+  }
+
   var survivors = List<Colony>()
   for coral in @colonies {
     if not dying.has(coral.id) { survivors.push(coral.next_year()) }

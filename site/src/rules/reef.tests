@@ -48,7 +48,8 @@ test "a larva settles on bare rock, and is on next year's reef" {
   expect reef.fertilize(0, 2)
   expect not reef.settle(1, bare_rock, edit rng)
   expect not reef.settle(0, reef.colonies[2].spot, edit rng)
-  expect reef.settle(0, bare_rock, edit rng)
+  expect reef.settle(0, bare_rock, edit rng) and reef.colonies[3].spot == bare_rock
+  expect reef.fertilize(1, 2) and not reef.settle(1, bare_rock, edit rng)
 
   reef.begin_year([1])
   expect reef.colonies.map(coral => (coral.id, coral.age)) == [(0, 5), (2, 5), (3, 1)]

@@ -52,3 +52,12 @@ pub fn colony_at(at: Vec2, corals: Reef, day: Day) -> Colony? {
     .filter(coral => (heart(coral, day) - at).length() < max(height(coral, day) * 0.55, 20))
     .min_by(coral => (heart(coral, day) - at).length())
 }
+
+test "every reef is founded with fifteen adults of each kind, each in its own place" (seed: u32) {
+  var rng = random.new(seed)
+  corals = found_reef(edit rng).colonies
+  expect Set.of(corals.map(coral => coral.spot)).size == 60
+  for kind in Species.all {
+    expect corals.count(coral => coral.species == kind and coral.age >= colony.adult_age) == 15
+  }
+}
