@@ -17,15 +17,23 @@ pub type Day = Int where 0 <= it < days_per_year
 pub data Date { year: Int, day: Day, minute: Minute }
 
 pub fn Date.next_minute(self) -> Date {
+  claim minutes_so_far(result) == minutes_so_far(self) + 1
+
   if @minute + 1 < minutes_per_day { return Date { ..self, minute: @minute + 1 } }
   if @day + 1 < days_per_year { return Date { ..self, day: @day + 1, minute: 0 } }
   Date { year: @year + 1, day: 0, minute: 0 }
+}
+
+spec fn minutes_so_far(date: Date) -> Int {
+  (date.year * days_per_year + date.day) * minutes_per_day + date.minute
 }
 
 pub fn is_watch(minute: Minute) -> Bool { dusk <= minute < dusk + watch_minutes }
 
 // Nothing happens to a coral from minute to minute in the daytime.
 pub fn is_night(minute: Minute) -> Bool { minute >= sunset or minute < sunrise }
+
+claim every minute: Minute { if is_watch(minute) { is_night(minute) } }
 
 // Temperatures are in hundredths of a degree Celsius.
 const warmest = 2950

@@ -22,6 +22,23 @@ pub type Reef { pub readonly colonies: List<Colony>, pub readonly brood: Brood, 
   }
   // Until the year ends, an egg keeps the father that it has.
   claim every method except [begin_year] { brood.keeps_the_past(old @brood.eggs, @brood.eggs) }
+  // A colony stays where it is until the year ends.
+  claim every method except [begin_year] {
+    @colonies.size >= old @colonies.size
+      and every i, coral in old @colonies { is_same_colony(coral, @colonies[i]) }
+  }
+  // Food and warmth only come with the days, and darkness with the minutes.
+  claim every method except [pass_day, begin_year] {
+    every i, coral in old @colonies {
+      @colonies[i].earned == coral.earned and @colonies[i].warmth == coral.warmth
+    }
+  }
+  claim every method except [pass_minute, begin_year] {
+    every i, coral in old @colonies {
+      @colonies[i].darkness == coral.darkness
+        and @colonies[i].has_seen_bright_evening == coral.has_seen_bright_evening
+    }
+  }
   // A larva that settles is the only source of new colonies.
   claim every method except [settle] { @colonies.size <= old @colonies.size }
   claim every method except [settle] {
@@ -53,13 +70,30 @@ pub fn Reef.new(founders: [Founder]) -> Reef {
 // Deeper water is a little cooler, so deep colonies ripen later.
 pub fn temperature_at(spot: Spot, day: Day) -> Int { calendar.temperature(day) - spot.y / 16 }
 
+pub proof fn deeper_is_cooler(shallow: Spot, deep: Spot, day: Day) {
+  claim if deep.y >= shallow.y { temperature_at(deep, day) <= temperature_at(shallow, day) }
+  claim if deep.y >= shallow.y + 16 { temperature_at(deep, day) < temperature_at(shallow, day) }
+}
+
 pub fn Reef.pass_day(edit self, day: Day) {
+  // Each colony has one day, in the water at its own depth.
+  claim @colonies.size == old @colonies.size and @brood == old @brood
+  claim every i, coral in old @colonies {
+    @colonies[i] == after_day(coral, temperature_at(coral.spot, day))
+  }
+
   for edit coral in @colonies { coral.pass_day(temperature_at(coral.spot, day)) }
+}
+
+spec fn after_day(coral: Colony, temperature: Int) -> Colony {
+  var later = coral
+  later.pass_day(temperature)
+  later
 }
 
 pub fn Reef.pass_minute(edit self, minute: Minute, moon: Moon, lamp: Lamp) {
   // A colony that the lamp doesn't reach goes by the moon alone. One that it reaches has no dark.
-  claim @colonies.size == old @colonies.size
+  claim @colonies.size == old @colonies.size and @brood == old @brood
   claim every i, coral in old @colonies {
     if lamp.reaches(coral.spot) {
       @colonies[i] == after_minute(coral, minute, false)

@@ -25,6 +25,29 @@ fn pass_evening(edit reef: Reef, moon: Moon, lamp: Lamp) {
 
 fn stages(reef: Reef) -> List<colony.Stage> { reef.colonies.map(coral => coral.stage) }
 
+test "the water is a hundredth of a degree cooler for each 16 of depth" {
+  expect [0, 160, 800].map(y => temperature_at(Spot { x: 800, y }, 240)) == [2950, 2940, 2900]
+}
+
+test "of two colonies with the same genes, the deeper one ripens days later" {
+  var reef = Reef([560, 860].map(y => Founder {
+    species: :brain,
+    genes: quick_genes,
+    spot: Spot { x: 800, y },
+    age: 4,
+  }))
+
+  var days_growing = [0, 0]
+  for day in 0..240 {
+    reef.pass_day(day)
+    for i, stage in stages(reef) {
+      if stage == :growing { days_growing[i] += 1 }
+    }
+  }
+
+  expect days_growing == [201, 206]
+}
+
 test "the lamp hides the dark night from the colony under it" {
   var reef = ripe_reef()
   pass_evening(edit reef, full_moon, lit)
