@@ -15,6 +15,10 @@ pub type Brood { pub readonly eggs: List<Egg> = [] }
       father.id != egg.mother.id and father.species == egg.mother.species
     }
   }
+  // A father has spawned this year himself.
+  claim every egg in @eggs {
+    if egg.father is some(father) { any bundle in @eggs { bundle.mother == father } }
+  }
   // Only an egg that was fertilized can found a colony.
   claim every egg in @eggs {
     if egg.fate == :settled { egg.father is not none }
@@ -42,6 +46,7 @@ pub fn Brood.new() -> Brood { Brood {} }
 // The only way to add eggs is to have a colony release them.
 pub fn Brood.collect(edit self, edit colony: Colony) {
   claim @eggs.size == old @eggs.size + colony.released - old colony.released
+  claim @eggs[..old @eggs.size] == old @eggs and colony == after_release(old colony)
   claim every i in old @eggs.size..@eggs.size {
     @eggs[i]
       == Egg { mother: Parent { id: colony.id, species: colony.species, genes: colony.genes } }
@@ -49,6 +54,12 @@ pub fn Brood.collect(edit self, edit colony: Colony) {
 
   egg = Egg { mother: Parent { id: colony.id, species: colony.species, genes: colony.genes } }
   @eggs.append(List.filled(colony.release(), egg))
+}
+
+pub spec fn after_release(coral: Colony) -> Colony {
+  var later = coral
+  _ = later.release()
+  later
 }
 
 // Each egg leaves its colony in a bundle with some sperm. `donor` is the egg whose sperm this is,
@@ -76,6 +87,9 @@ pub fn Brood.fertilize(edit self, egg: Size, donor: Size) -> Bool {
 // Returns false if the egg has already met its end, or is to settle without a father.
 pub fn Brood.end(edit self, egg: Size, fate: Fate) -> Bool {
   require egg < @eggs.size
+  spec was = old @eggs[egg]
+  claim result == (was.fate == :adrift and (fate != :settled or was.father is not none))
+  claim only_changes(old @eggs, @eggs, egg, if result { Egg { ..was, fate } } else { was })
 
   if @eggs[egg].fate != :adrift { return false }
   if fate == :settled and @eggs[egg].father is none { return false }

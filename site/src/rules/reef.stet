@@ -1,7 +1,7 @@
 // All the colonies and this year's eggs. The rest of the program says what drifted where, and the
 // reef decides what comes of it.
 import random { Rng }
-import ./brood { Brood, Egg, Fate, only_changes }
+import ./brood { Brood, Egg, Fate, after_release, only_changes }
 import ./calendar { Day, Minute }
 import ./colony { Colony, has_nothing, is_same_colony }
 import ./lamp { Lamp, Spot }
@@ -20,8 +20,21 @@ pub type Reef { pub readonly colonies: List<Colony>, pub readonly brood: Brood, 
   claim every coral in @colonies {
     @brood.eggs.count(egg => egg.mother.id == coral.id) == coral.released
   }
+  // An egg has the species and the genes of the colony that released it.
+  claim every egg in @brood.eggs {
+    any coral in @colonies {
+      (coral.id, coral.species, coral.genes)
+        == (egg.mother.id, egg.mother.species, egg.mother.genes)
+    }
+  }
   // Until the year ends, an egg keeps the father that it has.
   claim every method except [begin_year] { brood.keeps_the_past(old @brood.eggs, @brood.eggs) }
+  // No other method gives an egg a father.
+  claim every method except [fertilize] {
+    every i, egg in @brood.eggs {
+      egg.father == (if i < old @brood.eggs.size { old @brood.eggs[i].father } else { none })
+    }
+  }
   // A colony stays where it is until the year ends.
   claim every method except [begin_year] {
     @colonies.size >= old @colonies.size
@@ -115,15 +128,47 @@ spec fn after_minute(coral: Colony, minute: Minute, is_dark: Bool) -> Colony {
 }
 
 // Here and below, `index` is a colony's position in `colonies`.
-pub fn Reef.smell(edit self, index: Size, species: Species) { @colonies[index].smell(species) }
+pub fn Reef.smell(edit self, index: Size, species: Species) {
+  claim @brood == old @brood
+  claim every i, coral in old @colonies {
+    @colonies[i] == (if i == index { after_smell(coral, species) } else { coral })
+  }
+
+  @colonies[index].smell(species)
+}
+
+spec fn after_smell(coral: Colony, species: Species) -> Colony {
+  var later = coral
+  later.smell(species)
+  later
+}
 
 // The eggs that it releases, if any, go at the end of the brood.
-pub fn Reef.release(edit self, index: Size) { @brood.collect(edit @colonies[index]) }
+pub fn Reef.release(edit self, index: Size) {
+  claim every i, coral in old @colonies {
+    @colonies[i] == (if i == index { after_release(coral) } else { coral })
+  }
 
-pub fn Reef.fertilize(edit self, egg: Size, donor: Size) -> Bool { @brood.fertilize(egg, donor) }
+  @brood.collect(edit @colonies[index])
+}
+
+pub fn Reef.fertilize(edit self, egg: Size, donor: Size) -> Bool {
+  require egg < @brood.eggs.size and donor < @brood.eggs.size
+  spec was = old @brood.eggs[egg]
+  spec suitor = old @brood.eggs[donor].mother
+  spec is_mate = suitor.id != was.mother.id and suitor.species == was.mother.species
+  claim result == (is_mate and was.fate == :adrift and was.father is none)
+  spec now = if result { Egg { ..was, father: suitor } } else { was }
+  claim only_changes(old @brood.eggs, @brood.eggs, egg, now) and @colonies == old @colonies
+
+  @brood.fertilize(egg, donor)
+}
 
 pub fn Reef.lose(edit self, egg: Size, fate: Fate) {
-  require fate is :eaten | :perished
+  require egg < @brood.eggs.size and fate is :eaten | :perished
+  spec was = old @brood.eggs[egg]
+  spec now = if was.fate == :adrift { Egg { ..was, fate } } else { was }
+  claim only_changes(old @brood.eggs, @brood.eggs, egg, now) and @colonies == old @colonies
 
   _ = @brood.end(egg, fate)
 }
