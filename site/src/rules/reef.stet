@@ -6,7 +6,7 @@ import ./calendar { Day, Minute }
 import ./colony { Colony, has_nothing, is_same_colony }
 import ./lamp { Lamp, Spot }
 import ./moon { Moon }
-import ./species { Genes, Species }
+import ./species { Genes, Species, takes_after }
 
 pub type Reef { pub readonly colonies: List<Colony>, pub readonly brood: Brood, next_id: Int }
   // No two colonies have the same id, or stand in the same place.
@@ -192,6 +192,13 @@ pub fn Reef.settle(edit self, egg: Size, spot: Spot, edit rng: Rng) -> Bool {
       and only_changes(old @brood.eggs, @brood.eggs, egg, Egg { ..larva, fate: :settled })
   }
 
+  // Its genes are drawn from both of the egg's parents.
+  claim if result and larva.father is some(sire) {
+    inherited = @colonies[old @colonies.size].genes
+    inherited == drawn_from(larva.mother.genes, sire.genes, old rng)
+      and takes_after(inherited, larva.mother.genes, sire.genes)
+  }
+
   mother = @brood.eggs[egg].mother
   father = @brood.eggs[egg].father else return false
   if not @is_vacant(spot) or not @brood.end(egg, :settled) { return false }
@@ -199,6 +206,11 @@ pub fn Reef.settle(edit self, egg: Size, spot: Spot, edit rng: Rng) -> Bool {
   @colonies.push(Colony(@next_id, mother.species, genes, spot, 0))
   @next_id += 1
   true
+}
+
+spec fn drawn_from(mother: Genes, father: Genes, rng: Rng) -> Genes {
+  var dice = rng
+  Genes.of_child(mother, father, edit dice)
 }
 
 // The colonies that are `dying` make room, and the rest begin again with no eggs.

@@ -78,3 +78,32 @@ test "a larva settles on bare rock, and is on next year's reef" {
   expect reef.colonies.map(coral => (coral.id, coral.age)) == [(0, 5), (2, 5), (3, 1)]
   expect reef.brood.eggs.is_empty() and not reef.is_vacant(bare_rock)
 }
+
+test "a new colony gets each threshold from either parent, with even odds and a small change" {
+  slow_genes = Genes { warmth: 4000, darkness: 120, patience: 100 }
+  var reef = Reef([
+    Founder { species: :brain, genes: quick_genes, spot: Spot { x: 200, y: 750 }, age: 4 },
+    Founder { species: :brain, genes: slow_genes, spot: Spot { x: 300, y: 750 }, age: 4 },
+  ])
+
+  for day in 0..225 { reef.pass_day(day) }
+  pass_evening(edit reef, full_moon, Lamp {})
+  pass_evening(edit reef, new_moon, Lamp {})
+  reef.smell(1, :brain)
+  reef.release(0)
+  reef.release(1)
+  expect reef.fertilize(0, 2)
+
+  // The same larva settles 800 times, and there are eight ways to mix its parents.
+  var rng = random.new(1), mixes = Map<(Bool, Bool, Bool), Int>(), darknesses = Set<Int>()
+  for _ in 0..800 {
+    var trial = copy reef
+    expect trial.settle(0, bare_rock, edit rng)
+    child = trial.colonies[2].genes
+    mixes.get_or_insert((child.warmth > 3500, child.darkness > 90, child.patience > 60), 0) += 1
+    darknesses.add(child.darkness)
+  }
+
+  expect mixes.size == 8 and mixes.all((_, count) => 70 < count < 130)
+  expect darknesses.size == 2 * 9
+}

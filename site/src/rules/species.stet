@@ -30,11 +30,19 @@ pub fn Genes.of_founder(species: Species, edit rng: Rng) -> Genes {
 
 // Each threshold comes from one parent or the other, a little changed.
 pub fn Genes.of_child(mother: Genes, father: Genes, edit rng: Rng) -> Genes {
+  claim takes_after(result, mother, father)
+
   Genes.nearest(
     inherit(mother.warmth, father.warmth, 250, edit rng),
     inherit(mother.darkness, father.darkness, 4, edit rng),
     inherit(mother.patience, father.patience, 25, edit rng),
   )
+}
+
+pub spec fn takes_after(child: Genes, mother: Genes, father: Genes) -> Bool {
+  min((child.warmth - mother.warmth).abs(), (child.warmth - father.warmth).abs()) <= 250
+    and min((child.darkness - mother.darkness).abs(), (child.darkness - father.darkness).abs()) <= 4
+    and min((child.patience - mother.patience).abs(), (child.patience - father.patience).abs()) <= 25
 }
 
 fn inherit(mother: Int, father: Int, most_change: Int, edit rng: Rng) -> Int {
