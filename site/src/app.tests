@@ -186,12 +186,42 @@ test "the lamp lights the water along its beam, wherever it's aimed" {
   expect is_lamplit(color(tab, 1255.0, 400.0)) and not is_lamplit(color(tab, 1080.0, 400.0))
   expect brightness(color(tab, 1330.0, 151.0)) > 700
 
+  // At this depth, the rules' cone runs from 1168 to 1342.
+  expect [1156.0, 1180.0, 1330.0, 1354.0].map(x => is_lamplit(color(tab, x, 400.0)))
+    == [false, true, true, false]
+
   drag(tab, [(1330.0, 150.0), (1080.0, 400.0)])
   look_after(tab, 300ms)
   expect is_lamplit(color(tab, 1080.0, 400.0)) and not is_lamplit(color(tab, 1255.0, 400.0))
 }
 
 fn is_lamplit(seen: TestColor) -> Bool { seen.r > 80 and seen.r > seen.b }
+
+// The brightness of the middle of each colony.
+fn coral_brightness(tab: BrowserTab, twin: World) -> List<Int> {
+  twin.reef.colonies.map(coral => {
+    heart = life.heart(coral, twin.date.day)
+    brightness(color(tab, F64(heart.x), F64(heart.y)))
+  })
+}
+
+test "the lamp brightens the colonies in its beam, and no others" {
+  set_time_limit(900s)
+  (tab, twin) = (open_reef(), World(1))
+  wait(7s)
+  tab.click("Pause")
+  look_after(tab, 300ms)
+  unlit = coral_brightness(tab, twin)
+  tab.click("Lamp")
+  look_after(tab, 300ms)
+  lit = coral_brightness(tab, twin)
+
+  // The beam is from 940 to 1360 on the reef. Colonies near its edges overlap those across them.
+  for index, coral in twin.reef.colonies {
+    if 1080 < coral.spot.x < 1290 { expect lit[index] > unlit[index] + 60 }
+    if coral.spot.x < 850 or coral.spot.x > 1430 { expect lit[index] == unlit[index] }
+  }
+}
 
 test "the moon goes where it's dragged, and lights the water" {
   set_time_limit(900s)

@@ -83,6 +83,7 @@ pub fn Light.water(self, at: Vec2) -> Rgb {
 // edge.
 pub fn Light.beam(self, at: Vec2) -> F32 {
   offset = at - stage.place_of(lamp.bulb)
+  if offset.y < 0 { return 0 }
   drop = max(offset.y, 0.001) / F32(lamp.throw)
   off_axis = abs(offset.x - (@lamp_aim - F32(lamp.bulb.x)) * drop) / (F32(lamp.spread) * drop)
   @lamp * smoothstep(1.04, 0.9, off_axis)

@@ -23,8 +23,8 @@ pub fn Lamp.reaches(self, spot: Spot) -> Bool {
   claim if not @is_lit { not result }
   claim if spot.y == bulb.y + throw { result == (@is_lit and (spot.x - @aim).abs() <= spread) }
 
-  // However it's aimed, the far end of the reef stays dark.
-  claim if spot.x < 280 { not result }
+  // However it's aimed, the far end of the reef stays dark, and so does all that's above the bulb.
+  claim if spot.x < 280 or spot.y < bulb.y { not result }
 
   drop = spot.y - bulb.y
   off_axis = (spot.x - bulb.x) * throw - (@aim - bulb.x) * drop
