@@ -17,7 +17,9 @@ pub type Brood { pub readonly eggs: List<Egg> = [] }
   }
   // A father has spawned this year himself.
   claim every egg in @eggs {
-    if egg.father is some(father) { any bundle in @eggs { bundle.mother == father } }
+    if egg.father is some(father) {
+      any bundle in @eggs { bundle.mother == father }
+    }
   }
   // Only an egg that was fertilized can found a colony.
   claim every egg in @eggs {

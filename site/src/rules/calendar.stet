@@ -33,7 +33,9 @@ pub fn is_watch(minute: Minute) -> Bool { dusk <= minute < dusk + watch_minutes 
 // Nothing happens to a coral from minute to minute in the daytime.
 pub fn is_night(minute: Minute) -> Bool { minute >= sunset or minute < sunrise }
 
-claim every minute: Minute { if is_watch(minute) { is_night(minute) } }
+claim every minute: Minute {
+  if is_watch(minute) { is_night(minute) }
+}
 
 // Temperatures are in hundredths of a degree Celsius.
 const warmest = 2950

@@ -1,6 +1,8 @@
-import ./calendar { dusk, watch_minutes }
+import ./calendar { dusk, minutes_per_day, watch_minutes }
 import ./colony { Colony, warm_water }
-import ./lamp { Spot }
+import ./lamp { Lamp, Spot }
+import ./moon { Moon }
+import ./reef { Founder, Reef }
 import ./species { Genes, Species }
 
 pub const quick_genes = Genes { warmth: 3000, darkness: 60, patience: 20 }
@@ -14,4 +16,17 @@ pub fn spawning_colony(id: Int, species: Species) -> Colony {
   }
 
   coral
+}
+
+// A reef whose colonies have all just become ready, and will wait four hours for a scent.
+pub fn ready_reef(places: [(Species, Spot)]) -> Reef {
+  genes = Genes { ..quick_genes, patience: 240 }
+  var corals = Reef(places.map(((species, spot)) => Founder { species, genes, spot, age: 4 }))
+  for day in 0..225 { corals.pass_day(day) }
+  for minute in dusk..dusk + watch_minutes {
+    corals.pass_minute(minute, Moon { age: 15 * minutes_per_day }, Lamp {})
+  }
+
+  for minute in dusk..dusk + genes.darkness { corals.pass_minute(minute, Moon { age: 0 }, Lamp {}) }
+  corals
 }

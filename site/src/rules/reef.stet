@@ -137,7 +137,7 @@ pub fn Reef.smell(edit self, index: Size, species: Species) {
   @colonies[index].smell(species)
 }
 
-spec fn after_smell(coral: Colony, species: Species) -> Colony {
+pub spec fn after_smell(coral: Colony, species: Species) -> Colony {
   var later = coral
   later.smell(species)
   later

@@ -42,7 +42,8 @@ pub fn Genes.of_child(mother: Genes, father: Genes, edit rng: Rng) -> Genes {
 pub spec fn takes_after(child: Genes, mother: Genes, father: Genes) -> Bool {
   min((child.warmth - mother.warmth).abs(), (child.warmth - father.warmth).abs()) <= 250
     and min((child.darkness - mother.darkness).abs(), (child.darkness - father.darkness).abs()) <= 4
-    and min((child.patience - mother.patience).abs(), (child.patience - father.patience).abs()) <= 25
+    and min((child.patience - mother.patience).abs(), (child.patience - father.patience).abs())
+      <= 25
 }
 
 fn inherit(mother: Int, father: Int, most_change: Int, edit rng: Rng) -> Int {
