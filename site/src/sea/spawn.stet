@@ -39,6 +39,12 @@ pub data Drifter {
 // A cloud of sperm, from the same bundle as the egg `donor`.
 data Milt { donor: Size, at: Vec2, age: F32 = 0 }
 
+// A cloud spreads as it ages.
+fn Milt.covers(self, at: Vec2) -> Bool {
+  radius = 26 + @age * 3.5
+  (@at - at).length_squared() <= radius * radius
+}
+
 pub type Spawn {
   pub readonly drifters: List<Drifter> = [],
   pub readonly traces: List<Trace> = [],
@@ -119,9 +125,21 @@ fn Drifter.move(edit self, flow: Vec2, seconds: F32) {
 
 // The egg is offered the sperm of any colony at all, and the reef's rules refuse the wrong ones.
 fn Drifter.mingle(edit self, clouds: [Milt], edit corals: Reef, edit rng: Rng) {
+  // Only this egg can change, and only by a cloud that it's in. It turns gold just if it does.
+  spec before = old corals.brood.eggs
+  claim every i, other in before { i == @egg or corals.brood.eggs[i] == other }
+  claim if @egg < before.size and corals.brood.eggs[@egg] != before[@egg] {
+    @fertilized_at is not none and any cloud in clouds {
+      cloud.covers(@at)
+        and cloud.donor < before.size
+        and corals.brood.eggs[@egg].father == before[cloud.donor].mother
+    }
+  } else {
+    identical(self, old self)
+  }
+
   for cloud in clouds {
-    radius = 26 + cloud.age * 3.5
-    if (cloud.at - @at).length_squared() > radius * radius { continue }
+    if not cloud.covers(@at) { continue }
     if rng.chance(fertility * F64(exp(cloud.age / -9))) and corals.fertilize(@egg, cloud.donor) {
       @fertilized_at = @age
       return
