@@ -7,6 +7,18 @@ import ./page/card
 import ./page/controls
 import ./page/panels
 import ./page/session
+import ./rules/reef { Reef }
+import ./sea/scent
+import ./sea/spawn { Drifter }
+import ./sea/world { World }
+
+// Whatever a handler does, time, scent and sperm only reach the reef by these ways, each of which
+// has claims of its own.
+claim never uses Reef.pass_day except [World.pass_minute]
+claim never uses Reef.pass_minute except [World.pass_minute]
+claim never uses Reef.begin_year except [World.pass_minute]
+claim never uses Reef.smell except [scent.waft]
+claim never uses Reef.fertilize except [Drifter.mingle]
 
 const step_seconds = 1.0 / 60.0
 

@@ -33,6 +33,12 @@ pub type World {
   spare: F32 = 0,
   rng: Rng,
 }
+  // Only the viewer changes the lamp.
+  claim every method except [set_lamp, switch_lamp] { @lamp == old @lamp }
+  // What the viewer does has no effect on a colony or an egg until time passes.
+  claim every method except [step, run_clock, skip_days, pass_minute, end_year] {
+    @reef == old @reef and @date == old @date
+  }
 
 // The year so far is really lived through, so the first night is like any other.
 pub fn World.new(seed: Int) -> World {
@@ -115,6 +121,20 @@ fn World.can_skip_today(self) -> Bool {
 }
 
 fn World.pass_minute(edit self) {
+  spec now = (old @date).next_minute()
+  claim @date == now and @moon == (old @moon).after(1) and @lamp == old @lamp
+
+  // The reef has one day at each noon, each minute of the night once, and one new year's day.
+  claim Reef.pass_day.calls.size == (if now.minute == calendar.noon { 1 } else { 0 })
+  claim Reef.pass_minute.calls.size == (if calendar.is_night(now.minute) { 1 } else { 0 })
+  claim Reef.begin_year.calls.size == (if now.day == 0 and now.minute == 0 { 1 } else { 0 })
+
+  // It's told the world's own date, moon and lamp.
+  claim before Reef.pass_day(_, day) { day == now.day }
+  claim before Reef.pass_minute(_, minute, sky, light) {
+    minute == now.minute and sky == (old @moon).after(1) and light == old @lamp
+  }
+
   if @date.next_minute().year != @date.year { @end_year() }
   @date = @date.next_minute()
   @moon = @moon.after(1)
