@@ -1,3 +1,4 @@
+import ../rules/lamp { Aim }
 import ../rules/species
 
 fn run_for(edit world: World, seconds: Int) {
@@ -34,6 +35,29 @@ test "scent brings most colonies to spawn before their patience runs out" {
 
   // Each of the four species needs one colony to go first.
   expect 30 < hurried <= 56
+}
+
+// The minute at which each colony released its first eggs.
+fn spawning_minutes(stroke: F32) -> List<Int> {
+  var world = World(1), minutes = List.filled(60, 0)
+  while minutes.has(0) {
+    world.stir(shading.vec2(-900, 300), shading.vec2(stroke, 0))
+    world.step(0.1)
+    for index in 0..60 {
+      if minutes[index] == 0 and world.reef.colonies[index].released > 0 {
+        minutes[index] = world.date.minute
+      }
+    }
+  }
+
+  minutes
+}
+
+test "stirring changes when colonies smell each other, but not when the first one goes" {
+  (calm, stirred) = (spawning_minutes(0), spawning_minutes(2000))
+  expect calm.min() == stirred.min()
+  expect List.filled_by(60, index => (calm[index] - stirred[index]).abs()).count(gap => gap > 3)
+    > 20
 }
 
 test "a gale sweeps the spawn off the reef" {
@@ -120,4 +144,97 @@ test "left alone, all four species last for twenty years, and none spawns on a d
   for kind in species.Species.all {
     expect world.reef.colonies.count(coral => coral.species == kind) >= 6
   }
+}
+
+test "in its second year, a colony has only what it has earned and felt since new year's day" {
+  var world = World(1)
+  finish_year(edit world)
+  while world.date.day < 100 { world.step(0.1) }
+  noons = world.date.day + (if world.date.minute >= calendar.noon { 1 } else { 0 })
+  for coral in world.reef.colonies {
+    expect coral.earned == noons * coral.daily_income() and coral.released == 0
+    expect coral.stage == :growing and not coral.has_seen_bright_evening
+  }
+}
+
+// ## Whatever the viewer does
+
+type Seconds = Int where 0 <= it <= 15
+type Stroke = Int where -2000 <= it <= 2000
+type Action = watch | move_moon(HourAngle) | switch_lamp | aim(Aim) | stir(Stroke, Stroke)
+type Visit = List<(Action, Seconds)> where it.size <= 8
+
+fn act(edit world: World, action: Action) {
+  match action {
+    :watch => {}
+    :move_moon(angle) => world.move_moon(angle)
+    :switch_lamp => world.switch_lamp()
+    :aim(aim) => world.set_lamp(Lamp { is_lit: true, aim })
+    :stir(x, y) => world.stir(shading.vec2(800, 450), shading.vec2(F32(x), F32(y)))
+  }
+}
+
+fn step_and_check(edit world: World) {
+  (before, was_skipping) = (copy world.reef, world.is_skipping)
+  year = world.date.year
+  world.step(0.1)
+  if world.date.year != year { return }
+
+  // Eggs only come at night, while the viewer can see them.
+  eggs = world.reef.brood.eggs
+  expect eggs.size == before.brood.eggs.size
+    or (not was_skipping and calendar.is_night(world.date.minute))
+
+  // No colony in the beam gets any nearer to being ready.
+  for index, coral in before.colonies {
+    if world.lamp.reaches(coral.spot) {
+      expect world.reef.colonies[index].darkness <= coral.darkness
+    }
+  }
+
+  // The water has each living egg once, and it's gold just if it has a father.
+  var living = 0
+  for number, egg in eggs {
+    if egg.fate != :adrift { continue }
+    drifter = world.spawn.drifters[living]
+    expect drifter.egg == number and drifter.species == egg.mother.species
+    expect (drifter.fertilized_at is none) == (egg.father is none)
+    living += 1
+  }
+
+  expect world.spawn.drifters.size == living
+  expect recruits(world) == world.this_year().settled
+}
+
+fn pay_visit(visit: [(Action, Seconds)]) -> World {
+  var world = World(1)
+  for (action, seconds) in visit {
+    act(edit world, action)
+    for _ in 0..seconds * 10 { step_and_check(edit world) }
+  }
+
+  world
+}
+
+test "whatever the viewer does, the water agrees with the reef's record" (visit: Visit) {
+  set_time_limit(300s)
+  _ = pay_visit(visit)
+}
+
+// Generated visits are mostly too short to see a second night.
+test "the same goes for a viewer who meddles all through a season" {
+  set_time_limit(300s)
+  var rng = random.new(each(1..=3))
+  world = pay_visit(List.filled_by(30, _ => {
+    action: Action = match rng.below(4) {
+      0 => :move_moon(rng.between(-720, 719))
+      1 => :switch_lamp
+      2 => :aim(rng.between(700, 1500))
+      else => :stir(rng.between(-300, 300), rng.between(-300, 300))
+    }
+
+    (action, rng.between(2, 15))
+  }))
+
+  expect (world.past_years + [world.this_year()]).any(year => year.settled > 0)
 }
