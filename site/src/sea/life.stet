@@ -61,3 +61,14 @@ test "every reef is founded with fifteen adults of each kind, each in its own pl
     expect corals.count(coral => coral.species == kind and coral.age >= colony.adult_age) == 15
   }
 }
+
+test "a colony's last year comes when it's from 8 to 13 years old" {
+  genes = Genes { warmth: 3000, darkness: 60, patience: 20 }
+  dying = [7, 8, 12, 13].map(age => {
+    List
+      .filled_by(6, id => Colony(id, :fan, genes, seabed.sites[0].spot, age))
+      .count(is_in_last_year)
+  })
+
+  expect dying == [0, 1, 5, 6]
+}

@@ -55,6 +55,9 @@ pub fn Spawn.new() -> Spawn { Spawn {} }
 
 // One minute's spawning, by every colony whose moment has come.
 pub fn Spawn.pass_minute(edit self, edit corals: Reef, day: Day, edit rng: Rng) {
+  // The colonies smell the same rings that are drawn.
+  claim before scent.waft(rings, _, today) { identical(rings, old @traces) and today == day }
+
   scent.waft(@traces, edit corals, day)
   for index in 0..corals.colonies.size {
     if corals.colonies[index].stage == :spawning { @release(index, edit corals, day, edit rng) }

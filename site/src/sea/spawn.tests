@@ -45,6 +45,29 @@ test "a cloud grows weaker with age, and never fertilizes its own colony's eggs"
   expect times_fertilized(Milt { donor: 1, at: open_water }, Vec2.zero()) == 0
 }
 
+// How often egg 0 is fertilized in 2,000 half seconds, which begin this far from a fresh cloud.
+fn times_fertilized_adrift(distance: F32) -> Int {
+  unfertilized = after_first_eggs()
+  var rng = random.new(1), count = 0
+  for _ in 0..2000 {
+    var corals = copy unfertilized
+    var spawn = Spawn {
+      drifters: [Drifter { egg: 0, species: :fan, at: open_water + vec2(distance, 0) }],
+      clouds: [Milt { donor: 2, at: open_water }],
+    }
+
+    for _ in 0..5 { spawn.step(edit corals, Current(), 0, 0.1, edit rng) }
+    if corals.brood.eggs[0].father is not none { count += 1 }
+  }
+
+  count
+}
+
+test "a drifting egg is tried twice a second, and only in a cloud" {
+  expect 125 < times_fertilized_adrift(0) < 195
+  expect times_fertilized_adrift(31) == 0
+}
+
 test "a colony gives off one ring, each of its eggs once, and a cloud for every eight" {
   var corals = spawning_pair(), spawn = Spawn(), rng = random.new(1)
   for _ in 0..60 { spawn.pass_minute(edit corals, day, edit rng) }
