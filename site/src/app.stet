@@ -20,6 +20,9 @@ claim never uses Reef.begin_year except [World.pass_minute]
 claim never uses Reef.smell except [scent.waft]
 claim never uses Reef.fertilize except [Drifter.mingle]
 
+// Nothing founds new colonies in a world that's already there.
+claim never uses Reef.new except [World.new]
+
 const step_seconds = 1.0 / 60.0
 
 var screen: HTMLCanvasElement? = none

@@ -33,6 +33,8 @@ pub type World {
   spare: F32 = 0,
   rng: Rng,
 }
+  // A world never starts itself over.
+  claim every method { World.new never called }
   // Only the viewer changes the lamp.
   claim every method except [set_lamp, switch_lamp] { @lamp == old @lamp }
   // What the viewer does has no effect on a colony or an egg until time passes.
