@@ -17,19 +17,31 @@ To run it:
 A year has twelve months of thirty days, and the moon rises 48 minutes later each night. The corals watch the sky from 18:30 to 21:30. A colony that has ripened first needs one watch with no darkness at all, and then one with enough. After that it spawns when it smells its own species, or when its patience runs out. If the water cools first, it absorbs its eggs.
 
 ### Proved
-- **A colony releases only eggs that it has paid for.** What it has earned always equals its savings plus the cost of the eggs that it holds or has released, and its savings are never negative. The reef's record has just as many eggs from each colony as that colony has released.
-- **It releases them only after its own cues.** It must have felt as much warmth as its genes ask for, have ended a watch with no darkness counted, and have counted enough dark minutes in one watch. Scent can hurry a colony that's ready and of the same species, and changes no other.
-- **Each egg is fertilized at most once, by another colony of its species.** An egg that's adrift and has no father accepts any such colony that's offered, and keeps that father for the rest of the year.
-- **Once the reef is founded, a new colony comes only from a fertilized egg,** which settles once, in an empty place, as its mother's species.
-- **The lamp affects only the colonies that it reaches.** In each minute, a colony that it doesn't reach changes just as it would under the moon alone, and one that it reaches counts no darkness. A lamp that's out reaches nothing, and no aim reaches the far end of the reef. A colony outside the beam can still lose a mate or a scent, if a lit neighbor doesn't spawn.
+- **A colony releases only eggs that it has paid for.** It begins its life, and each year, with no food and no eggs. It earns at noon, at most 36 a day, and nothing before it's two. What it has earned always equals its savings plus the cost of the eggs that it holds or has released, and its savings are never negative. The reef's record has just as many eggs from each colony as that colony has released.
+- **It releases them only after its own cues,** and begins each year with no warmth and no memory of any evening. In this order, it must feel as much warmth as its genes ask for, end a watch with no darkness counted, and count enough dark minutes in one watch. It then spawns when its patience runs out, or when it smells its own species. It goes on as soon as it has had each cue.
+- **Warmth goes by depth.** Each colony feels the water at its own place, and deeper water is cooler.
+- **A colony smells just the rings of scent that its middle is inside.** Scent hurries one that's ready and of the same species, and changes no other.
+- **Each egg is fertilized at most once, by another colony of its species** that has spawned this year, and only while it's in that colony's cloud. An egg that's adrift and has no father accepts any such colony that's offered, and keeps that father for the rest of the year.
+- **Once the reef is founded, a new colony comes only from a fertilized egg,** which settles once. The colony stands in the empty place that the larva was offered, as its mother's species, and no other colony or egg changes. Its genes are drawn from the egg's two parents, and each threshold is near one of theirs.
+- **No two colonies ever share a place,** and none moves. At the year's end, all but those that are named as dying live on, a year older.
+- **The lamp affects only the colonies that it reaches.** In each minute, a colony that it doesn't reach changes just as it would under the moon alone, and one that it reaches counts no darkness. A lamp that's out reaches nothing, and no aim reaches the far end of the reef or anything above the bulb.
+- **The world keeps time for the reef.** It gives the reef each noon, each minute of the night and each new year once, with the world's own date, moon and lamp. Nothing else on the page can give a colony food, warmth or darkness.
+
+### Where the proofs stop
+- They say who is inside the beam, a ring or a cloud by the simulation's own measure. The size of each, where it has drifted to, and that the picture shows it there, are only tested.
+- The lamp reaches a colony if it reaches its foot. A colony outside the beam can still lose a mate or a scent, if a lit neighbor doesn't spawn. The lamp can also change the clock's pace, and so how far the water moves in a reef's minute.
+- That the founders stand in different places is checked at run time, each time that a reef is founded.
+- A claim says nothing about a call that panics. Those about scent and clouds are for the CPU's arithmetic, and none is about a shader.
 
 ### Only tested
-The proofs are about site/src/rules, and take the date, the moon and what drifted where as they're given. These are only tested:
-- The calendar, the temperature, the moon's rising, the shape of the beam, and what a colony inherits.
-- That the world feeds the rules the right facts. For example, colonies under the lamp don't spawn while all the others do, and none spawns on a day that the clock skips.
+- The temperature of each day, the hours of the watch, the moon's rising and the shape of the beam. That the deeper of two like colonies ripens days later.
+- That the beam is drawn where the lamp reaches, at aims across its whole range, and that moonlight is drawn when the corals feel it.
+- How wide a ring and a cloud grow, and the odds of an egg in a cloud. That the current carries rings, clouds and eggs, so that stirring changes who smells whom.
+- That each threshold is as likely to come from the father as from the mother, that a larva settles where it has swum to, which eggs a fish can eat, and which colonies die.
+- That the water has each living egg once, gold just if it's fertilized, and that none is released on a day that the clock skips. These are tried with generated moves of the moon, the lamp and the current.
 - That timing pays. Colonies that spawn together have over two thirds of their eggs fertilized, and those that the lamp has scattered have under a third.
 - That three reefs, left alone, keep all four species for twenty years. Nothing stops a viewer from killing one.
-- What the page draws and says. The tests look in the picture for the sun, the moon, the pier, each kind of coral and its blush, the fish, the plankton, the beam, the scent, the clouds, the embryos and a new colony.
+- What the page draws and says. The tests look in the picture for the sun, the moon, the pier, each kind of coral and its blush, the fish, the plankton, the beam's edges and the colonies that it lights, the scent, the clouds, the embryos and a new colony.
 
 The pink clouds are dye that follows the same current as the eggs. They show about where the sperm is, but fertilization goes by a coarser model on the CPU. The page hasn't been run on a real GPU.
 
@@ -38,7 +50,7 @@ It's all in site/src, and sea/world.stet is the place to start.
 
 | Folder | What it has |
 |-|-|
-| rules | Colonies, eggs, the moon and the lamp, in whole numbers, with the claims |
+| rules | Colonies, eggs, the moon and the lamp, in whole numbers, with most of the claims |
 | sea | The simulation: the current, what drifts in it, the fish, and the pace of the clock |
 | draw | The shaders. There are no images, since each shape is cut out of a quad |
 | page | The viewer's input, and the words, gauges and dialogs |
