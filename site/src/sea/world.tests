@@ -1,3 +1,4 @@
+import ../rules/colony { Colony }
 import ../rules/lamp { Aim }
 import ../rules/species
 
@@ -155,6 +156,34 @@ test "in its second year, a colony has only what it has earned and felt since ne
     expect coral.earned == noons * coral.daily_income() and coral.released == 0
     expect coral.stage == :growing and not coral.has_seen_bright_evening
   }
+}
+
+// ## The lamp and the clock
+
+// When each colony releases its first eggs, on the next night that any does.
+fn next_spawning(take world: World) -> List<Date?> {
+  var dates: List<Date?> = world.reef.colonies.map(_ => none)
+  while world.reef.brood.eggs.is_empty() or world.reef.colonies.any(is_about_to_spawn) {
+    world.step(0.1)
+    for index in 0..dates.size {
+      if dates[index] is none and world.reef.colonies[index].released > 0 {
+        dates[index] = world.date
+      }
+    }
+  }
+
+  dates
+}
+
+fn is_about_to_spawn(coral: Colony) -> Bool { coral.stage is :ready | :spawning }
+
+test "a lamp that's flicked on and off on new year's day doesn't change the summer's spawning" {
+  var calm = World(1)
+  finish_year(edit calm)
+  var flicked = copy calm
+  flicked.switch_lamp()
+  flicked.switch_lamp()
+  expect next_spawning(flicked) == next_spawning(calm)
 }
 
 // ## Whatever the viewer does
