@@ -160,30 +160,49 @@ test "in its second year, a colony has only what it has earned and felt since ne
 
 // ## The lamp and the clock
 
-// When each colony releases its first eggs, on the next night that any does.
-fn next_spawning(take world: World) -> List<Date?> {
-  var dates: List<Date?> = world.reef.colonies.map(_ => none)
-  while world.reef.brood.eggs.is_empty() or world.reef.colonies.any(is_about_to_spawn) {
+// When each of these adults first releases eggs, if the lamp is switched at each of these steps.
+fn spawning_dates(
+  take world: World,
+  is_watched: fn(Colony) -> Bool,
+  switches: [Int],
+) -> List<Date> {
+  count = world.reef.colonies.count(coral => coral.age >= colony.adult_age and is_watched(coral))
+  var dates = Map<Int, Date>(), steps = 0
+  while dates.size < count {
+    for _ in 0..switches.count(step => step == steps) { world.switch_lamp() }
     world.step(0.1)
-    for index in 0..dates.size {
-      if dates[index] is none and world.reef.colonies[index].released > 0 {
-        dates[index] = world.date
-      }
+    steps += 1
+    for coral in world.reef.colonies {
+      if coral.released > 0 and is_watched(coral) { _ = dates.get_or_insert(coral.id, world.date) }
     }
   }
 
-  dates
+  dates.keys().sorted().map(id => dates[id])
 }
 
-fn is_about_to_spawn(coral: Colony) -> Bool { coral.stage is :ready | :spawning }
-
 test "a lamp that's flicked on and off on new year's day doesn't change the summer's spawning" {
-  var calm = World(1)
-  finish_year(edit calm)
-  var flicked = copy calm
-  flicked.switch_lamp()
-  flicked.switch_lamp()
-  expect next_spawning(flicked) == next_spawning(calm)
+  var world = World(1)
+  finish_year(edit world)
+  expect spawning_dates(world, _ => true, [0, 0]) == spawning_dates(world, _ => true, [])
+}
+
+type Step = Int where 0 <= it <= 400
+type Switches = List<Step> where it.size <= 6
+
+test "whenever the lamp is lit, a species that's out of its reach spawns just as it would have" (
+  switches: Switches,
+) {
+  set_time_limit(300s)
+
+  // The full moon puts the spawning off, so that there are days to skip or linger on.
+  var world = World(4)
+  world.move_moon(-405)
+  beam = Lamp { is_lit: true, aim: 1500 }
+  world.set_lamp(Lamp { ..beam, is_lit: false })
+  lit = world.reef.colonies.filter(coral => beam.reaches(coral.spot)).map(coral => coral.species)
+  unlit = spawning_dates(world, coral => not lit.has(coral.species), [])
+  expect unlit.size == 15
+  expect spawning_dates(world, coral => not lit.has(coral.species), switches) == unlit
 }
 
 // ## Whatever the viewer does
@@ -205,9 +224,15 @@ fn act(edit world: World, action: Action) {
 
 fn step_and_check(edit world: World) {
   (before, was_skipping) = (copy world.reef, world.is_skipping)
-  year = world.date.year
+  (year, time, had_eggs) =
+    (world.date.year, world.time_of_day(), not world.spawn.drifters.is_empty())
   world.step(0.1)
   if world.date.year != year { return }
+
+  // An egg lives for as many of the reef's minutes, whatever the other colonies are doing.
+  if had_eggs and not world.spawn.drifters.is_empty() {
+    expect (shading.modulo(world.time_of_day() - time, F32(minutes_per_day)) - 0.6).abs() < 0.001
+  }
 
   // Eggs only come at night, while the viewer can see them.
   eggs = world.reef.brood.eggs
