@@ -29,7 +29,7 @@ A year has twelve months of thirty days, and the moon rises 48 minutes later eac
 
 ### Where the proofs stop
 - They say who is inside the beam, a ring or a cloud by the simulation's own measure. The size of each, where it has drifted to, and that the picture shows it there, are only tested.
-- The lamp reaches a colony if it reaches its foot. A colony outside the beam can still lose a mate or a scent, if a lit neighbor doesn't spawn. The lamp can also change the clock's pace, and so how far the water moves in a reef's minute.
+- The lamp reaches a colony if it reaches its foot. A colony outside the beam can still lose a mate or a scent, if a lit neighbor doesn't spawn.
 - That the founders stand in different places is checked at run time, each time that a reef is founded.
 - A claim says nothing about a call that panics. Those about scent and clouds are for the CPU's arithmetic, and none is about a shader.
 
@@ -39,6 +39,7 @@ A year has twelve months of thirty days, and the moon rises 48 minutes later eac
 - How wide a ring and a cloud grow, and the odds of an egg in a cloud. That the current carries rings, clouds and eggs, so that stirring changes who smells whom.
 - That each threshold is as likely to come from the father as from the mother, that a larva settles where it has swum to, which eggs a fish can eat, and which colonies die.
 - That the water has each living egg once, gold just if it's fertilized, and that none is released on a day that the clock skips. These are tried with generated moves of the moon, the lamp and the current.
+- That the clock's pace changes no colony's moment. Scent and the swell go by the reef's minutes, and the clock keeps one pace while there's spawn in the water. So in unstirred water, a species that's wholly out of the beam spawns at the same minutes as it would with no lamp.
 - That timing pays. Colonies that spawn together have over two thirds of their eggs fertilized, and those that the lamp has scattered have under a third.
 - That three reefs, left alone, keep all four species for twenty years. Nothing stops a viewer from killing one.
 - What the page draws and says. The tests look in the picture for the sun, the moon, the pier, each kind of coral and its blush, the fish, the plankton, the beam's edges and the colonies that it lights, the scent, the clouds, the embryos and a new colony.

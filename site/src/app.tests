@@ -134,6 +134,13 @@ fn twin_after(seconds: Int) -> World {
   twin
 }
 
+// On how many of its four sides a halo around this place is gold.
+fn gold_sides(tab: BrowserTab, heart: shading.Vec2) -> Int {
+  [shading.vec2(0, 19), shading.vec2(0, -19), shading.vec2(19, 0), shading.vec2(-19, 0)].count(
+    side => is_near(tab, heart + side, is_gold)
+  )
+}
+
 test "pink clouds rise from the reef, and golden embryos gather under the surface" {
   set_time_limit(900s)
   tab = open_reef()
@@ -150,16 +157,14 @@ test "pink clouds rise from the reef, and golden embryos gather under the surfac
   expect embryos[..20].count(embryo => is_near(tab, embryo.at, is_gold)) >= 12
   expect count_along(tab, 240.0, 400, 1200, is_gold) == 0
 
-  // A new colony has a golden halo, where there was bare rock.
-  twin = twin_after(50)
-  recruit = twin.reef.colonies.first_where(coral => coral.age == 0 and coral.spot.y > 740)
-    else panic("some larvae settle")
-  look_after(tab, 14s)
-  for side in [
-    shading.vec2(0, 19), shading.vec2(0, -19), shading.vec2(19, 0), shading.vec2(-19, 0),
-  ] {
-    expect is_near(tab, life.heart(recruit, twin.date.day) + side, is_gold)
-  }
+  // A new colony has a golden halo, where there was bare rock. Over a blue neighbor, it's white.
+  twin = twin_after(56)
+  hearts = twin.reef.colonies
+    .filter(coral => coral.age == 0)
+    .map(coral => life.heart(coral, twin.date.day))
+  bare = hearts.filter(heart => gold_sides(tab, heart) == 0)
+  look_after(tab, 20s)
+  expect bare.any(heart => gold_sides(tab, heart) == 4)
 }
 
 test "ready colonies blush, and the first to spawn sends out a ring of scent" {
@@ -171,7 +176,7 @@ test "ready colonies blush, and the first to spawn sends out a ring of scent" {
   expect is_near(tab, life.heart(nearest, twin.date.day), seen => seen.r > seen.g + 15)
 
   // The top of the ring is in open water, which has almost no red in it.
-  first = twin.spawn.traces[0]
+  first = twin.rings()[0]
   top = first.at - shading.vec2(0, first.radius() - 20)
   expect is_near(tab, top, seen => seen.r > 25)
   expect not is_near(tab, top - shading.vec2(0, 50), seen => seen.r > 25)

@@ -55,10 +55,10 @@ pub fn Clouds.step(edit self, world: World, swirls: gpu.Buffer<Swirl>, seconds: 
   if @seconds_left <= 0 or seconds == 0 { return }
 
   (sources, before) = (gpu.Buffer.of(spawning), @dye)
-  (time, drift) = (world.wave_time(), world.current.drift)
+  (time, swell_time, drift) = (world.wave_time(), world.current.swell_time, world.current.drift)
   @spare.fill((column, row) => {
     at = corner + (vec2(F32(column), F32(row)) + 0.5) / vec2(columns, rows) * extent
-    velocity = current.flow(at, time, swirls.items(), drift) + billowing(at, time)
+    velocity = current.flow(at, swell_time, swirls.items(), drift) + billowing(at, time)
     carried = before.sample((at - velocity * seconds - corner) / extent)
     carried * exp(seconds * fading(at)) + poured(at, time, sources.items()) * seconds
   })

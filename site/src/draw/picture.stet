@@ -43,7 +43,7 @@ pub fn Picture.follow(edit self, world: World) {
   swirls = gpu.Buffer.of(world.current.swirls)
   @corals.follow(world.reef)
   @clouds.step(world, swirls, elapsed)
-  plankton.step(edit @specks, elapsed, world.wave_time(), swirls, world.current.drift)
+  plankton.step(edit @specks, elapsed, world.current.swell_time, swirls, world.current.drift)
 }
 
 pub fn Picture.draw(self, world: World, canvas: HTMLCanvasElement) {
@@ -59,7 +59,7 @@ pub fn Picture.draw(self, world: World, canvas: HTMLCanvasElement) {
     harbor.draw_beam(edit pass, lighting)
     eggs.draw_recruits(edit pass, world.reef, world.date.day, lighting)
     plankton.draw(edit pass, @specks, lighting)
-    eggs.draw_scent(edit pass, world.spawn.traces, lighting)
+    eggs.draw_scent(edit pass, world.rings(), lighting)
     @clouds.draw(edit pass, lighting)
     eggs.draw(edit pass, world.spawn.drifters, lighting)
   })

@@ -21,14 +21,14 @@ pub fn scatter() -> gpu.Buffer<Speck> {
 pub fn step(
   edit specks: gpu.Buffer<Speck>,
   seconds: F32,
-  time: F32,
+  swell_time: F32,
   swirls: gpu.Buffer<Swirl>,
   drift: F32,
 ) {
   specks.each((_, edit speck) => {
     speck.age += seconds / life_seconds
     if speck.age >= 1 { speck = Speck { home: speck.home, at: speck.home, age: 0 } }
-    speck.velocity = current.flow(speck.at, time, swirls.items(), drift)
+    speck.velocity = current.flow(speck.at, swell_time, swirls.items(), drift)
     speck.at += speck.velocity * seconds
     stirred = saturate(current.stirring(speck.at, swirls.items()).length() / 160)
     speck.glow = max(speck.glow * exp(-seconds), stirred)

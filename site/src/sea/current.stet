@@ -1,5 +1,7 @@
 // How the water moves: a gentle swell of its own, and whatever the viewer has stirred up.
 import shading { Vec2, clamp, cos, exp, sin, smoothstep, vec2 }
+import ../rules/calendar { Minute, minutes_per_day, noon }
+import ./pace
 import ./stage { waterline }
 
 const most_swirls = 20
@@ -9,8 +11,13 @@ const strongest_drift: F32 = 70
 // A jet that runs through `at` with the velocity `push`, and curls back on both sides of it.
 pub data Swirl { at: Vec2, push: Vec2, radius: F32 = 130 }
 
-// `drift` carries all of the water to the right, or to the left if it's negative.
-pub type Current { pub readonly swirls: List<Swirl> = [], pub readonly drift: F32 = 0 }
+// `drift` carries all of the water to the right, or to the left if it's negative. `swell_time` is
+// how far the swell has got, in seconds.
+pub type Current {
+  pub readonly swirls: List<Swirl> = [],
+  pub readonly drift: F32 = 0,
+  pub readonly swell_time: F32 = 0,
+}
 
 pub fn Current.new() -> Current { Current {} }
 
@@ -40,7 +47,13 @@ pub fn Current.step(edit self, seconds: F32) {
   @swirls.retain(swirl => swirl.push.length() > 3)
 }
 
-pub fn Current.at(self, at: Vec2, time: F32) -> Vec2 { flow(at, time, @swirls, @drift) }
+// The swell goes by the reef's clock, so a night has the same one however long it took to come. It
+// starts again at noon, when there's no spawn to be jolted.
+pub fn Current.keep_time(edit self, minute: Minute) {
+  @swell_time = F32((minute - noon).floor_mod(minutes_per_day)) / pace.spawning
+}
+
+pub fn Current.at(self, at: Vec2) -> Vec2 { flow(at, @swell_time, @swirls, @drift) }
 
 // The water's velocity. Shaders call this too, so what they carry along stays with the eggs.
 pub fn flow(at: Vec2, time: F32, swirls: [Swirl], drift: F32) -> Vec2 {

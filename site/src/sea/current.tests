@@ -19,5 +19,5 @@ test "however hard it's stirred, the water is calm again in a minute" {
 test "no water crosses the surface" {
   var current = Current()
   current.stir(vec2(800, waterline + 20), vec2(0, -100))
-  expect current.at(vec2(800, waterline), 3).y == 0
+  expect current.at(vec2(800, waterline)).y == 0
 }

@@ -57,7 +57,7 @@ pub fn step(
       }
     }
 
-    fish.swim_toward(goal, water.at(fish.at, time), seconds)
+    fish.swim_toward(goal, water.at(fish.at), seconds)
   }
 }
 

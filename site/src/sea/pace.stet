@@ -11,22 +11,23 @@ pub const afternoon = 15 * 60
 pub const evening = sunset - 45
 pub const end_of_watch = dusk + watch_minutes
 
-const spawning: F32 = 6
-const drifting: F32 = 13
+// The clock keeps exactly this pace while there's any spawn in the water, which moves by real time.
+// Otherwise a colony that changed the pace would change how far everyone else's spawn got.
+pub const spawning: F32 = 6
+
+const expecting: F32 = 13
 pub const watching: F32 = 16
 const hurrying: F32 = 260
 
-// `is_wanted` says that the viewer has moved the moon or the lamp, and will want to see what
-// follows.
+// The pace while the water is clear. `is_wanted` says that the viewer has moved the moon or the
+// lamp, and will want to see what follows.
 pub fn minutes_per_second(
   corals: Reef,
   minute: Minute,
   is_dark_for_any: Bool,
-  has_spawn: Bool,
   is_wanted: Bool,
 ) -> F32 {
-  if corals.colonies.any(coral => coral.stage == :spawning) { return spawning }
-  if has_spawn or corals.colonies.any(coral => coral.stage == :ready) { return drifting }
+  if corals.colonies.any(coral => coral.stage == :ready) { return expecting }
   if evening <= minute < end_of_watch and (minute < dusk or is_dark_for_any or is_wanted) {
     return watching
   }

@@ -15,9 +15,9 @@ pub data Trace { species: Species, at: Vec2, age: F32 = 0 }
 
 pub fn Trace.radius(self) -> F32 { widest * (1 - exp(@age / -4.5)) }
 
-pub fn spread(edit traces: List<Trace>, water: Current, time: F32, seconds: F32) {
+pub fn spread(edit traces: List<Trace>, water: Current, seconds: F32) {
   for edit trace in traces {
-    trace.at += water.at(trace.at, time) * seconds
+    trace.at += water.at(trace.at) * seconds
     trace.age += seconds
   }
 

@@ -18,7 +18,7 @@ test "a ring widens from nothing, and is gone after seven seconds" {
   var traces: List<Trace> = [Trace { species: :fan, at: fan_heart }], radii = List<F32>()
   while traces.first() is some(trace) {
     radii.push(trace.radius().round())
-    spread(edit traces, Current(), 0, 1)
+    spread(edit traces, Current(), 1)
   }
 
   expect radii == [0, 96, 172, 234, 283, 322, 353]
@@ -36,9 +36,9 @@ test "a colony answers a ring of its own kind as the ring reaches it, from any s
 test "a ring goes where the water goes" {
   var water = Current(), traces: List<Trace> = [Trace { species: :fan, at: fan_heart }]
   water.stir(fan_heart, vec2(40, -30))
-  spread(edit traces, water, 5, 0.1)
+  spread(edit traces, water, 0.1)
   expect (traces[0].at - fan_heart).length() > 5
-  expect (traces[0].at - fan_heart - water.at(fan_heart, 5) * 0.1).length() < 0.01
+  expect (traces[0].at - fan_heart - water.at(fan_heart) * 0.1).length() < 0.01
 }
 
 // Whether the fan ever smells a ring that starts this far to its left, after a stroke far away.
@@ -46,8 +46,9 @@ fn is_ever_answered(distance: F32, stroke: F32) -> Bool {
   var water = Current()
   var traces: List<Trace> = [Trace { species: :fan, at: fan_heart - vec2(distance, 0) }]
   water.stir(vec2(800, 5000), vec2(stroke, 0))
-  for step in 0..70 {
-    spread(edit traces, water, F32(step) * 0.1, 0.1)
+  for minute in 0..42 {
+    water.keep_time(calendar.noon + minute)
+    spread(edit traces, water, 1.0 / 6.0)
     if is_answered(traces) { return true }
   }
 

@@ -8,6 +8,7 @@ import ../rules/species { Species }
 import ./current { Current }
 import ./larvae
 import ./life
+import ./pace
 import ./scent { Trace }
 import ./stage { waterline }
 
@@ -53,6 +54,15 @@ pub type Spawn {
 
 pub fn Spawn.new() -> Spawn { Spawn {} }
 
+pub fn Spawn.is_empty(self) -> Bool {
+  @drifters.is_empty() and @traces.is_empty() and @clouds.is_empty()
+}
+
+// Scent moves a whole minute at a time, so who smells it doesn't depend on where the steps fall.
+pub fn Spawn.spread_scent(edit self, water: Current) {
+  scent.spread(edit @traces, water, 1 / pace.spawning)
+}
+
 // One minute's spawning, by every colony whose moment has come.
 pub fn Spawn.pass_minute(edit self, edit corals: Reef, day: Day, edit rng: Rng) {
   // The colonies smell the same rings that are drawn.
@@ -78,22 +88,14 @@ fn Spawn.release(edit self, index: Size, edit corals: Reef, day: Day, edit rng: 
   }
 }
 
-pub fn Spawn.step(
-  edit self,
-  edit corals: Reef,
-  water: Current,
-  time: F32,
-  seconds: F32,
-  edit rng: Rng,
-) {
-  scent.spread(edit @traces, water, time, seconds)
+pub fn Spawn.step(edit self, edit corals: Reef, water: Current, seconds: F32, edit rng: Rng) {
   for edit cloud in @clouds {
-    cloud.at += (water.at(cloud.at, time) + buoyancy(cloud.at, 0.5)) * seconds
+    cloud.at += (water.at(cloud.at) + buoyancy(cloud.at, 0.5)) * seconds
     cloud.age += seconds
   }
 
   for edit drifter in @drifters {
-    drifter.move(water.at(drifter.at, time), seconds)
+    drifter.move(water.at(drifter.at), seconds)
     if drifter.fertilized_at is none and rng.chance(F64(seconds * tries_per_second)) {
       drifter.mingle(@clouds, edit corals, edit rng)
     }

@@ -56,7 +56,7 @@ fn times_fertilized_adrift(distance: F32) -> Int {
       clouds: [Milt { donor: 2, at: open_water }],
     }
 
-    for _ in 0..5 { spawn.step(edit corals, Current(), 0, 0.1, edit rng) }
+    for _ in 0..5 { spawn.step(edit corals, Current(), 0.1, edit rng) }
     if corals.brood.eggs[0].father is not none { count += 1 }
   }
 
@@ -87,7 +87,7 @@ test "a colony gives off one ring, each of its eggs once, and a cloud for every 
 }
 
 // An egg, a cloud of its own colony's and a ring, after they've drifted from one place.
-fn adrift_for(tenths: Int, water: Current) -> Spawn {
+fn adrift_for(tenths: Int, take water: Current) -> Spawn {
   var corals = after_first_eggs(), rng = random.new(1)
   var spawn = Spawn {
     drifters: [Drifter { egg: 0, species: :fan, at: open_water }],
@@ -95,8 +95,14 @@ fn adrift_for(tenths: Int, water: Current) -> Spawn {
     clouds: [Milt { donor: 0, at: open_water }],
   }
 
-  for step in 0..tenths {
-    spawn.step(edit corals, water, F32(step) * 0.1, 0.1, edit rng)
+  var minutes = 0
+  for step in 1..=tenths {
+    spawn.step(edit corals, water, 0.1, edit rng)
+    if step * 6 / 10 > minutes {
+      minutes += 1
+      water.keep_time(calendar.noon + minutes)
+      spawn.spread_scent(water)
+    }
   }
 
   spawn
@@ -130,7 +136,7 @@ test "a larva only settles where it has swum to, on a site near where it hatched
     var spawn = Spawn { drifters: [larva] }
     while spawn.drifters.first() is some(swimmer) {
       last_seen = swimmer.at
-      spawn.step(edit corals, Current(), 0, 0.1, edit rng)
+      spawn.step(edit corals, Current(), 0.1, edit rng)
     }
 
     if corals.colonies.get(2) is some(recruit) {

@@ -10,6 +10,7 @@ import ./fish { Fish }
 import ./life
 import ./pace
 import ./record { Record }
+import ./scent { Trace }
 import ./spawn { Spawn }
 
 // The world opens three evenings after August's full moon.
@@ -56,6 +57,13 @@ pub fn World.time_of_day(self) -> F32 {
   F32(@date.minute) + (if @is_skipping { 0 } else { @spare })
 }
 
+// The rings of scent on their way from this minute to the next, so that they widen smoothly.
+pub fn World.rings(self) -> List<Trace> {
+  var rings = @spawn.traces
+  scent.spread(edit rings, @current, @spare / pace.spawning)
+  rings
+}
+
 // An F32 would make the waves judder after some hours, so their clock goes round.
 pub fn World.wave_time(self) -> F32 { F32(@seconds % 7200.0) }
 
@@ -89,21 +97,24 @@ pub fn World.step(edit self, seconds: F32) {
   @seconds += seconds
   @current.step(seconds)
   fish.step(edit @fish, @spawn.drifters, edit @reef, @current, @wave_time(), seconds)
-  @spawn.step(edit @reef, @current, @wave_time(), seconds, edit @rng)
+  @spawn.step(edit @reef, @current, seconds, edit @rng)
   if @is_skipping { @skip_days(seconds) } else { @run_clock(seconds) }
 }
 
 fn World.run_clock(edit self, seconds: F32) {
-  is_dark_for_any = not @moon.shines(@date.minute) and pace.is_any_waiting(@reef, @lamp)
-  goal =
-    pace.minutes_per_second(@reef, @date.minute, is_dark_for_any, @has_spawn(), @is_tonight_wanted)
-  @speed = mix(goal, @speed, exp(seconds * (if goal < @speed { -8 } else { -1.5 })))
+  @speed = if @spawn.is_empty() { @eased_speed(seconds) } else { pace.spawning }
   @spare += seconds * @speed
   while @spare >= 1 {
     @spare -= 1
     @pass_minute()
     if @date.minute == pace.afternoon and @can_skip_today() { (@is_skipping, @spare) = (true, 0) }
   }
+}
+
+fn World.eased_speed(self, seconds: F32) -> F32 {
+  is_dark_for_any = not @moon.shines(@date.minute) and pace.is_any_waiting(@reef, @lamp)
+  goal = pace.minutes_per_second(@reef, @date.minute, is_dark_for_any, @is_tonight_wanted)
+  mix(goal, @speed, exp(seconds * (if goal < @speed { -8 } else { -1.5 })))
 }
 
 fn World.skip_days(edit self, seconds: F32) {
@@ -116,10 +127,8 @@ fn World.skip_days(edit self, seconds: F32) {
   if not @can_skip_today() { (@is_skipping, @spare, @speed) = (false, 0, 0) }
 }
 
-fn World.has_spawn(self) -> Bool { not @spawn.drifters.is_empty() }
-
 fn World.can_skip_today(self) -> Bool {
-  not (@is_tonight_wanted or @has_spawn() or pace.is_promising(@reef, @moon, @lamp))
+  @spawn.is_empty() and not (@is_tonight_wanted or pace.is_promising(@reef, @moon, @lamp))
 }
 
 fn World.pass_minute(edit self) {
@@ -140,10 +149,12 @@ fn World.pass_minute(edit self) {
   if @date.next_minute().year != @date.year { @end_year() }
   @date = @date.next_minute()
   @moon = @moon.after(1)
+  @current.keep_time(@date.minute)
   if @date.minute == calendar.noon { @reef.pass_day(@date.day) }
   if @date.minute == pace.end_of_watch { @is_tonight_wanted = false }
   if calendar.is_night(@date.minute) {
     @reef.pass_minute(@date.minute, @moon, @lamp)
+    @spawn.spread_scent(@current)
     @spawn.pass_minute(edit @reef, @date.day, edit @rng)
   }
 }
