@@ -25,3 +25,12 @@ test "a fish only eats an egg that's in its reach, and is then full" {
   expect eaten([40, 15]) == [false, true]
   expect eaten([5, 10]) == [true, false]
 }
+
+test "of two fish at one egg, only the one that gets it is full" {
+  var corals = ready_reef([(:fan, seabed.sites[40].spot)])
+  corals.smell(0, :fan)
+  corals.release(0)
+  var school = List.filled_by(2, number => Fish { number, at: mouth, velocity: Vec2.zero() })
+  step(edit school, [Drifter { egg: 0, species: :fan, at: mouth }], edit corals, Current(), 0, 0.1)
+  expect school.map(fish => fish.full_for > 0) == [true, false]
+}
