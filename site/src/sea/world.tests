@@ -263,6 +263,10 @@ fn step_and_check(edit world: World) {
   expect eggs.size == before.brood.eggs.size
     or (not was_skipping and calendar.is_night(world.date.minute))
 
+  // Each fish that has just been filled has had an egg of its own.
+  expect world.fish.count(swimmer => swimmer.full_for == fish.seconds_between_bites)
+    == eggs.count(egg => egg.fate == :eaten) - before.brood.eggs.count(egg => egg.fate == :eaten)
+
   // No colony in the beam gets any nearer to being ready.
   for index, coral in before.colonies {
     if world.lamp.reaches(coral.spot) {
