@@ -51,7 +51,10 @@ pub fn step(
     fish.full_for -= seconds
     if fish.full_for <= 0 and fish.nearest_of(food) is some(prey) {
       goal = prey.at
-      if (prey.at - fish.at).length() < bite_reach {
+
+      // Another fish may have got there first.
+      is_still_there = corals.brood.eggs[prey.egg].fate == :adrift
+      if is_still_there and (prey.at - fish.at).length() < bite_reach {
         corals.lose(prey.egg, :eaten)
         fish.full_for = seconds_between_bites
       }
