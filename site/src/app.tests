@@ -1,6 +1,7 @@
 import shading
 import test_tabs { BrowserTab, TestColor, becomes_true, css, open_blank_tab, open_tab, wait }
 
+import ./rules/lamp
 import ./rules/species { Species }
 import ./sea/life
 import ./sea/pace
@@ -322,6 +323,41 @@ test "pointing at a colony shows its card" {
 
   tab.point_at(css(canvas), 400.0, 170.0)
   expect tab.count(css(".colony")) == 0
+}
+
+// Puts a finger on a place on the stage, slides it by some pixels, and lifts it.
+fn touch(tab: BrowserTab, at: shading.Vec2, slide: shading.Vec2) {
+  window = tab.bounding_box(css(canvas))
+  seen = stage.camera(F32(window.width / window.height))
+  from = (at - seen.top_left) * (F32(window.width) / seen.size.x)
+  tab.finger_down(css(canvas), F64(from.x), F64(from.y))
+  tab.finger_move(css(canvas), F64(from.x + slide.x), F64(from.y + slide.y))
+  tab.finger_up()
+}
+
+const bulb = stage.place_of(lamp.bulb)
+
+// The middle of the colony that stands highest, well clear of the buttons.
+fn highest_heart() -> shading.Vec2 {
+  twin = World(1)
+  coral = twin.reef.colonies.min_by(coral => coral.spot.y) else panic("the reef isn't empty")
+  life.heart(coral, twin.date.day)
+}
+
+test "on a phone, a finger that slips a little still puts the lamp out" {
+  set_time_limit(400s)
+  tab = open_reef()
+  tab.resize(390, 800)
+  tab.click("Lamp")
+  touch(tab, bulb, shading.vec2(4, 0))
+  expect tab.attribute("Lamp", "aria-pressed") == "false"
+}
+
+test "a finger that slips a little still shows a colony's card" {
+  set_time_limit(400s)
+  tab = open_reef()
+  touch(tab, highest_heart(), shading.vec2(2, 0))
+  expect tab.count(css(".colony")) == 1
 }
 
 test "the reef is still there after the browser takes the GPU away" {
