@@ -360,6 +360,27 @@ test "a finger that slips a little still shows a colony's card" {
   expect tab.count(css(".colony")) == 1
 }
 
+test "in a window of any size, a short slide is a tap and a long one is a drag" {
+  set_time_limit(400s)
+  (tab, heart) = (open_reef(), highest_heart())
+  tab.click("Pause")
+  for (width, height) in [(320, 640), (800, 450), (2000, 1100)] {
+    tab.resize(width, height)
+    for (pixels, is_tap) in [(9, true), (16, false)] {
+      for angle in 0..3 {
+        slide = shading.direction(F32(angle) * 2.1) * F32(pixels)
+
+        // The key lights the lamp, and only a tap puts it out.
+        tab.press("d")
+        touch(tab, bulb, slide)
+        expect tab.attribute("Lamp", "aria-pressed") == "{not is_tap}"
+        touch(tab, heart, slide)
+        expect tab.count(css(".colony")) == (if is_tap { 1 } else { 0 })
+      }
+    }
+  }
+}
+
 test "the reef is still there after the browser takes the GPU away" {
   set_time_limit(400s)
   tab = open_reef()
