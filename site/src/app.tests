@@ -337,10 +337,11 @@ fn touch(tab: BrowserTab, at: shading.Vec2, slide: shading.Vec2) {
 
 const bulb = stage.place_of(lamp.bulb)
 
-// The middle of the colony that stands highest, well clear of the buttons.
-fn highest_heart() -> shading.Vec2 {
+// The middle of a colony that's well clear of the buttons and of the window's edges.
+fn central_heart() -> shading.Vec2 {
   twin = World(1)
-  coral = twin.reef.colonies.min_by(coral => coral.spot.y) else panic("the reef isn't empty")
+  coral = twin.reef.colonies.min_by(coral => (coral.spot.x - 800).abs() + coral.spot.y)
+    else panic("the reef isn't empty")
   life.heart(coral, twin.date.day)
 }
 
@@ -356,13 +357,13 @@ test "on a phone, a finger that slips a little still puts the lamp out" {
 test "a finger that slips a little still shows a colony's card" {
   set_time_limit(400s)
   tab = open_reef()
-  touch(tab, highest_heart(), shading.vec2(2, 0))
+  touch(tab, central_heart(), shading.vec2(2, 0))
   expect tab.count(css(".colony")) == 1
 }
 
 test "in a window of any size, a short slide is a tap and a long one is a drag" {
   set_time_limit(400s)
-  (tab, heart) = (open_reef(), highest_heart())
+  (tab, heart) = (open_reef(), central_heart())
   tab.click("Pause")
   for (width, height) in [(320, 640), (800, 450), (2000, 1100)] {
     tab.resize(width, height)

@@ -70,17 +70,15 @@ pub fn stir_anywhere() {
 
 // ## The pointer
 
-fn place_of(event: PointerEvent) -> Vec2 {
-  size = vec2(F32(max(event.width, 1.0)), F32(max(event.height, 1.0)))
-  seen = stage.camera(size.x / size.y)
-  seen.top_left + vec2(F32(event.x), F32(event.y)) / size * seen.size
-}
+fn viewport_of(event: PointerEvent) -> stage.Viewport { stage.Viewport(event.width, event.height) }
+
+fn place_of(event: PointerEvent) -> Vec2 { viewport_of(event).to_stage(event.x, event.y) }
 
 fn is_holding(event: PointerEvent) -> Bool { @grip is not none and event.id == @grip_pointer }
 
 pub fn press(event: PointerEvent) {
   if @grip is not none or event.button != 0 { return }
-  @grip = Grip(place_of(event))
+  @grip = Grip(place_of(event), viewport_of(event).pixel)
   @grip_pointer = event.id
   @was_touched = true
   @hover = hover_of(event)
@@ -91,8 +89,11 @@ fn hover_of(event: PointerEvent) -> Hover {
 }
 
 pub fn move(event: PointerEvent) {
-  @hover = if @grip is none { hover_of(event) } else { none }
-  if is_holding(event) and edit @grip is some(held) { held.drag(place_of(event), edit @sea) }
+  if @grip is none { @hover = hover_of(event) }
+  if is_holding(event) and edit @grip is some(held) {
+    held.drag(place_of(event), edit @sea)
+    if held.has_moved { @hover = none }
+  }
 }
 
 pub fn let_go(event: PointerEvent) {

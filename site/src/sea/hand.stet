@@ -6,20 +6,29 @@ import ./world { World }
 
 pub type Target = moon | lamp | water
 
-// A press on the lamp that moves less than this is a tap.
-const tap_distance: F32 = 14
+// A press that moves less than this is a tap.
+const tap_pixels: F32 = 14
 
 pub fn target_at(at: Vec2) -> Target {
   if (at - stage.place_of(lamp.bulb)).length() < 70 { return :lamp }
   if at.y < waterline { :moon } else { :water }
 }
 
-pub type Grip { pub readonly target: Target, start: Vec2, at: Vec2, has_moved: Bool = false }
+pub type Grip {
+  pub readonly target: Target,
+  pub readonly has_moved: Bool = false,
+  start: Vec2,
+  at: Vec2,
+  tap_distance: F32,
+}
 
-pub fn Grip.new(at: Vec2) -> Grip { Grip { target: target_at(at), start: at, at } }
+// `pixel` is the size of one of the window's pixels on the stage.
+pub fn Grip.new(at: Vec2, pixel: F32) -> Grip {
+  Grip { target: target_at(at), start: at, at, tap_distance: tap_pixels * pixel }
+}
 
 pub fn Grip.drag(edit self, to: Vec2, edit sea: World) {
-  if (to - @start).length() > tap_distance { @has_moved = true }
+  if (to - @start).length() > @tap_distance { @has_moved = true }
   if @target == :water { sea.stir(to, to - @at) }
   @at = to
   @hold(edit sea)
