@@ -308,6 +308,29 @@ test "the keys move the moon and light the lamp, and the help lists them" {
   expect tab.count(css("dialog")) == 0
 }
 
+test "a key shows a colony's card, and Escape puts it away" {
+  set_time_limit(400s)
+  tab = open_reef()
+  tab.press("c")
+  expect tab.texts(css(".colony p")) == ["Waiting for a dark evening."]
+  tab.press("escape")
+  expect tab.count(css(".colony")) == 0
+}
+
+test "the keys can sweep the spawn off the reef" {
+  set_time_limit(900s)
+  (tab, key) = (open_reef(), each("q", "e"))
+  tab.click("Faster")
+  while date_shown(tab).contains(":") {
+    for _ in 0..3 { tab.press(key) }
+    wait(1s)
+  }
+
+  // Left alone, it has at least eight new colonies.
+  counts = tab.texts(css(".tally dd"))
+  expect counts[0] == "3,929" and (counts[2].to_int() else 99) < 5
+}
+
 test "pointing at a colony shows its card" {
   set_time_limit(400s)
   (tab, twin) = (open_reef(), World(1))
