@@ -317,6 +317,22 @@ test "a key shows a colony's card, and Escape puts it away" {
   expect tab.count(css(".colony")) == 0
 }
 
+test "the keys reach every colony's card in turn, in either direction" {
+  set_time_limit(400s)
+  (tab, key) = (open_reef(), each("c", "shift+c"))
+  tab.click("Pause")
+  var corals = World(1).reef.colonies.sorted_by(coral => (coral.spot.x, coral.spot.y))
+  if key == "shift+c" { corals.reverse() }
+  for coral in corals + [corals[0]] {
+    tab.press(key)
+    expect tab.texts(css(".colony b")) == ["{coral.species.title}, {coral.age} years old"]
+    expect tab.has_text(css(".colony"), "will then wait {coral.genes.patience} for")
+    ring = tab.bounding_box(css(".chosen"))
+    middle = shading.vec2(F32(ring.x + ring.width / 2.0), F32(ring.y + ring.height / 2.0))
+    expect (middle * 2 - life.heart(coral, 228)).length() < 2
+  }
+}
+
 test "the keys can sweep the spawn off the reef" {
   set_time_limit(900s)
   (tab, key) = (open_reef(), each("q", "e"))
