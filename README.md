@@ -5,7 +5,7 @@ A coral reef in the browser, drawn by WebGPU and written in Stet. Each colony pi
 - **Drag the moon** along its dotted track. While it's below the horizon, a ring marks its place. Hold it in the evening sky, away from the sun so that it's more than a crescent, and the corals wait for another night.
 - **Tap the harbor lamp** to light it, or drag from it to aim. Colonies in its beam miss the dark, or mistake it for a full moon, and then spawn alone.
 - **Drag through the water** to mix the clouds, or to sweep them off the reef.
-- **Point at a colony** to see what it's waiting for. The logbook has each year's count, and `?` lists the keys.
+- **Point at a colony** to see what it's waiting for, or step through them with `c`. The logbook has each year's count, and `?` lists the keys.
 
 To run it:
 

@@ -1,10 +1,11 @@
-// A card that tells about the colony under the pointer.
+// A card that tells about the colony that the pointer or the keys have chosen.
 import widgets/floating
 import ../rules/colony { Colony, adult_age }
 import ./session
 
 pub view Card() {
   if session.pointed_colony is some(coral) and session.hover is some(hover) {
+    <div class="chosen" style.left="{hover.x}px" style.top="{hover.y}px"></div>
     <floating.Panel
       id="card"
       anchor={:point(hover.x, hover.y)}

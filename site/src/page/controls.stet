@@ -1,4 +1,5 @@
-// The buttons and the keys, which do all that the pointer can and more.
+// The buttons and the keys. The keys move the moon, the lamp and the water, in coarser steps than
+// the pointer's, and show each colony's card.
 import icons { Icon }
 import widgets/dialog
 import widgets/shortcuts { Command }
@@ -13,6 +14,11 @@ type Action =
   | aim_left
   | aim_right
   | stir
+  | sweep_left
+  | sweep_right
+  | next_colony
+  | previous_colony
+  | hide_card
   | pause
   | hurry
   | logbook
@@ -25,6 +31,11 @@ const commands: List<Command<Action>> = [
   Command { id: :aim_left, label: "Swing the lamp left", keys: "a" },
   Command { id: :aim_right, label: "Swing the lamp right", keys: "d" },
   Command { id: :stir, label: "Stir the water", keys: "s" },
+  Command { id: :sweep_left, label: "Sweep the water left", keys: "q" },
+  Command { id: :sweep_right, label: "Sweep the water right", keys: "e" },
+  Command { id: :next_colony, label: "Look at the next colony", keys: "c" },
+  Command { id: :previous_colony, label: "Look at the one before", keys: "shift+c" },
+  Command { id: :hide_card, label: "Put its card away", keys: "escape" },
   Command { id: :pause, label: "Pause", keys: "p" },
   Command { id: :hurry, label: "Go faster", keys: "f" },
   Command { id: :logbook, label: "Open the logbook", keys: "b" },
@@ -47,6 +58,11 @@ fn run(chosen: Action) {
     :aim_left => session.swing_lamp(-80)
     :aim_right => session.swing_lamp(80)
     :stir => session.stir_anywhere()
+    :sweep_left => session.sweep_water(-400)
+    :sweep_right => session.sweep_water(400)
+    :next_colony => session.point_at_next_colony(1)
+    :previous_colony => session.point_at_next_colony(-1)
+    :hide_card => session.stop_pointing()
     :pause => session.toggle_speed(:paused)
     :hurry => session.toggle_speed(:fast)
     :logbook => @shows_logbook = true

@@ -26,7 +26,7 @@ pub var was_touched = false
 var grip: Grip? = none
 var grip_pointer = 0
 
-// Where the pointer rests, both on the stage and in the window.
+// Where the pointer rests or the keys have pointed, both on the stage and in the window.
 pub data Hover { at: Vec2, x: F64, y: F64 }
 pub var hover: Hover? = none
 
@@ -67,6 +67,19 @@ pub fn stir_anywhere() {
   at = vec2(F32(200 + Random.below(1200)), F32(380 + Random.below(160)))
   @sea.stir(at, direction(F32(Random.below(628)) / 100) * 130)
 }
+
+// A stroke across the middle of the water, which is to the left if `by` is negative.
+pub fn sweep_water(by: F32) { @sea.stir(vec2(stage.width, stage.height) / 2, vec2(by, 0)) }
+
+pub fn point_at_next_colony(by: Int) {
+  coral = life.colony_after(@pointed_colony, by, @sea.reef) else return
+  (width, height) = Window.size()
+  at = life.heart(coral, @sea.date.day)
+  seen = stage.Viewport(F64(width), F64(height)).to_window(at)
+  @hover = Hover { at, x: F64(seen.x), y: F64(seen.y) }
+}
+
+pub fn stop_pointing() { @hover = none }
 
 // ## The pointer
 

@@ -53,6 +53,16 @@ pub fn colony_at(at: Vec2, corals: Reef, day: Day) -> Colony? {
     .min_by(coral => (heart(coral, day) - at).length())
 }
 
+// The next colony to the right if `by` is 1, or to the left if it's -1, going round at the ends.
+// With none to start from, it's the first one that way.
+pub fn colony_after(from: Colony?, by: Int, corals: Reef) -> Colony? {
+  row = corals.colonies.sorted_by(coral => (coral.spot.x * by, coral.spot.y * by))
+  next = row.find_where(coral => coral.id == from?.id).map(index => index + 1) else 0
+  row.get(next) else row.first()
+}
+
+test "an empty reef has no next colony" { expect colony_after(none, 1, Reef([])) is none }
+
 test "every reef is founded with fifteen adults of each kind, each in its own place" (seed: u32) {
   var rng = random.new(seed)
   corals = found_reef(edit rng).colonies

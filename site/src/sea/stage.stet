@@ -37,6 +37,8 @@ pub fn Viewport.new(pixels_wide: F64, pixels_high: F64) -> Viewport {
 
 pub fn Viewport.to_stage(self, x: F64, y: F64) -> Vec2 { @top_left + vec2(F32(x), F32(y)) * @pixel }
 
+pub fn Viewport.to_window(self, at: Vec2) -> Vec2 { (at - @top_left) / @pixel }
+
 pub fn place_in_sky(hour_angle: F32) -> Vec2 {
   angle = hour_angle / F32(noon) * F32(pi)
   lift = cos(angle) * (if cos(angle) > 0 { sky_radius.y } else { hidden_depth })
