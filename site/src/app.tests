@@ -308,6 +308,22 @@ test "the keys move the moon and light the lamp, and the help lists them" {
   expect tab.count(css("dialog")) == 0
 }
 
+test "a switch's key that's held down only switches it once" {
+  set_time_limit(400s)
+  tab = open_reef()
+  for (key, button) in [("l", "Lamp"), ("p", "Pause"), ("f", "Faster")] {
+    tab.key_down(key)
+    tab.key_repeat(key)
+    tab.key_up(key)
+    expect tab.attribute(button, "aria-pressed") == "true"
+  }
+
+  // Other keys do repeat.
+  tab.key_down("right")
+  tab.key_repeat("right")
+  expect tab.texts(css(".cues span"))[1] == "Full moon"
+}
+
 test "a key shows a colony's card, and Escape puts it away" {
   set_time_limit(400s)
   tab = open_reef()
