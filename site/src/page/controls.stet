@@ -47,7 +47,9 @@ var shows_help = false
 var shows_logbook = false
 
 pub fn press_key(event: KeyEvent) {
-  if @listener.press(event, commands) is some(chosen) { run(chosen) }
+  chosen = @listener.press(event, commands) else return
+  is_switch = chosen is :lamp | :pause | :hurry
+  if not (is_switch and event.repeat) { run(chosen) }
 }
 
 fn run(chosen: Action) {
