@@ -308,6 +308,16 @@ test "the keys move the moon and light the lamp, and the help lists them" {
   expect tab.count(css("dialog")) == 0
 }
 
+test "in a short window, each dialog opens at its heading" {
+  set_time_limit(400s)
+  tab = open_reef()
+  for button in ["Logbook", "About"] {
+    tab.click(button)
+    expect tab.bounding_box(css("dialog h2")).y > tab.bounding_box(css("dialog")).y
+    tab.press("escape")
+  }
+}
+
 test "a switch's key that's held down only switches it once" {
   set_time_limit(400s)
   tab = open_reef()
