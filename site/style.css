@@ -46,6 +46,7 @@ main > footer {
 .buttons [aria-pressed="true"] { color: #ffd56b; }
 dialog { pointer-events: auto; }
 dialog.logbook { width: 44rem; }
+dialog h2:focus { outline: none; }
 
 .chosen { position: fixed; width: 1.6rem; height: 1.6rem; translate: -50% -50%; border: 2px solid white; border-radius: 50%; pointer-events: none; }
 .floating-panel.colony { border-radius: var(--radius); padding: 0.6rem 0.8rem; background: #0a0f24e6; line-height: 1.3; pointer-events: none; }

@@ -105,7 +105,7 @@ view Tool(label: Str, is_on: Bool? = none, on.press, children: view()) {
 
 view About(on.close) {
   <dialog.Dialog class="about" aria-label="About this reef" on.close={on.close()}>
-    <h2>"A coral can’t move to find a mate"</h2>
+    <h2 tabindex="-1" autofocus>"A coral can’t move to find a mate"</h2>
     <p>
       "So timing is everything. " <b>"Warmth"</b> " picks a colony’s season. "
       <b>"Darkness"</b> " after sunset, once there has been a bright evening, picks its night. The "
