@@ -113,3 +113,16 @@ test "the story follows a year from the first evening to the next ripening" {
   ]
   expect told[6].starts_with("This year’s") and told[7..] == ["The corals feed,", "Warm water has"]
 }
+
+test "a reef that's kept from spawning is told to have missed its night, and not to be making eggs" {
+  set_time_limit(120s)
+  var sea = World(1)
+  while sea.date.day < 340 {
+    sea.move_moon(-300)
+    sea.step(0.1)
+    if story(sea).contains("into eggs") { expect count_at(sea, :growing) > 0 }
+  }
+
+  expect count_at(sea, :missed) == 60
+  expect story(sea) == "The water has cooled. 60 colonies missed the night, and absorbed the eggs."
+}
