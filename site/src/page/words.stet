@@ -84,7 +84,11 @@ fn waiting_story(sea: World) -> Text? {
 }
 
 fn resting_story(sea: World) -> Text {
-  year = sea.this_year()
+  (year, missed) = (sea.this_year(), count_at(sea, :missed))
+  if year.eggs == 0 and missed > 0 {
+    return "The water has cooled. {missed.with_noun("colony", "colonies")} missed the night, and absorbed the eggs."
+  }
+
   if year.eggs == 0 {
     return "The corals feed, and put what they can spare into eggs."
   }
