@@ -7,9 +7,10 @@ import ./page/card
 import ./page/controls
 import ./page/panels
 import ./page/session
+import ./rules/colony { Colony }
 import ./rules/reef { Reef }
 import ./sea/scent
-import ./sea/spawn { Drifter }
+import ./sea/spawn { Drifter, Spawn }
 import ./sea/world { World }
 
 // Whatever a handler does, time, scent and sperm only reach the reef by these ways, each of which
@@ -17,8 +18,17 @@ import ./sea/world { World }
 claim never uses Reef.pass_day except [World.pass_minute]
 claim never uses Reef.pass_minute except [World.pass_minute]
 claim never uses Reef.begin_year except [World.pass_minute]
+claim never uses Spawn.spread_scent except [World.pass_minute]
+claim never uses Spawn.pass_minute except [World.pass_minute]
+claim never uses scent.waft except [Spawn.pass_minute]
 claim never uses Reef.smell except [scent.waft]
+claim never uses Reef.release except [Spawn.release]
 claim never uses Reef.fertilize except [Drifter.mingle]
+
+// Nor can the reef's other methods give a colony a cue.
+claim never uses Colony.pass_day except [Reef.pass_day]
+claim never uses Colony.pass_minute except [Reef.pass_minute]
+claim never uses Colony.smell except [Reef.smell]
 
 // Nothing founds new colonies in a world that's already there.
 claim never uses Reef.new except [World.new]

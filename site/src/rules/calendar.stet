@@ -24,7 +24,7 @@ pub fn Date.next_minute(self) -> Date {
   Date { year: @year + 1, day: 0, minute: 0 }
 }
 
-spec fn minutes_so_far(date: Date) -> Int {
+pub spec fn minutes_so_far(date: Date) -> Int {
   (date.year * days_per_year + date.day) * minutes_per_day + date.minute
 }
 

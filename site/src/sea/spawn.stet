@@ -51,6 +51,8 @@ pub type Spawn {
   pub readonly traces: List<Trace> = [],
   clouds: List<Milt> = [],
 }
+  // Real time moves no scent.
+  claim every method except [spread_scent, pass_minute, release] { identical(@traces, old @traces) }
 
 pub fn Spawn.new() -> Spawn { Spawn {} }
 
@@ -67,6 +69,7 @@ pub fn Spawn.spread_scent(edit self, water: Current) {
 pub fn Spawn.pass_minute(edit self, edit corals: Reef, day: Day, edit rng: Rng) {
   // The colonies smell the same rings that are drawn.
   claim before scent.waft(rings, _, today) { identical(rings, old @traces) and today == day }
+  claim scent.waft.calls.size == 1
 
   scent.waft(@traces, edit corals, day)
   for index in 0..corals.colonies.size {

@@ -1,7 +1,7 @@
 // The whole simulation. It doesn't use the GPU, so it outlasts one that the browser takes away.
 import random { Rng }
 import shading { Vec2, exp, mix }
-import ../rules/calendar { Date, minutes_per_day }
+import ../rules/calendar { Date, minutes_per_day, minutes_so_far }
 import ../rules/lamp { Lamp }
 import ../rules/moon { HourAngle, Moon }
 import ../rules/reef { Reef }
@@ -42,6 +42,15 @@ pub type World {
   claim every method except [step, run_clock, skip_days, pass_minute, end_year] {
     @reef == old @reef and @date == old @date
   }
+  // The moon keeps step with the calendar unless the viewer moves it, so the lamp can't.
+  claim every method except [move_moon] {
+    moon_lead(@moon, @date) == moon_lead(old @moon, old @date)
+  }
+
+// How many minutes further the moon is through its month than the calendar is.
+spec fn moon_lead(sky: Moon, now: Date) -> Int {
+  (sky.age - minutes_so_far(now)).floor_mod(calendar.days_per_month * minutes_per_day)
+}
 
 // The year so far is really lived through, so the first night is like any other.
 pub fn World.new(seed: Int) -> World {
@@ -94,6 +103,9 @@ fn World.attend(edit self) {
 // ## Time
 
 pub fn World.step(edit self, seconds: F32) {
+  // No minute is jumped over or lived twice, even while days are skipped.
+  claim minutes_so_far(@date) == minutes_so_far(old @date) + World.pass_minute.calls.size
+
   @seconds += seconds
   @current.step(seconds)
   fish.step(edit @fish, @spawn.drifters, edit @reef, @current, @wave_time(), seconds)
@@ -139,6 +151,10 @@ fn World.pass_minute(edit self) {
   claim Reef.pass_day.calls.size == (if now.minute == calendar.noon { 1 } else { 0 })
   claim Reef.pass_minute.calls.size == (if calendar.is_night(now.minute) { 1 } else { 0 })
   claim Reef.begin_year.calls.size == (if now.day == 0 and now.minute == 0 { 1 } else { 0 })
+
+  // Scent spreads and is smelled once in each minute of the night.
+  claim Spawn.spread_scent.calls.size == Reef.pass_minute.calls.size
+  claim Spawn.pass_minute.calls.size == Reef.pass_minute.calls.size
 
   // It's told the world's own date, moon and lamp.
   claim before Reef.pass_day(_, day) { day == now.day }

@@ -158,6 +158,7 @@ test "left alone, all four species last for twenty years, and none spawns on a d
 test "in its second year, a colony has only what it has earned and felt since new year's day" {
   var world = World(1)
   finish_year(edit world)
+  world.set_lamp(Lamp { is_lit: each(false, true) })
   while world.date.day < 100 { world.step(0.1) }
   noons = world.date.day + (if world.date.minute >= calendar.noon { 1 } else { 0 })
   for coral in world.reef.colonies {
@@ -208,6 +209,13 @@ test "a ring is drawn widening at every step, and at each minute is the one that
     expect 1 < ring.radius() - before.radius() < 2 and (ring.at - before.at).length() < 1
     if world.date.minute != minute { expect ring.radius() - world.spawn.traces[0].radius() < 2 }
   }
+}
+
+test "the swell moves on with the reef's minutes" {
+  var world = World(1)
+  (minute, time) = (world.date.minute, world.current.swell_time)
+  run_for(edit world, 5)
+  expect ((world.current.swell_time - time) * 6).round() == F32(world.date.minute - minute)
 }
 
 type Step = Int where 0 <= it <= 400
