@@ -1,6 +1,6 @@
 # The Night the Reef Spawns
 
-A coral reef in the browser, drawn by WebGPU and written in Stet. Each colony picks its season by the water's warmth, its night by the darkness after sunset, and its minute by the scent of a neighbor. Pink clouds rise and mingle, eggs that meet another colony's cloud turn gold, and a few of those settle as next year's colonies, with their parents' sense of timing. A year takes about a minute and a half, and the first spawning begins some twelve seconds in.
+A coral reef in the browser, drawn by WebGPU and written in Stet. Each colony picks its season by the water's warmth, its night by the darkness after sunset, and its minute by the scent of a neighbor. Pink clouds rise and mingle, eggs that meet another colony's cloud turn gold, and a few of those settle as next year's colonies, with their parents' sense of timing. A year takes under two minutes, and the first spawning begins some twelve seconds in.
 
 - **Drag the moon** along its dotted track. While it's below the horizon, a ring marks its place. Hold it in the evening sky, away from the sun so that it's more than a crescent, and the corals wait for another night.
 - **Tap the harbor lamp** to light it, or drag from it to aim. Colonies in its beam miss the dark, or mistake it for a full moon, and then spawn alone.
@@ -13,6 +13,13 @@ To run it:
     stet prove   # proves the claims
     stet test    # takes some minutes, since it draws on a GPU in software
 
+## Questions for the owner
+- **Is a colony in the beam if just its foot is?** It is today, and is then drawn wholly lit. At the beam's edge, up to three of the first reef's colonies lose their dark though their middles are outside it. The lamp could go by the middle, but a colony would then grow out of the beam.
+- **May the lamp affect an unlit colony by way of others?** Today it may lose the scent or the sperm of a lit neighbor, and the fish have fewer other eggs to eat. The lamp also slows the clock, so the fish are elsewhere when the spawning comes, and luck picks other eggs to be eaten, fertilized or settled. Ruling that out would take fish that keep the reef's time, and dice for each egg.
+- **Should a pink cloud fade when its sperm dies?** The sperm lasts 18 seconds, and the dye that shows it for up to 45, so a late egg can drift through pink and not turn gold. A shorter dye would be truer, but there'd be less to see.
+- **Should a reef be kept?** A reload loses it and its logbook, and so does "Found a new reef", which doesn't ask first.
+- **May a viewer kill the reef?** One who hides every dark night does so in twelve years. The page then says so, and offers a new one.
+
 ## The rules
 A year has twelve months of thirty days, and the moon rises 48 minutes later each night. The corals watch the sky from 18:30 to 21:30. A colony that has ripened first needs one watch with no darkness at all, and then one with enough. After that it spawns when it smells its own species, or when its patience runs out. If the water cools first, it absorbs its eggs.
 
@@ -22,14 +29,15 @@ A year has twelve months of thirty days, and the moon rises 48 minutes later eac
 - **Warmth goes by depth.** Each colony feels the water at its own place, and deeper water is cooler.
 - **A colony smells just the rings of scent that its middle is inside.** Scent hurries one that's ready and of the same species, and changes no other.
 - **Each egg is fertilized at most once, by another colony of its species** that has spawned this year, and only while it's in that colony's cloud. An egg that's adrift and has no father accepts any such colony that's offered, and keeps that father for the rest of the year.
-- **Once the reef is founded, a new colony comes only from a fertilized egg,** which settles once. The colony stands in the empty place that the larva was offered, as its mother's species, and no other colony or egg changes. Its genes are drawn from the egg's two parents, and each threshold is near one of theirs.
+- **Once the reef is founded, a new colony comes only from a fertilized egg,** which settles once. The colony stands in the empty place that the larva was offered, as its mother's species, and no other colony or egg changes. Each of its thresholds is near that of one of the egg's two parents.
 - **No two colonies ever share a place,** and none moves. At the year's end, all but those that are named as dying live on, a year older.
 - **The lamp affects only the colonies that it reaches.** In each minute, a colony that it doesn't reach changes just as it would under the moon alone, and one that it reaches counts no darkness. A lamp that's out reaches nothing, and no aim reaches the far end of the reef or anything above the bulb.
-- **The world keeps time for the reef.** It gives the reef each noon, each minute of the night and each new year once, with the world's own date, moon and lamp. Nothing else on the page can give a colony food, warmth or darkness.
+- **The world keeps time for the reef.** It gives the reef each noon, each minute of the night and each new year once, with the world's own date, moon and lamp, even on days that it skips. Scent spreads and is smelled once in each of those minutes. Nothing else on the page can give a colony food, warmth, darkness or scent. The moon keeps step with the calendar unless the viewer moves it.
 
 ### Where the proofs stop
 - They say who is inside the beam, a ring or a cloud by the simulation's own measure. The size of each, where it has drifted to, and that the picture shows it there, are only tested.
-- The lamp reaches a colony if it reaches its foot. A colony outside the beam can still lose a mate or a scent, if a lit neighbor doesn't spawn.
+- The lamp's claim is about light. Its other effects are in the questions above.
+- They don't stop the world from putting back an earlier copy of its reef. Nor do they say that a ring or a cloud starts at the colony that spawned. Both are only tested.
 - That the founders stand in different places is checked at run time, each time that a reef is founded.
 - A claim says nothing about a call that panics. Those about scent and clouds are for the CPU's arithmetic, and none is about a shader.
 
@@ -37,11 +45,12 @@ A year has twelve months of thirty days, and the moon rises 48 minutes later eac
 - The temperature of each day, the hours of the watch, the moon's rising and the shape of the beam. That the deeper of two like colonies ripens days later.
 - That the beam is drawn where the lamp reaches, at aims across its whole range, and that moonlight is drawn when the corals feel it.
 - How wide a ring and a cloud grow, and the odds of an egg in a cloud. That the current carries rings, clouds and eggs, so that stirring changes who smells whom.
-- That each threshold is as likely to come from the father as from the mother, that a larva settles where it has swum to, which eggs a fish can eat, and which colonies die.
+- That each threshold is as likely to come from the father as from the mother, that a larva settles where it has swum to, which eggs a fish can eat, that an egg fills only one fish, and which colonies die.
 - That the water has each living egg once, gold just if it's fertilized, and that none is released on a day that the clock skips. These are tried with generated moves of the moon, the lamp and the current.
 - That the clock's pace changes no colony's moment. Scent and the swell go by the reef's minutes, and the clock keeps one pace while there's spawn in the water. So in unstirred water, a species that's wholly out of the beam spawns at the same minutes as it would with no lamp.
 - That timing pays. Colonies that spawn together have over two thirds of their eggs fertilized, and those that the lamp has scattered have under a third.
-- That three reefs, left alone, keep all four species for twenty years. Nothing stops a viewer from killing one.
+- That three reefs, left alone, keep all four species for twenty years. On about one reef in twelve, a species is down to five colonies or fewer by then.
+- That the keys reach every colony's card and can sweep the reef, and that a finger's tap may slip a little, in windows of three sizes.
 - What the page draws and says. The tests look in the picture for the sun, the moon, the pier, each kind of coral and its blush, the fish, the plankton, the beam's edges and the colonies that it lights, the scent, the clouds, the embryos and a new colony.
 
 The pink clouds are dye that follows the same current as the eggs. They show about where the sperm is, but fertilization goes by a coarser model on the CPU. The page hasn't been run on a real GPU.
