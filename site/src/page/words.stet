@@ -124,7 +124,7 @@ test "a reef that's kept from spawning is told to have missed its night, and not
   while sea.date.day < 340 {
     sea.move_moon(-300)
     sea.step(0.1)
-    if story(sea).contains("into eggs") { expect count_at(sea, :growing) > 0 }
+    expect count_at(sea, :growing) > 0 or not story(sea).contains("into eggs")
   }
 
   expect count_at(sea, :missed) == 60
