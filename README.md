@@ -13,15 +13,23 @@ To run it:
     stet prove   # proves the claims
     stet test    # takes some minutes, since it draws on a GPU in software
 
-## Questions for the owner
-- **Is a colony in the beam if just its foot is?** It is today, and is then drawn wholly lit. At the beam's edge, up to three of the first reef's colonies lose their dark though their middles are outside it. The lamp could go by the middle, but a colony would then grow out of the beam.
-- **May the lamp affect an unlit colony by way of others?** Today it may lose the scent or the sperm of a lit neighbor, and the fish have fewer other eggs to eat. The lamp also slows the clock, so the fish are elsewhere when the spawning comes, and luck picks other eggs to be eaten, fertilized or settled. Ruling that out would take fish that keep the reef's time, and dice for each egg.
-- **Should a pink cloud fade when its sperm dies?** The sperm lasts 18 seconds, and the dye that shows it for up to 45, so a late egg can drift through pink and not turn gold. A shorter dye would be truer, but there'd be less to see.
-- **Should a reef be kept?** A reload loses it and its logbook, and so does "Found a new reef", which doesn't ask first.
-- **May a viewer kill the reef?** One who hides every dark night does so in twelve years. The page then says so, and offers a new one.
-
 ## The rules
 A year has twelve months of thirty days, and the moon rises 48 minutes later each night. The corals watch the sky from 18:30 to 21:30. A colony that has ripened first needs one watch with no darkness at all, and then one with enough. After that it spawns when it smells its own species, or when its patience runs out. If the water cools first, it absorbs its eggs.
+
+- **A colony is in the beam if its foot is,** and is then drawn wholly lit. So one at the beam's edge can lose its dark though its middle is outside.
+- **The lamp may affect an unlit colony by way of others.** That colony may lose the scent or the sperm of a lit neighbor, and the fish have fewer other eggs to eat. The lamp also slows the clock, so the fish are elsewhere when the spawning comes, and luck picks other eggs to be eaten, fertilized or settled.
+- **A pink cloud outlasts its sperm.** The sperm lasts 18 seconds, and the dye that shows it for up to 45, so a late egg can drift through pink and not turn gold.
+- **A reef isn't kept.** A reload loses it and its logbook, and so does "Found a new reef", which doesn't ask first.
+- **A viewer can kill the reef.** One who hides every dark night does so in twelve years. The page then says so, and offers a new one.
+
+### Accounts and families
+- **A colony's name** is its species and a number, which counts from 1 across all species and is never used again on that reef.
+- **Each colony has an account for each year,** from the one in which it settles. It has the date and minute of its first egg, or why it had none. It counts its eggs, those of them that were fertilized (even if eaten later), the eggs that it fathered, and its new colonies as mother and as father.
+- **The dark that it lost to the lamp** is the moonless minutes of the watch that it spent in the beam, while ripe and not yet ready. Skipped days count. A crescent that's too thin for a coral to notice counts as no moon.
+- **It spawned in step** if another colony of its species released a first egg within 30 minutes of its own, and stands within a fifth of the reef's width to its left or right, which is 320 of the world's 1600. Both limits are inclusive. Otherwise it spawned **alone**, as the first to go does until a neighbor follows.
+- **The chart** has a panel for each night with a first egg, and hours after midnight belong to the evening before. A mark shows a new colony whether it was the mother or the father, but the lines below count each new colony once, by its mother. The logbook opens at this year, and the chosen year stays chosen at new year.
+- **A year's accounts add up to its logbook row, and never change once the year is over.** So an account doesn't say whether its colony has died since. Keeping and reading them changes no colony's moment and no egg's fate.
+- **A colony's count of children** includes those that have died. Its lines go only to living parents and children.
 
 ### Proved
 - **A colony releases only eggs that it has paid for.** It begins its life, and each year, with no food and no eggs. It earns at noon, at most 36 a day, and nothing before it's two. What it has earned always equals its savings plus the cost of the eggs that it holds or has released, and its savings are never negative. The reef's record has just as many eggs from each colony as that colony has released.
@@ -36,7 +44,7 @@ A year has twelve months of thirty days, and the moon rises 48 minutes later eac
 
 ### Where the proofs stop
 - They say who is inside the beam, a ring or a cloud by the simulation's own measure. The size of each, where it has drifted to, and that the picture shows it there, are only tested.
-- The lamp's claim is about light. Its other effects are in the questions above.
+- The lamp's claim is about light. Its other effects are in the rules above.
 - They don't stop the world from putting back an earlier copy of its reef. Nor do they say that a ring or a cloud starts at the colony that spawned. Both are only tested.
 - That the founders stand in different places is checked at run time, each time that a reef is founded.
 - A claim says nothing about a call that panics. Those about scent and clouds are for the CPU's arithmetic, and none is about a shader.
