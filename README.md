@@ -57,7 +57,7 @@ A year has twelve months of thirty days, and the moon rises 48 minutes later eac
 - That the water has each living egg once, gold just if it's fertilized, and that none is released on a day that the clock skips. These are tried with generated moves of the moon, the lamp and the current.
 - That the clock's pace changes no colony's moment. Scent and the swell go by the reef's minutes, and the clock keeps one pace while there's spawn in the water. So in unstirred water, a species that's wholly out of the beam spawns at the same minutes as it would with no lamp.
 - That timing pays. Colonies that spawn together have over two thirds of their eggs fertilized, and those that the lamp has scattered have under a third.
-- That three reefs, left alone, keep all four species for twenty years. On about one reef in twelve, a species is down to five colonies or fewer by then.
+- That three reefs, left alone, each have at least six colonies of every species after twenty years. That isn't so of every reef: one of the first forty has lost a species by then.
 - That the keys reach every colony's card and can sweep the reef, and that a finger's tap may slip a little, in windows of three sizes.
 - What the page draws and says. The tests look in the picture for the sun, the moon, the pier, each kind of coral and its blush, the fish, the plankton, the beam's edges and the colonies that it lights, the scent, the clouds, the embryos and a new colony.
 

@@ -135,24 +135,16 @@ test "the new colonies are on next year's reef, and the oldest are gone" {
 
 test "left alone, all four species last for twenty years, and none spawns on a day that's skipped" {
   set_time_limit(300s)
-  var totals = List.filled(species.Species.all.size, 0)
-  for seed in 1..=3 {
-    var world = World(seed)
-    while world.date.year <= 20 {
-      (was_skipping, eggs) = (world.is_skipping, world.reef.brood.eggs.size)
-      world.step(0.1)
-      expect not was_skipping or world.reef.brood.eggs.size <= eggs
-    }
-
-    // On about one reef in twelve, bad luck leaves a species with fewer than six.
-    for kind in species.Species.all {
-      count = world.reef.colonies.count(coral => coral.species == kind)
-      expect count >= 2
-      totals[Int(kind)] += count
-    }
+  var world = World(each(1..=3))
+  while world.date.year <= 20 {
+    (was_skipping, eggs) = (world.is_skipping, world.reef.brood.eggs.size)
+    world.step(0.1)
+    expect not was_skipping or world.reef.brood.eggs.size <= eggs
   }
 
-  expect totals.all(total => total >= 3 * 6)
+  for kind in species.Species.all {
+    expect world.reef.colonies.count(coral => coral.species == kind) >= 6
+  }
 }
 
 test "in its second year, a colony has only what it has earned and felt since new year's day" {
