@@ -41,16 +41,15 @@ pub fn story(sea: World) -> Text {
 }
 
 fn spawning_story(sea: World) -> Text? {
-  drifters = sea.spawn.drifters
   if count_at(sea, :spawning) > 0 and count_at(sea, :ready) > 0 {
     return "Rings of scent spread, and neighbors of the same kind answer."
   }
 
-  if drifters.count(drifter => drifter.goal is not none) * 4 > drifters.size {
+  if sea.spawn.is_hatching {
     return "Larvae swim down in search of bare rock. Only a few will live."
   }
 
-  if not drifters.is_empty() {
+  if not sea.spawn.drifters.is_empty() {
     return "An egg turns gold if it meets another colony’s cloud in time."
   }
 
@@ -129,4 +128,30 @@ test "a reef that's kept from spawning is told to have missed its night, and not
 
   expect count_at(sea, :missed) == 60
   expect story(sea) == "The water has cooled. 60 colonies missed the night, and absorbed the eggs."
+}
+
+// These are the page's own steps, since a flicker may last for just one of them.
+test "the story doesn't flicker between eggs and larvae" {
+  set_time_limit(300s)
+  var sea = World(each(1..=3)), told = "", told_since = 0.0
+  while sea.date.year <= 4 {
+    sea.step(1.0 / 60.0)
+    now = story(sea)
+    if now == told { continue }
+    is_swap = [told, now].all(line => line.starts_with("An egg") or line.starts_with("Larvae"))
+    expect not is_swap or sea.seconds - told_since > 2.0
+    (told, told_since) = (now, sea.seconds)
+  }
+}
+
+test "the story goes back to eggs if more come after the larvae have gone" {
+  var sea = World(1)
+  sea.switch_lamp()
+  while not story(sea).starts_with("Larvae") { sea.step(0.1) }
+  sea.switch_lamp()
+  while sea.date.day == 228 or count_at(sea, :spawning) == 0 or count_at(sea, :ready) > 0 {
+    sea.step(0.1)
+  }
+
+  expect story(sea).starts_with("An egg turns gold")
 }

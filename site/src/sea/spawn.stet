@@ -46,9 +46,11 @@ fn Milt.covers(self, at: Vec2) -> Bool {
   (@at - at).length_squared() <= radius * radius
 }
 
+// `is_hatching` says that the night has moved on from eggs to larvae.
 pub type Spawn {
   pub readonly drifters: List<Drifter> = [],
   pub readonly traces: List<Trace> = [],
+  pub readonly is_hatching: Bool = false,
   clouds: List<Milt> = [],
 }
   // Real time moves no scent.
@@ -108,6 +110,15 @@ pub fn Spawn.step(edit self, edit corals: Reef, water: Current, seconds: F32, ed
 
   @clouds.retain(cloud => cloud.age < milt_seconds)
   @drifters.retain(drifter => corals.brood.eggs[drifter.egg].fate == :adrift)
+  @is_hatching = @is_still_hatching() or @count_larvae() * 4 > @drifters.size
+}
+
+fn Spawn.count_larvae(self) -> Int { @drifters.count(drifter => drifter.goal is not none) }
+
+// The larvae's share goes up and down as they hatch and land. So once the hatching has begun, it
+// lasts until they've all gone and no egg is about to follow.
+fn Spawn.is_still_hatching(self) -> Bool {
+  @is_hatching and @drifters.any(drifter => drifter.age > egg_seconds - 3)
 }
 
 // Spawn floats up and gathers in a slick. `lightness`, from 0 to 1, says how quickly and how high.
