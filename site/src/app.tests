@@ -251,7 +251,7 @@ test "the page tells the date, the cues and the count of eggs" {
 
   expect becomes_true(90s, () => tab.texts(css(".date")) == ["Year 1, October"])
   year = twin_after(90).past_years[0]
-  expect tab.texts(css(".cues small")) == ["60 of 60 ripened", "60 ready", "60 spawned"]
+  expect tab.texts(css(".cues small")) == ["60 of 60 ripened", "0 ready", "60 spawned"]
   expect tab.texts(css(".tally dd")) == ["3,929", year.fertilized.with_commas(), "{year.settled}"]
   expect tab.texts(css(".story")) == ["This year’s 3,929 eggs left {year.settled} new colonies."]
 
@@ -352,7 +352,7 @@ test "the keys reach every colony's card in turn, in either direction" {
   for coral in corals + [corals[0]] {
     tab.press(key)
     expect tab.texts(css(".colony b")) == ["{coral.species.title}, {coral.age} years old"]
-    expect tab.has_text(css(".colony"), "will then wait {coral.genes.patience} for")
+    expect tab.has_text(css(".colony"), "will then wait {coral.genes.patience} minutes for")
     ring = tab.bounding_box(css(".chosen"))
     middle = shading.vec2(F32(ring.x + ring.width / 2.0), F32(ring.y + ring.height / 2.0))
     expect (middle * 2 - life.heart(coral, 228)).length() < 2

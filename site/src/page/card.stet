@@ -16,7 +16,7 @@ pub view Card() {
       <p>{doing(coral)}</p>
       if session.sea.lamp.reaches(coral.spot) { <p class="lit">"The lamp reaches it."</p> }
       <small>
-        "{coral.eggs} eggs held, {coral.released} released. It needs {coral.genes.darkness} minutes of dark, and will then wait {coral.genes.patience} for a neighbor."
+        "{coral.eggs} eggs held, {coral.released} released. It needs {coral.genes.darkness} minutes of dark, and will then wait {coral.genes.patience} minutes for a neighbor."
       </small>
     </floating.Panel>
   }

@@ -7,7 +7,7 @@ import ../sea/world { World }
 import ./words
 
 // `progress` is in percent. `reading` is what the corals feel, and `outcome` is how many have
-// acted.
+// got that far. A colony that spawns is no longer ready.
 pub data Cue { key name: Text, reading: Text, outcome: Text, progress: Int }
 
 const middle_of_reef = Spot { x: 800, y: 700 }
@@ -16,7 +16,7 @@ pub fn of(sea: World) -> List<Cue> {
   adults = sea.reef.colonies.filter(coral => coral.age >= adult_age)
   degrees = F64(reef.temperature_at(middle_of_reef, sea.date.day)) / 100.0
   ripened = adults.count(coral => coral.stage != :growing)
-  readied = adults.count(coral => coral.stage is :ready | :spawning | :spent)
+  ready = adults.count(coral => coral.stage == :ready)
   spawned = adults.count(coral => coral.released > 0)
   [
     Cue {
@@ -28,7 +28,7 @@ pub fn of(sea: World) -> List<Cue> {
     Cue {
       name: "Darkness",
       reading: if sea.is_skipping { "" } else { words.phase(sea.moon) },
-      outcome: "{readied} ready",
+      outcome: "{ready} ready",
       progress: mean(adults, coral => darkness_percent(coral, sea.date.minute)),
     },
     Cue {
@@ -58,4 +58,15 @@ fn mean(corals: [Colony], measure: fn(Colony) -> Int) -> Int {
 test "the reef opens ripe, with its darkness still to come" {
   expect of(World(1)).map(cue => (cue.outcome, cue.progress))
     == [("60 of 60 ripened", 100), ("0 ready", 0), ("0 spawned", 0)]
+}
+
+test "a colony stops counting as ready once it spawns" {
+  var sea = World(1)
+  while sea.date.minute < 21 * 60 { sea.step(0.1) }
+  waiting = sea.reef.colonies.count(coral => coral.released == 0)
+  expect 0 < waiting < 60
+  expect of(sea)[1..].map(cue => cue.outcome) == ["{waiting} ready", "{60 - waiting} spawned"]
+
+  while not sea.is_skipping { sea.step(0.1) }
+  expect of(sea)[1..].map(cue => cue.outcome) == ["0 ready", "60 spawned"]
 }
