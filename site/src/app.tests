@@ -201,6 +201,14 @@ test "the lamp lights the water along its beam, wherever it's aimed" {
   expect is_lamplit(color(tab, 1080.0, 400.0)) and not is_lamplit(color(tab, 1255.0, 400.0))
 }
 
+test "at night, a lamp that's out is dark glass, which can still be found" {
+  set_time_limit(400s)
+  tab = open_reef()
+  look_after(tab, 8s)
+  (glass, sky) = (color(tab, 1330.0, 152.0), color(tab, 1300.0, 152.0))
+  expect glass.b > glass.r and brightness(sky) + 20 < brightness(glass) < 250
+}
+
 fn is_lamplit(seen: TestColor) -> Bool { seen.r > 80 and seen.r > seen.b }
 
 // The brightness of the middle of each colony.

@@ -67,7 +67,8 @@ fn pier(at: Vec2, light: Light) -> Rgba {
 
   lamplit = lamp_color * (light.lamp * 0.3 * exp(offset.length() / -45))
   wood = rgb(0.012, 0.012, 0.022) + light.from_above() * rgb(0.05, 0.035, 0.03) + lamplit
-  pane = rgb(0.5, 0.4, 0.24).mix(lamp_color * 9, light.lamp)
+  unlit = rgb(0.04, 0.05, 0.085) + light.from_above() * rgb(0.24, 0.27, 0.3)
+  pane = unlit.mix(lamp_color * 9, light.lamp)
   pane.mix(wood, timber / max(max(timber, glass), 0.001))
     .with_alpha(max(timber, glass) * smoothstep(waterline + 160, waterline - 30, at.y))
 }
