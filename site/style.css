@@ -65,3 +65,23 @@ dialog h2:focus { outline: none; }
   .cues li { grid-template-columns: 1fr; }
   .cues span { min-height: 1.2em; text-align: left; }
 }
+
+/* In a short window, the words keep to the strips above the moon's track and below the corals. */
+@media (max-height: 500px) and (min-width: 561px) {
+  main > header { display: grid; grid-template-columns: auto 1fr; padding: 1px 0.6rem 0; column-gap: 1rem; line-height: 16px; }
+  h1 { font-size: 14px; line-height: inherit; }
+  .date { justify-self: start; font-size: 12px; }
+  .story { justify-self: end; margin: 0; font-size: 14px; line-height: inherit; }
+  .hint { position: fixed; inset: 36% 0 auto; text-align: center; }
+
+  main > footer { flex-wrap: nowrap; gap: 0.8rem; height: 28px; padding: 0 0.2rem 0 0.6rem; }
+  .cues { gap: 0.7rem; font-size: 11px; }
+  .cues li { gap: 1px 0.3rem; line-height: 1; }
+  .cues span, .cues small, .tally dt { font-size: 11px; line-height: 1; }
+  .cues progress { height: 2px; }
+  .tally { gap: 0.6rem; line-height: 1; }
+  .tally div { min-width: 2.4rem; }
+  .tally dd { font-size: 14px; }
+  .buttons { gap: 0; }
+  .buttons > button { width: 30px; height: 28px; min-width: 0; min-height: 0; }
+}

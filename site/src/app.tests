@@ -1,10 +1,13 @@
 import shading
-import test_tabs { BrowserTab, TestColor, becomes_true, css, open_blank_tab, open_tab, wait }
+import test_tabs {
+  BoundingBox, BrowserTab, TestColor, becomes_true, css, open_blank_tab, open_tab, wait,
+}
 
 import ./rules/lamp
 import ./rules/species { Species }
 import ./sea/life
 import ./sea/pace
+import ./sea/seabed
 import ./sea/stage
 import ./sea/world { World }
 
@@ -323,6 +326,31 @@ test "in a short window, each dialog opens at its heading" {
     tab.click(button)
     expect tab.bounding_box(css("dialog h2")).y > tab.bounding_box(css("dialog")).y
     tab.press("escape")
+  }
+}
+
+// The part of the window that shows a square of the stage.
+fn box_around(at: shading.Vec2, radius: F32, seen: stage.Viewport) -> BoundingBox {
+  (corner, side) = (seen.to_window(at - radius), F64(2 * radius / seen.pixel))
+  BoundingBox { x: F64(corner.x), y: F64(corner.y), width: side, height: side }
+}
+
+test "in a short window, the heading keeps clear of the moon, and the gauges of the corals" {
+  set_time_limit(400s)
+  tab = open_reef()
+
+  // The story is a long one while the corals count the dark.
+  wait(7s)
+  for (width, height) in [(800, 360), (667, 375), (844, 390), (800, 450)] {
+    tab.resize(width, height)
+    seen = stage.Viewport(F64(width), F64(height))
+    moons = List.filled_by(144, k => box_around(stage.place_in_sky(F32(k * 10)), 27, seen))
+    feet = seabed.sites.map(site => box_around(stage.place_of(site.spot), 4, seen))
+    for box in tab.bounding_boxes(css("main > header > *, main > footer")) {
+      expect not (moons + feet).any(thing => thing.overlaps(box))
+    }
+
+    expect not tab.overflows_horizontally(css("main > header, main > footer, .cues, .cues li"))
   }
 }
 
