@@ -59,6 +59,16 @@ dialog h2:focus { outline: none; }
   .story, .hint { margin-top: 0.3rem; text-align: left; }
 }
 
+/* The logbook's columns give up their fixed widths, so that all six fit. */
+@media (max-width: 740px) {
+  dialog.logbook { max-width: calc(100vw - 1rem); padding-inline: 0.75rem; }
+  .years table { table-layout: auto; width: 100%; min-width: 0; }
+  .years :is(col, th) { width: auto !important; }
+  .years :is(th, td) { padding-inline: 0.2rem; }
+  .years th button { max-width: none; margin-inline: 0; padding-inline: 0; gap: 0; font-size: 12px; }
+  .years th:not([aria-sort$="ending"]) svg { display: none; }
+}
+
 @media (max-width: 560px) {
   main > footer { justify-content: center; }
   .cues { gap: 0.7rem; }

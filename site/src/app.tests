@@ -354,6 +354,19 @@ test "in a short window, the heading keeps clear of the moon, and the gauges of 
   }
 }
 
+test "on a phone, and in a short window, the logbook shows all of its columns" {
+  set_time_limit(400s)
+  tab = open_reef()
+  tab.click("Logbook")
+  for (width, height) in [(390, 800), (800, 360)] {
+    tab.resize(width, height)
+    expect tab.texts(css(".years th"))
+      == ["Year", "Colonies", "Spawned", "Eggs", "Fertilized", "Settled"]
+    expect not tab.overflows_horizontally(css(".years, .years th span, .years td"))
+    expect tab.bounding_boxes(css(".years th")).all(box => box.x + box.width < F64(width))
+  }
+}
+
 test "a switch's key that's held down only switches it once" {
   set_time_limit(400s)
   tab = open_reef()

@@ -19,7 +19,7 @@ pub view Logbook(on.close) {
 
   <dialog.Dialog class="logbook" aria-label="Logbook" on.close={on.close()}>
     <h2>"Logbook"</h2>
-    <data_table.Table table={@table} label="Years" cards={false} style.max-height="50vh"/>
+    <data_table.Table table={@table} label="Years" class="years" cards={false} style.max-height="50vh"/>
     <footer>
       <button
         on.click={
