@@ -16,6 +16,9 @@ pub const warm_water = 2700
 // `primed`. A dark evening then makes it `ready`. If autumn comes first, it has `missed` its night.
 pub type Stage = growing | ripe | primed | ready | spawning | spent | missed
 
+// The ids of the two colonies that a recruit came from. A founder has none.
+pub data Parents { mother: Int, father: Int }
+
 // `earned` is the food that it has put by this year, of which `savings` isn't spent yet. It holds
 // `eggs`, and has let go of `released`. `warmth`, `darkness` and `waited` are what it has felt, to
 // compare with its genes.
@@ -25,6 +28,7 @@ pub type Colony {
   pub readonly genes: Genes,
   pub readonly spot: Spot,
   pub readonly age: Int,
+  pub readonly parents: Parents?,
   pub readonly stage: Stage = :growing,
   pub readonly earned: Int = 0,
   pub readonly savings: Int = 0,
@@ -62,6 +66,7 @@ pub type Colony {
 // What a colony keeps for life.
 pub spec fn is_same_colony(a: Colony, b: Colony) -> Bool {
   a.id == b.id and a.species == b.species and a.genes == b.genes and a.spot == b.spot
+    and a.parents == b.parents
 }
 
 // It has no food, no eggs and no warmth, and remembers no evening.
@@ -72,18 +77,18 @@ pub spec fn has_nothing(coral: Colony) -> Bool {
     and not coral.has_seen_bright_evening
 }
 
-pub fn Colony.new(id: Int, species: Species, genes: Genes, spot: Spot, age: Int) -> Colony {
-  claim has_nothing(result)
+pub fn Colony.new(id: Int, species: Species, genes: Genes, spot: Spot, age: Int, parents: Parents? = none) -> Colony {
+  claim has_nothing(result) and result.parents == parents
   claim (result.id, result.species, result.genes, result.spot, result.age)
     == (id, species, genes, spot, age)
 
-  Colony { id, species, genes, spot, age }
+  Colony { id, species, genes, spot, age, parents }
 }
 
 pub fn Colony.next_year(self) -> Colony {
   claim is_same_colony(self, result) and result.age == @age + 1 and has_nothing(result)
 
-  Colony(@id, @species, @genes, @spot, @age + 1)
+  Colony(@id, @species, @genes, @spot, @age + 1, parents: @parents)
 }
 
 // Larger colonies catch more food, and young ones put it all into growing.

@@ -3,7 +3,7 @@
 import random { Rng }
 import ./brood { Brood, Egg, Fate, after_release, only_changes }
 import ./calendar { Day, Minute }
-import ./colony { Colony, has_nothing, is_same_colony }
+import ./colony { Colony, Parents, has_nothing, is_same_colony }
 import ./lamp { Lamp, Spot }
 import ./moon { Moon }
 import ./species { Genes, Species, takes_after }
@@ -14,6 +14,8 @@ pub type Reef { pub readonly colonies: List<Colony>, pub readonly brood: Brood, 
   claim every i, a in @colonies {
     every j, b in @colonies { i == j or (a.id != b.id and a.spot != b.spot) }
   }
+  // Ids only go up, and a recruit takes the next, so a dead colony's is never used again.
+  claim every method { @next_id >= old @next_id }
   // The eggs in the record are just those that the colonies have released, and so have paid for.
   claim @brood.eggs.size == @colonies.sum(coral => coral.released)
   claim every egg in @brood.eggs { egg.mother.id < @next_id }
@@ -192,6 +194,13 @@ pub fn Reef.settle(edit self, egg: Size, spot: Spot, edit rng: Rng) -> Bool {
       and only_changes(old @brood.eggs, @brood.eggs, egg, Egg { ..larva, fate: :settled })
   }
 
+  // It has a new id, and names the egg's own mother and father.
+  claim if result and larva.father is some(sire) {
+    recruit = @colonies[old @colonies.size]
+    recruit.id == old @next_id
+      and recruit.parents == Parents { mother: larva.mother.id, father: sire.id }
+  }
+
   // Its genes are drawn from both of the egg's parents.
   claim if result and larva.father is some(sire) {
     inherited = @colonies[old @colonies.size].genes
@@ -203,7 +212,8 @@ pub fn Reef.settle(edit self, egg: Size, spot: Spot, edit rng: Rng) -> Bool {
   father = @brood.eggs[egg].father else return false
   if not @is_vacant(spot) or not @brood.end(egg, :settled) { return false }
   genes = Genes.of_child(mother.genes, father.genes, edit rng)
-  @colonies.push(Colony(@next_id, mother.species, genes, spot, 0))
+  parents = Parents { mother: mother.id, father: father.id }
+  @colonies.push(Colony(@next_id, mother.species, genes, spot, 0, parents: parents))
   @next_id += 1
   true
 }

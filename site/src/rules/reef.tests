@@ -79,6 +79,27 @@ test "a larva settles on bare rock, and is on next year's reef" {
   expect reef.brood.eggs.is_empty() and not reef.is_vacant(bare_rock)
 }
 
+test "a new colony names its parents for life, and never takes a dead colony's id" {
+  var reef = ripe_reef(), rng = random.new(1)
+  pass_evening(edit reef, full_moon, Lamp {})
+  pass_evening(edit reef, new_moon, Lamp {})
+  reef.release(0)
+  reef.release(1)
+  expect reef.fertilize(2, 0) and reef.settle(2, bare_rock, edit rng)
+  reef.begin_year([1])
+  expect reef.colonies.map(coral => coral.parents) == [none, none, Parents { mother: 1, father: 0 }]
+
+  // The newest colony dies, and the next takes its place.
+  reef.begin_year([3])
+  for day in 0..225 { reef.pass_day(day) }
+  pass_evening(edit reef, full_moon, Lamp {})
+  pass_evening(edit reef, new_moon, Lamp {})
+  reef.release(0)
+  reef.release(1)
+  expect reef.fertilize(0, 2) and reef.settle(0, bare_rock, edit rng)
+  expect (reef.colonies[2].id, reef.colonies[2].parents) == (4, Parents { mother: 0, father: 2 })
+}
+
 test "a new colony gets each threshold from either parent, with even odds and a small change" {
   slow_genes = Genes { warmth: 4000, darkness: 120, patience: 100 }
   var reef = Reef([
