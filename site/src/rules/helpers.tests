@@ -1,3 +1,4 @@
+import random
 import ./calendar { dusk, minutes_per_day, watch_minutes }
 import ./colony { Colony, warm_water }
 import ./lamp { Lamp, Spot }
@@ -28,5 +29,19 @@ pub fn ready_reef(places: [(Species, Spot)]) -> Reef {
   }
 
   for minute in dusk..dusk + genes.darkness { corals.pass_minute(minute, Moon { age: 0 }, Lamp {}) }
+  corals
+}
+
+// A plate coral has released 50 eggs, and its neighbor has fertilized 20 of them. Fish have eaten
+// three of those, and one has settled.
+pub fn one_recruit_reef() -> Reef {
+  var corals = ready_reef([(:plate, Spot { x: 700, y: 750 }), (:plate, Spot { x: 800, y: 750 })])
+  for index in 0..2 { corals.smell(index, :plate) }
+  for _ in 0..25 { corals.release(0) }
+  corals.release(1)
+  for egg in 0..20 { expect corals.fertilize(egg, 50) }
+  for egg in 0..3 { corals.lose(egg, :eaten) }
+  var rng = random.new(1)
+  expect corals.settle(3, Spot { x: 900, y: 750 }, edit rng)
   corals
 }
