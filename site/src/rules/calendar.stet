@@ -28,6 +28,13 @@ pub spec fn minutes_so_far(date: Date) -> Int {
   (date.year * days_per_year + date.day) * minutes_per_day + date.minute
 }
 
+pub fn Date.minutes_after(self, other: Date) -> Int {
+  claim result == minutes_so_far(self) - minutes_so_far(other)
+
+  days = (@year - other.year) * days_per_year + @day - other.day
+  days * minutes_per_day + @minute - other.minute
+}
+
 pub fn is_watch(minute: Minute) -> Bool { dusk <= minute < dusk + watch_minutes }
 
 // Nothing happens to a coral from minute to minute in the daytime.

@@ -1,7 +1,8 @@
 import random
-import ./calendar { dusk, minutes_per_day, watch_minutes }
+import ./calendar { Date, dusk, minutes_per_day, watch_minutes }
 import ./colony { Colony, warm_water }
 import ./lamp { Lamp, Spot }
+import ./ledger { Account, Ledger }
 import ./moon { Moon }
 import ./reef { Founder, Reef }
 import ./species { Genes, Species }
@@ -44,4 +45,18 @@ pub fn one_recruit_reef() -> Reef {
   var rng = random.new(1)
   expect corals.settle(3, Spot { x: 900, y: 750 }, edit rng)
   corals
+}
+
+// A plate coral spawns at `first`. The only other colony stands `offset` to its right, and spawns
+// at `second`.
+pub fn accounts_of_pair(first: Date, kind: Species, offset: Int, second: Date) -> List<Account> {
+  var corals = ready_reef([(:plate, Spot { x: 700, y: 600 }), (kind, Spot { x: 700 + offset, y: 800 })])
+  var book = Ledger()
+  for index, now in [first, second] {
+    corals.smell(index, corals.colonies[index].species)
+    corals.release(index)
+    book.pass_minute(corals, now, Moon { age: 0 }, Lamp {})
+  }
+
+  book.this_year(corals)
 }
