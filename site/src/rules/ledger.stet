@@ -30,6 +30,7 @@ pub type Ledger {
   pub readonly past_years: List<List<Account>> = [],
   first_eggs: Map<Int, Date> = Map(),
   dark_lost: Map<Int, Int> = Map(),
+  eggs_seen: Size = 0,
 }
   claim every method except [end_year] { @past_years == old @past_years }
 
@@ -37,14 +38,17 @@ pub fn Ledger.new() -> Ledger { Ledger {} }
 
 // Takes note of a minute that the reef has just had.
 pub fn Ledger.pass_minute(edit self, corals: Reef, now: Date, moon: Moon, lamp: Lamp) {
-  // A colony's first egg is dated when it's first seen, and never again.
-  claim every coral in corals.colonies {
-    @first_eggs.get(coral.id)
-      == (if coral.released > 0 {
-        some(old @first_eggs.get(coral.id) else now)
-      } else {
-        old @first_eggs.get(coral.id)
-      })
+  require @eggs_seen <= corals.brood.eggs.size
+
+  // Each egg is looked at once. It dates its mother's first egg, unless she has had one already.
+  spec new_eggs = corals.brood.eggs[old @eggs_seen..]
+  claim @eggs_seen == corals.brood.eggs.size
+  claim every id: Int {
+    if not (old @first_eggs).has(id) and new_eggs.any(egg => egg.mother.id == id) {
+      @first_eggs.get(id) == now
+    } else {
+      @first_eggs.get(id) == (old @first_eggs).get(id)
+    }
   }
 
   claim every coral in corals.colonies {
@@ -53,10 +57,12 @@ pub fn Ledger.pass_minute(edit self, corals: Reef, now: Date, moon: Moon, lamp: 
         + (if loses_dark(coral, now.minute, moon, lamp) { 1 } else { 0 })
   }
 
-  is_dark_watch = calendar.is_watch(now.minute) and not moon.shines(now.minute)
+  for egg in corals.brood.eggs[@eggs_seen..] { _ = @first_eggs.get_or_insert(egg.mother.id, now) }
+  @eggs_seen = corals.brood.eggs.size
+
+  if not lamp.is_lit or not calendar.is_watch(now.minute) or moon.shines(now.minute) { return }
   for coral in corals.colonies {
-    if coral.released > 0 { _ = @first_eggs.get_or_insert(coral.id, now) }
-    if is_dark_watch and coral.stage is :ripe | :primed and lamp.reaches(coral.spot) {
+    if coral.stage is :ripe | :primed and lamp.reaches(coral.spot) {
       @dark_lost.get_or_insert(coral.id, 0) += 1
     }
   }
@@ -138,9 +144,10 @@ fn why_none(coral: Colony) -> Timing {
 // This has to come before the reef begins its new year, and forgets its eggs.
 pub fn Ledger.end_year(edit self, corals: Reef) {
   claim @past_years == old @past_years + [(old self).this_year(corals)]
-  claim @first_eggs.is_empty() and @dark_lost.is_empty()
+  claim @first_eggs.is_empty() and @dark_lost.is_empty() and @eggs_seen == 0
 
   @past_years.push(@this_year(corals))
   @first_eggs.clear()
   @dark_lost.clear()
+  @eggs_seen = 0
 }

@@ -3,6 +3,7 @@ import random { Rng }
 import shading { Vec2, exp, mix }
 import ../rules/calendar { Date, minutes_per_day, minutes_so_far }
 import ../rules/lamp { Lamp }
+import ../rules/ledger { Account, Ledger }
 import ../rules/moon { HourAngle, Moon }
 import ../rules/reef { Reef }
 import ./current { Current }
@@ -27,6 +28,7 @@ pub type World {
   pub readonly spawn: Spawn = Spawn(),
   pub readonly fish: List<Fish> = fish.gather(),
   pub readonly past_years: List<Record> = [],
+  pub readonly ledger: Ledger = Ledger(),
   pub readonly seconds: F64 = 0.0,
   pub readonly is_skipping: Bool = false,
   is_tonight_wanted: Bool = false,
@@ -77,6 +79,13 @@ pub fn World.rings(self) -> List<Trace> {
 pub fn World.wave_time(self) -> F32 { F32(@seconds % 7200.0) }
 
 pub fn World.this_year(self) -> Record { Record.of(@date.year, @reef) }
+
+// The accounts of a finished year, or of this one so far.
+pub fn World.accounts(self, year: Int) -> List<Account> {
+  require 1 <= year <= @date.year
+
+  if year == @date.year { @ledger.this_year(@reef) } else { @ledger.past_years[year - 1] }
+}
 
 // ## What the viewer does
 
@@ -172,11 +181,13 @@ fn World.pass_minute(edit self) {
     @reef.pass_minute(@date.minute, @moon, @lamp)
     @spawn.spread_scent(@current)
     @spawn.pass_minute(edit @reef, @date.day, edit @rng)
+    @ledger.pass_minute(@reef, @date, @moon, @lamp)
   }
 }
 
 fn World.end_year(edit self) {
   @past_years.push(@this_year())
+  @ledger.end_year(@reef)
   @reef.begin_year(@reef.colonies.filter(life.is_in_last_year).map(coral => coral.id))
   @spawn = Spawn()
 }

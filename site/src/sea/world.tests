@@ -1,5 +1,6 @@
 import ../rules/colony { Colony }
 import ../rules/lamp { Aim }
+import ../rules/ledger { Timing }
 import ../rules/species
 
 fn run_for(edit world: World, seconds: Int) {
@@ -288,11 +289,23 @@ fn step_and_check(edit world: World) {
   expect recruits(world) == world.this_year().settled
 }
 
+fn check_sums(accounts: [Account], row: Record) {
+  all = accounts.map(account => account.credits)
+  expect accounts.size == row.colonies + row.settled
+  expect accounts.count(account => account.first_egg() is not none) == row.spawned
+  expect all.sum(own => own.eggs) == row.eggs
+  expect all.sum(own => own.fertilized) == row.fertilized == all.sum(own => own.fathered)
+  expect all.sum(own => own.as_mother) == row.settled == all.sum(own => own.as_father)
+}
+
 fn pay_visit(visit: [(Action, Seconds)]) -> World {
   var world = World(1)
   for (action, seconds) in visit {
     act(edit world, action)
+    finished = copy world.ledger.past_years
     for _ in 0..seconds * 10 { step_and_check(edit world) }
+    expect world.ledger.past_years[..finished.size] == finished
+    for row in world.past_years + [world.this_year()] { check_sums(world.accounts(row.year), row) }
   }
 
   world
@@ -319,4 +332,65 @@ test "the same goes for a viewer who meddles all through a season" {
   }))
 
   expect (world.past_years + [world.this_year()]).any(year => year.settled > 0)
+}
+
+// ## The accounts
+
+// What someone would write down who watched one colony all year. Times are in minutes since new
+// year.
+data Notes { first_egg: Int? = none, dark_lost: Int = 0 }
+
+fn watch_minute(edit world: World, edit notes: List<Notes>) {
+  was_waiting = world.reef.colonies.map(coral => coral.stage is :ripe | :primed)
+  world.pass_minute()
+  minute = world.date.minute
+  is_dark = 18 * 60 + 30 <= minute < 21 * 60 + 30 and not world.moon.shines(minute)
+  for i, coral in world.reef.colonies {
+    if is_dark and was_waiting[i] and world.lamp.reaches(coral.spot) { notes[i].dark_lost += 1 }
+    if coral.released > 0 and notes[i].first_egg is none {
+      notes[i].first_egg = world.date.day * 1440 + minute
+    }
+  }
+}
+
+fn timing_by_hand(i: Size, corals: [Colony], notes: [Notes]) -> Timing {
+  own = notes[i].first_egg else return if corals[i].stage == :missed { :missed } else { :waiting }
+  date = Date { year: 1, day: own / 1440, minute: own % 1440 }
+  for j, other in corals {
+    theirs = notes[j].first_egg else continue
+    is_near = (other.spot.x - corals[i].spot.x).abs() * 5 <= 1600 and (theirs - own).abs() <= 30
+    if j != i and other.species == corals[i].species and is_near { return :in_step(date) }
+  }
+
+  :alone(date)
+}
+
+test "the accounts agree with notes taken minute by minute, as the lamp and the moon are moved" {
+  set_time_limit(120s)
+  seed = each(1..=6)
+  var world = World(seed), notes = List.filled(60, Notes {}), rng = random.new(seed)
+  for _ in 0..120 {
+    world.set_lamp(Lamp { is_lit: rng.chance(0.8), aim: rng.between(700, 1500) })
+    if rng.chance(0.3) { world.move_moon(rng.between(-720, 719)) }
+    for _ in 0..rng.between(1, 200) { watch_minute(edit world, edit notes) }
+    for i, account in world.accounts(1) {
+      expect account.timing == timing_by_hand(i, world.reef.colonies, notes)
+      expect account.dark_lost == notes[i].dark_lost
+    }
+  }
+
+  expect notes.any(own => own.dark_lost > 0) and notes.any(own => own.first_egg is not none)
+}
+
+// These rows are from before there were any accounts.
+test "keeping accounts, and reading them at every step, changes nothing on the first reef" {
+  set_time_limit(120s)
+  var world = World(1)
+  while world.date.year <= 3 {
+    world.step(0.1)
+    _ = world.accounts(world.date.year)
+  }
+
+  expect world.past_years.map(row => (row.spawned, row.eggs, row.fertilized, row.settled))
+    == [(60, 3929, 2739, 12), (58, 4056, 2795, 5), (64, 4311, 3047, 5)]
 }
