@@ -45,8 +45,41 @@ main > footer {
 .buttons { display: flex; gap: 0.2rem; pointer-events: auto; }
 .buttons [aria-pressed="true"] { color: #ffd56b; }
 dialog { pointer-events: auto; }
-dialog.logbook { width: 44rem; }
+dialog.logbook { width: 58rem; }
 dialog h2:focus { outline: none; }
+
+.logbook > header { display: flex; gap: 1rem; align-items: center; justify-content: space-between; }
+.logbook > header > * { width: auto; margin: 0; }
+
+/* The table's columns share its width, so that all six fit on a phone. */
+.years table { table-layout: auto; width: 100%; min-width: 0; }
+.years :is(col, th) { width: auto !important; }
+
+.chart { --pink: #ff6fa3; --gold: #ffd23f; display: grid; gap: 0.9rem; }
+.no-eggs { margin: 0; padding: 1.5rem 0; text-align: center; color: var(--muted-foreground); }
+.legend { display: flex; flex-wrap: wrap; gap: 0.1rem 1rem; margin: 0; padding: 0; list-style: none; font-size: 0.8rem; }
+.legend li { display: flex; gap: 0.3rem; align-items: center; margin: 0; }
+.legend .glyph { fill: #aab2c0; }
+.shades { width: 3rem; height: 0.6rem; border-radius: 1rem; background: linear-gradient(to right in srgb, var(--pink), var(--gold)); }
+.glyph { display: block; width: 20px; height: 20px; }
+.glyph .lost-dark { stroke: white; stroke-width: 2.5; }
+.glyph .has-child { stroke: #14161c; stroke-width: 2.2; }
+
+/* A mark's middle is at its minute, so the rows leave room for half of one at each end. */
+.night { display: grid; grid-template-columns: 5.2rem minmax(0, 1fr); gap: 3px 1rem; padding-right: 1rem; }
+.night h3 { margin: 0; font: 600 0.85rem var(--font-sans); white-space: nowrap; }
+.night h4 { margin: 0; font: 0.75rem/20px var(--font-sans); white-space: nowrap; color: var(--muted-foreground); }
+.axis { position: relative; height: 1.1rem; font-size: 0.75rem; color: var(--muted-foreground); }
+.axis span { position: absolute; translate: -50%; }
+.marks { position: relative; background: linear-gradient(to right, #ffffff24 1px, transparent 1px) 0 0 / calc(100% / var(--steps)) #ffffff0a; }
+.mark { position: absolute; display: block; translate: -50%; border-radius: 4px; cursor: pointer; fill: color-mix(in srgb, var(--gold) var(--share), var(--pink)); }
+.mark input { position: absolute; inset: 0; width: 100%; height: 100%; margin: 0; opacity: 0; cursor: inherit; }
+.mark:has(:checked) { box-shadow: 0 0 0 1.5px #7fd4ff; background: #7fd4ff33; }
+.mark:has(:focus-visible) { outline: 2px solid white; }
+
+.summary { display: grid; gap: 0.2rem; margin: 0; font-variant-numeric: tabular-nums; }
+.summary :is(dt, dd) { display: inline; margin: 0; font-size: 0.85rem; }
+.summary dt { font-weight: 600; color: inherit; }
 
 .chosen { position: fixed; width: 1.6rem; height: 1.6rem; translate: -50% -50%; border: 2px solid white; border-radius: 50%; pointer-events: none; }
 .floating-panel.colony { border-radius: var(--radius); padding: 0.6rem 0.8rem; background: #0a0f24e6; line-height: 1.3; pointer-events: none; }
@@ -59,11 +92,8 @@ dialog h2:focus { outline: none; }
   .story, .hint { margin-top: 0.3rem; text-align: left; }
 }
 
-/* The logbook's columns give up their fixed widths, so that all six fit. */
 @media (max-width: 740px) {
   dialog.logbook { max-width: calc(100vw - 1rem); padding-inline: 0.75rem; }
-  .years table { table-layout: auto; width: 100%; min-width: 0; }
-  .years :is(col, th) { width: auto !important; }
   .years :is(th, td) { padding-inline: 0.2rem; }
   .years th button { max-width: none; margin-inline: 0; padding-inline: 0; gap: 0; font-size: 12px; }
   .years th:not([aria-sort$="ending"]) svg { display: none; }
@@ -74,6 +104,8 @@ dialog h2:focus { outline: none; }
   .cues { gap: 0.7rem; }
   .cues li { grid-template-columns: 1fr; }
   .cues span { min-height: 1.2em; text-align: left; }
+  .night { grid-template-columns: minmax(0, 1fr); row-gap: 0; padding-left: 1rem; }
+  .night :is(h3, h4) { margin-left: -1rem; }
 }
 
 /* In a short window, the words keep to the strips above the moon's track and below the corals. */

@@ -509,3 +509,112 @@ test "the reef is still there after the browser takes the GPU away" {
 test "a browser without WebGPU is told so" {
   expect open_tab("/").is_visible("This page needs a browser that has WebGPU.")
 }
+
+// ## The chart
+
+fn wait_for_date(tab: BrowserTab, start: Str) {
+  expect becomes_true(400s, () => date_shown(tab).starts_with(start))
+}
+
+// The lamp is lit at the opening, and put out at 23:00. Two nights' spawning is then over.
+fn open_chart_of_two_nights() -> BrowserTab {
+  tab = open_reef()
+  tab.click("Lamp")
+  tab.click("Faster")
+  wait_for_date(tab, "Year 1, August 19, 23:")
+  tab.click("Lamp")
+  wait_for_date(tab, "Year 1, October")
+  tab.click("Pause")
+  tab.click("Logbook")
+  tab
+}
+
+fn check_marks_fit(tab: BrowserTab) {
+  (marks, frame) = (tab.bounding_boxes(css(".mark")), tab.bounding_box(css("dialog")))
+  for i, mark in marks {
+    expect mark.width == 20.0 and frame.x < mark.x < frame.x + frame.width - mark.width
+    inside = BoundingBox { x: mark.x + 0.1, y: mark.y + 0.1, width: 19.8, height: 19.8 }
+    expect not marks[..i].any(other => other.overlaps(inside))
+  }
+
+  labels = tab.bounding_boxes(css(".axis span, .night h3"))
+  for i, label in labels { expect not labels[..i].any(other => other.overlaps(label)) }
+  expect not tab.overflows_horizontally(css("dialog, .years, .years th span, .years td"))
+}
+
+test "the chart has a panel for each night, and marks that tell how each colony did" {
+  set_time_limit(900s)
+  tab = open_chart_of_two_nights()
+  expect tab.texts(css(".night h3")) == ["August 19", "August 20"]
+  expect tab.texts(css(".night:first-of-type h4")) == Species.all.map(kind => Text(kind.title))
+  expect [tab.count(css(".night:first-of-type .mark")), tab.count(css(".mark"))] == [44, 60]
+  expect tab.count(css(".night:first-of-type .alone")) == 2 == tab.count(css(".mark .alone"))
+  expect tab.count(css(".night:last-of-type .lost-dark"))
+    == 16
+    == tab.count(css(".mark .lost-dark"))
+  expect tab.attribute(css(".mark:has(.alone):has([aria-label$='21:04'])"), "style")
+      ?.contains("--share: 0%")
+    == true
+  expect tab.texts(css(".legend li"))[1..]
+    == ["In step", "Alone", "Lost dark to the lamp", "Left a new colony"]
+
+  (lines, settled) = (tab.texts(css(".summary div")), tab.texts(css(".tally dd"))[2])
+  expect lines[0].starts_with("In step: 58 colonies, 3,798 eggs, ")
+  expect lines[0].ends_with("% fertilized, {settled} new colonies")
+  expect lines[1..] == [
+    "Alone: 2 colonies, 131 eggs, 0% fertilized, 0 new colonies",
+    "Missed their night: 0 colonies, of which 0 lost dark to the lamp",
+  ]
+
+  for (width, height) in [(1280, 800), (390, 800), (800, 360)] {
+    tab.resize(width, height)
+    wait(200ms)
+    check_marks_fit(tab)
+
+    // The lone brain coral's mark is four thirtieths of the way from 21:00 to 21:30.
+    [mark, left, right] = [
+      css(".mark:has(.alone):has([aria-label$='21:04'])"),
+      css(".night:first-of-type .axis span", text: "21:00"),
+      css(".night:first-of-type .axis span", text: "21:30"),
+    ]
+        .map(target => tab.bounding_box(target))
+        .map(box => box.x + box.width / 2.0)
+      else panic("there are three")
+    expect (mark - left - (right - left) * 4.0 / 30.0).abs() < 0.5
+  }
+}
+
+test "the chart fills in while it's open" {
+  set_time_limit(400s)
+  tab = open_reef()
+  tab.click("Logbook")
+  expect tab.texts(css(".no-eggs")) == ["No eggs have been released yet."]
+  expect tab.texts(css(".summary dd"))[1] == "0 colonies, 0 eggs, – fertilized, 0 new colonies"
+  wait_for_date(tab, "Year 1, August 19, 20:3")
+  expect 0 < tab.count(css(".mark")) < 30 and tab.count(css(".no-eggs")) == 0
+  wait_for_date(tab, "Year 1, August 19, 22:")
+  expect tab.count(css(".mark")) == 60
+}
+
+test "the chosen year stays chosen at new year, and a new reef clears the chart" {
+  set_time_limit(900s)
+  tab = open_reef()
+  tab.click("Faster")
+  wait_for_date(tab, "Year 3")
+  tab.click("Logbook")
+  expect tab.value("Year to chart") == "3" and tab.count(css(".mark")) == 0
+  tab.type("Year to chart", "Year 1")
+  first_year = tab.texts(css(".chart"))
+  expect tab.texts(css(".summary dd"))[0].starts_with("60 colonies, 3,929 eggs")
+  wait_for_date(tab, "Year 4")
+  expect tab.value("Year to chart") == "1" and tab.texts(css(".chart")) == first_year
+
+  // The keys choose a year too.
+  tab.press_in("Year to chart", "up")
+  expect tab.texts(css(".summary dd"))[0].starts_with("58 colonies, 4,056 eggs")
+
+  tab.click("Found a new reef")
+  tab.click("Logbook")
+  expect tab.count(css("[aria-label='Year to chart'] option")) == 1
+  expect tab.value("Year to chart") == "1" and tab.count(css(".mark")) == 0
+}

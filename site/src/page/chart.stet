@@ -72,6 +72,12 @@ pub fn lanes(minutes: [Int], gap: Int) -> List<Int> {
   given
 }
 
+// What's said in place of the panels.
+pub fn without_eggs(accounts: [Account]) -> Str {
+  is_any_waiting = accounts.any(account => account.timing == :waiting)
+  if is_any_waiting { "No eggs have been released yet." } else { "No eggs were released." }
+}
+
 // It's rounded down, and there's none with no eggs.
 pub fn percent_fertilized(accounts: [Account]) -> Int? {
   eggs = accounts.sum(account => account.credits.eggs)

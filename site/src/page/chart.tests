@@ -87,6 +87,7 @@ test "a moon that's kept up all year makes every colony miss its night, with no 
   }
 
   expect panels(sea.accounts(1)).is_empty()
+  expect without_eggs(sea.accounts(1)) == "No eggs were released."
   expect lines(sea.accounts(1))[2] == "60 colonies, of which 0 lost dark to the lamp"
 }
 

@@ -1,7 +1,8 @@
 // What the page says about the world.
-import ../rules/calendar { Date, days_per_month, minutes_per_day }
+import ../rules/calendar { Date, Day, days_per_month, minutes_per_day }
 import ../rules/colony { Stage }
 import ../rules/moon { Moon }
+import ../rules/species { Species }
 import ../sea/world { World }
 
 const months: List<Text> =
@@ -11,10 +12,21 @@ const months: List<Text> =
 
 // The hour stands still while days are skipped, so it's left out.
 pub fn date(today: Date, is_skipping: Bool) -> Text {
-  month = "Year {today.year}, {months[today.day / days_per_month]}"
-  if is_skipping { return month }
-  "{month} {today.day % days_per_month + 1}, {today.minute / 60}:{(today.minute % 60).zero_pad(2)}"
+  if is_skipping {
+    return "Year {today.year}, {months[today.day / days_per_month]}"
+  }
+
+  "Year {today.year}, {day(today.day)}, {clock(today.minute)}"
 }
+
+pub fn day(number: Day) -> Text {
+  "{months[number / days_per_month]} {number % days_per_month + 1}"
+}
+
+pub fn clock(minute: Int) -> Text { "{minute / 60 % 24}:{(minute % 60).zero_pad(2)}" }
+
+// Ids count from 0, and names from 1.
+pub fn name(kind: Species, id: Int) -> Text { "{kind.title} {id + 1}" }
 
 pub fn phase(tonight: Moon) -> Text {
   past_full = (tonight.age + minutes_per_day / 2) / minutes_per_day - days_per_month / 2
@@ -98,7 +110,7 @@ fn resting_story(sea: World) -> Text {
 expect date(Date { year: 3, day: 228, minute: 1085 }, false) == "Year 3, August 19, 18:05"
 expect date(Date { year: 3, day: 359, minute: 900 }, true) == "Year 3, December"
 
-expect [0, 7, 15, 16, 18, 25].map(day => phase(Moon { age: day * minutes_per_day })) == [
+expect [0, 7, 15, 16, 18, 25].map(days => phase(Moon { age: days * minutes_per_day })) == [
   "New moon", "Waxing moon", "Full moon", "1 night past full", "3 nights past full", "Waning moon",
 ]
 

@@ -65,7 +65,10 @@ pub type Colony {
 
 // What a colony keeps for life.
 pub spec fn is_same_colony(a: Colony, b: Colony) -> Bool {
-  a.id == b.id and a.species == b.species and a.genes == b.genes and a.spot == b.spot
+  a.id == b.id
+    and a.species == b.species
+    and a.genes == b.genes
+    and a.spot == b.spot
     and a.parents == b.parents
 }
 
@@ -77,7 +80,14 @@ pub spec fn has_nothing(coral: Colony) -> Bool {
     and not coral.has_seen_bright_evening
 }
 
-pub fn Colony.new(id: Int, species: Species, genes: Genes, spot: Spot, age: Int, parents: Parents? = none) -> Colony {
+pub fn Colony.new(
+  id: Int,
+  species: Species,
+  genes: Genes,
+  spot: Spot,
+  age: Int,
+  parents: Parents? = none,
+) -> Colony {
   claim has_nothing(result) and result.parents == parents
   claim (result.id, result.species, result.genes, result.spot, result.age)
     == (id, species, genes, spot, age)

@@ -50,7 +50,8 @@ pub fn one_recruit_reef() -> Reef {
 // A plate coral spawns at `first`. The only other colony stands `offset` to its right, and spawns
 // at `second`.
 pub fn accounts_of_pair(first: Date, kind: Species, offset: Int, second: Date) -> List<Account> {
-  var corals = ready_reef([(:plate, Spot { x: 700, y: 600 }), (kind, Spot { x: 700 + offset, y: 800 })])
+  var corals =
+    ready_reef([(:plate, Spot { x: 700, y: 600 }), (kind, Spot { x: 700 + offset, y: 800 })])
   var book = Ledger()
   for index, now in [first, second] {
     corals.smell(index, corals.colonies[index].species)
