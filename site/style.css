@@ -73,13 +73,21 @@ dialog h2:focus { outline: none; }
 .axis span { position: absolute; translate: -50%; }
 .marks { position: relative; background: linear-gradient(to right, #ffffff24 1px, transparent 1px) 0 0 / calc(100% / var(--steps)) #ffffff0a; }
 .mark { position: absolute; display: block; translate: -50%; border-radius: 4px; cursor: pointer; fill: color-mix(in srgb, var(--gold) var(--share), var(--pink)); }
-.mark input { position: absolute; inset: 0; width: 100%; height: 100%; margin: 0; opacity: 0; cursor: inherit; }
+.mark input { position: absolute; inset: 0; width: 100%; height: 100%; margin: 0; opacity: 0; cursor: inherit; scroll-margin: 2rem; }
 .mark:has(:checked) { box-shadow: 0 0 0 1.5px #7fd4ff; background: #7fd4ff33; }
 .mark:has(:focus-visible) { outline: 2px solid white; }
 
 .summary { display: grid; gap: 0.2rem; margin: 0; font-variant-numeric: tabular-nums; }
 .summary :is(dt, dd) { display: inline; margin: 0; font-size: 0.85rem; }
 .summary dt { font-weight: 600; color: inherit; }
+
+/* The chosen account stays in view while the chart scrolls, beside it or else below it. */
+.year { display: grid; grid-template-columns: minmax(0, 1fr) 13rem; gap: 1rem; align-items: start; }
+.statement { position: sticky; top: 0; padding: 0.5rem; border-radius: var(--radius); background: #0a0f24; }
+.statement select { width: 100%; }
+.statement dl { display: grid; gap: 0; margin: 0; font-size: 0.8rem; line-height: 1.3; }
+.statement dt { margin: 0.35rem 0 0; font-size: inherit; font-weight: normal; color: var(--muted-foreground); }
+.statement dd { margin: 0; }
 
 .chosen { position: fixed; width: 1.6rem; height: 1.6rem; translate: -50% -50%; border: 2px solid white; border-radius: 50%; pointer-events: none; }
 .floating-panel.colony { border-radius: var(--radius); padding: 0.6rem 0.8rem; background: #0a0f24e6; line-height: 1.3; pointer-events: none; }
@@ -106,6 +114,11 @@ dialog h2:focus { outline: none; }
   .cues span { min-height: 1.2em; text-align: left; }
   .night { grid-template-columns: minmax(0, 1fr); row-gap: 0; padding-left: 1rem; }
   .night :is(h3, h4) { margin-left: -1rem; }
+  .year { display: block; }
+  .statement { inset: auto 0 -1.5rem; margin-top: 0.8rem; }
+  .statement dl { grid-template-columns: auto 1fr; column-gap: 0.8rem; align-items: baseline; }
+  .statement dt { margin-top: 0.15rem; }
+  .mark input { scroll-margin-bottom: 11rem; }
 }
 
 /* In a short window, the words keep to the strips above the moon's track and below the corals. */

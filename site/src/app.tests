@@ -584,6 +584,49 @@ test "the chart has a panel for each night, and marks that tell how each colony 
   }
 }
 
+fn shown_account(tab: BrowserTab) -> List<Text> { tab.texts(css(".statement dd")) }
+
+test "the pointer, a finger and the keys can each choose any mark, whose account stays in view" {
+  set_time_limit(900s)
+  tab = open_chart_of_two_nights()
+  expect shown_account(tab).is_empty()
+  tab.click(css(".mark:has(.alone) [aria-label^='Brain coral']"))
+  expect shown_account(tab)[..2] == ["August 19, 21:04, alone", "78 released, 0 fertilized (0%)"]
+  expect shown_account(tab)[4] == "0 minutes"
+
+  tab.resize(390, 800)
+  wait(200ms)
+  tab.tap(css(".mark:has(.alone) [aria-label^='Sea fan']"))
+  expect shown_account(tab)[..2] == ["August 19, 21:27, alone", "53 released, 0 fertilized (0%)"]
+
+  for (width, height) in [(390, 800), (800, 360)] {
+    tab.resize(width, height)
+    wait(200ms)
+    var seen = Set<Text>()
+    for _ in 0..60 {
+      tab.press("right")
+      account = shown_account(tab)
+      seen.add(tab.value("Colony"))
+      expect (account[4] == "118 minutes") == account[0].starts_with("August 20")
+      expect tab.count(css(".mark:has(:checked) .has-child"))
+        == (if account[3] == "0 as mother, 0 as father" { 0 } else { 1 })
+
+      (mark, box) =
+        (tab.bounding_box(css(".mark:has(:checked)")), tab.bounding_box(css(".statement")))
+      expect not mark.overlaps(box)
+      for part in [mark, box] { expect part.y >= 0.0 and part.y + part.height <= F64(height) }
+    }
+
+    expect seen.size == 60
+  }
+
+  // A colony that has no mark can be chosen by its name.
+  tab.press_in("Colony", "end")
+  expect shown_account(tab)[0] == "None, too young" and tab.count(css(".mark :checked")) == 0
+  tab.press("home")
+  expect shown_account(tab).is_empty()
+}
+
 test "the chart fills in while it's open" {
   set_time_limit(400s)
   tab = open_reef()

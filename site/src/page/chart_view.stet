@@ -79,6 +79,7 @@ view Row(marks: List<Mark>, axis: Axis, gap: Int, edit chosen: Int?) {
           type="radio"
           name="mark"
           aria-label="{words.name(account.species, account.id)}, {words.clock(mark.minute)}"
+          aria-describedby="statement"
           checked={@chosen == account.id}
           on.change={@chosen = account.id}
         />

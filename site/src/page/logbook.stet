@@ -4,6 +4,7 @@ import widgets/dialog
 import ../sea/record { Record }
 import ./chart_view { Chart }
 import ./session
+import ./statement { Statement }
 
 const columns = [
   data_table.column("year", "Year", numeric: true),
@@ -28,7 +29,10 @@ pub view Logbook(on.close) {
         for row in @years key row.year { <option value={row.year}>"Year {row.year}"</option> }
       </select>
     </header>
-    <div class="year"><Chart accounts={@accounts} chosen={edit @chosen}/></div>
+    <div class="year">
+      <Chart accounts={@accounts} chosen={edit @chosen}/>
+      <Statement accounts={@accounts} chosen={edit @chosen}/>
+    </div>
     <data_table.Table
       table={@table}
       label="Years"

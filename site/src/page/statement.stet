@@ -1,0 +1,48 @@
+// One colony's account of a year, in words.
+import ../rules/calendar { Date }
+import ../rules/ledger { Account }
+import ./chart
+import ./words
+
+// The list also has the colonies that have no mark. `chosen` is a colony's id.
+pub view Statement(accounts: List<Account>, edit chosen: Int?) {
+  live shown = accounts.first_where(account => account.id == @chosen)
+
+  <aside class="statement" aria-label="Account">
+    <select aria-label="Colony" value={@shown?.id} on.change={@chosen = value}>
+      <option value="">"Choose a mark, or a name"</option>
+      for account in accounts {
+        <option value={account.id}>{words.name(account.species, account.id)}</option>
+      }
+    </select>
+    <dl id="statement">
+      if @shown is some(account) {
+        for (title, entry) in in_full(account) key title { <dt>{title}</dt><dd>{entry}</dd> }
+      }
+    </dl>
+  </aside>
+}
+
+fn in_full(account: Account) -> List<(Text, Text)> {
+  credits = account.credits
+  share = chart.percent_fertilized([account]).map(percent => " ({percent}%)") else ""
+  [
+    ("First egg", timing(account)),
+    ("Eggs", "{credits.eggs} released, {credits.fertilized} fertilized{share}"),
+    ("Fathered", credits.fathered.with_noun("egg", "eggs")),
+    ("New colonies", "{credits.as_mother} as mother, {credits.as_father} as father"),
+    ("Dark lost to lamp", account.dark_lost.with_noun("minute", "minutes")),
+  ]
+}
+
+fn timing(account: Account) -> Text {
+  match account.timing {
+    :in_step(first) => "{moment(first)}, in step"
+    :alone(first) => "{moment(first)}, alone"
+    :too_young => "None, too young"
+    :waiting => "None, still waiting"
+    :missed => "None, missed its night"
+  }
+}
+
+fn moment(date: Date) -> Text { "{words.day(date.day)}, {words.clock(date.minute)}" }
