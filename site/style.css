@@ -45,7 +45,7 @@ main > footer {
 .buttons { display: flex; gap: 0.2rem; pointer-events: auto; }
 .buttons [aria-pressed="true"] { color: #ffd56b; }
 dialog { pointer-events: auto; }
-dialog.logbook { width: 58rem; }
+dialog.logbook { width: 58rem; margin-top: 1rem; } /* Its top stays put as the chart grows. */
 dialog h2:focus { outline: none; }
 
 .logbook > header { display: flex; gap: 1rem; align-items: center; justify-content: space-between; }
@@ -62,18 +62,19 @@ dialog h2:focus { outline: none; }
 .legend .glyph { fill: #aab2c0; }
 .shades { width: 3rem; height: 0.6rem; border-radius: 1rem; background: linear-gradient(to right in srgb, var(--pink), var(--gold)); }
 .glyph { display: block; width: 20px; height: 20px; }
-.glyph .lost-dark { stroke: white; stroke-width: 2.5; }
+.glyph .lost-dark { fill: none; stroke: white; stroke-width: 2.2; }
 .glyph .has-child { stroke: #14161c; stroke-width: 2.2; }
 
 /* A mark's middle is at its minute, so the rows leave room for half of one at each end. */
-.night { display: grid; grid-template-columns: 5.2rem minmax(0, 1fr); gap: 3px 1rem; padding-right: 1rem; }
+.night > div { display: grid; grid-template-columns: 5.2rem minmax(0, 1fr); column-gap: 1rem; padding: 3px 1rem 0 0; }
+.night > .heading { position: sticky; top: -1.5rem; z-index: 1; background: var(--popover); }
 .night h3 { margin: 0; font: 600 0.85rem var(--font-sans); white-space: nowrap; }
 .night h4 { margin: 0; font: 0.75rem/20px var(--font-sans); white-space: nowrap; color: var(--muted-foreground); }
 .axis { position: relative; height: 1.1rem; font-size: 0.75rem; color: var(--muted-foreground); }
 .axis span { position: absolute; translate: -50%; }
 .marks { position: relative; background: linear-gradient(to right, #ffffff24 1px, transparent 1px) 0 0 / calc(100% / var(--steps)) #ffffff0a; }
 .mark { position: absolute; display: block; translate: -50%; border-radius: 4px; cursor: pointer; fill: color-mix(in srgb, var(--gold) var(--share), var(--pink)); }
-.mark input { position: absolute; inset: 0; width: 100%; height: 100%; margin: 0; opacity: 0; cursor: inherit; scroll-margin: 2rem; }
+.mark input { position: absolute; inset: 0; width: 100%; height: 100%; margin: 0; opacity: 0; cursor: inherit; scroll-margin: 3rem; }
 .mark:has(:checked) { box-shadow: 0 0 0 1.5px #7fd4ff; background: #7fd4ff33; }
 .mark:has(:focus-visible) { outline: 2px solid white; }
 
@@ -83,7 +84,7 @@ dialog h2:focus { outline: none; }
 
 /* The chosen account stays in view while the chart scrolls, beside it or else below it. */
 .year { display: grid; grid-template-columns: minmax(0, 1fr) 13rem; gap: 1rem; align-items: start; }
-.statement { position: sticky; top: 0; padding: 0.5rem; border-radius: var(--radius); background: #0a0f24; }
+.statement { position: sticky; top: 0; z-index: 2; padding: 0.5rem; border-radius: var(--radius); background: #0a0f24; }
 .statement select { width: 100%; }
 .statement dl { display: grid; gap: 0; margin: 0; font-size: 0.8rem; line-height: 1.3; }
 .statement dt { margin: 0.35rem 0 0; font-size: inherit; font-weight: normal; color: var(--muted-foreground); }
@@ -105,6 +106,8 @@ dialog h2:focus { outline: none; }
   .years :is(th, td) { padding-inline: 0.2rem; }
   .years th button { max-width: none; margin-inline: 0; padding-inline: 0; gap: 0; font-size: 12px; }
   .years th:not([aria-sort$="ending"]) svg { display: none; }
+  .night > div { grid-template-columns: minmax(0, 1fr); padding: 0 1rem; }
+  .night :is(h3, h4) { margin-left: -1rem; }
 }
 
 @media (max-width: 560px) {
@@ -112,8 +115,7 @@ dialog h2:focus { outline: none; }
   .cues { gap: 0.7rem; }
   .cues li { grid-template-columns: 1fr; }
   .cues span { min-height: 1.2em; text-align: left; }
-  .night { grid-template-columns: minmax(0, 1fr); row-gap: 0; padding-left: 1rem; }
-  .night :is(h3, h4) { margin-left: -1rem; }
+  .summary dt { display: block; }
   .year { display: block; }
   .statement { inset: auto 0 -1.5rem; margin-top: 0.8rem; }
   .statement dl { grid-template-columns: auto 1fr; column-gap: 0.8rem; align-items: baseline; }

@@ -586,7 +586,7 @@ test "the chart has a panel for each night, and marks that tell how each colony 
 
 fn shown_account(tab: BrowserTab) -> List<Text> { tab.texts(css(".statement dd")) }
 
-test "the pointer, a finger and the keys can each choose any mark, whose account stays in view" {
+test "the pointer, a finger and the keys can each choose any mark, whose account and time stay in view" {
   set_time_limit(900s)
   tab = open_chart_of_two_nights()
   expect shown_account(tab).is_empty()
@@ -613,8 +613,9 @@ test "the pointer, a finger and the keys can each choose any mark, whose account
 
       (mark, box) =
         (tab.bounding_box(css(".mark:has(:checked)")), tab.bounding_box(css(".statement")))
-      expect not mark.overlaps(box)
-      for part in [mark, box] { expect part.y >= 0.0 and part.y + part.height <= F64(height) }
+      axis = tab.bounding_box(css(".night:has(:checked) .heading"))
+      expect not mark.overlaps(box) and not mark.overlaps(axis)
+      for part in [mark, box, axis] { expect part.y >= 0.0 and part.y + part.height <= F64(height) }
     }
 
     expect seen.size == 60

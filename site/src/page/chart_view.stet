@@ -49,15 +49,19 @@ view Panel(night: Night, edit chosen: Int?) {
   }
 
   <section class="night" style.--steps="{(@axis.to - @axis.from) / @axis.step}">
-    <h3>{words.day(night.evening)}</h3>
-    <div class="axis" aria-hidden="true" on.mount={measure(element)}>
-      for minute in @axis.from..=@axis.to by @axis.step {
-        <span style.left="{@axis.percent(minute)}%">{words.clock(minute)}</span>
-      }
+    <div class="heading">
+      <h3>{words.day(night.evening)}</h3>
+      <div class="axis" aria-hidden="true" on.mount={measure(element)}>
+        for minute in @axis.from..=@axis.to by @axis.step {
+          <span style.left="{@axis.percent(minute)}%">{words.clock(minute)}</span>
+        }
+      </div>
     </div>
     for kind in Species.all {
-      <h4>{kind.title}</h4>
-      <Row marks={night.row(kind)} axis={@axis} gap={@gap} chosen={edit @chosen}/>
+      <div>
+        <h4>{kind.title}</h4>
+        <Row marks={night.row(kind)} axis={@axis} gap={@gap} chosen={edit @chosen}/>
+      </div>
     }
   </section>
 }
@@ -100,7 +104,7 @@ view Glyph(is_alone: Bool = false, lost_dark: Bool = false, has_child: Bool = fa
     } else {
       <circle cy="1.5" r="7"/>
     }
-    if lost_dark { <path class="lost-dark" d="M-7 -8H7"/> }
+    if lost_dark { <path class="lost-dark" d="M-8.3 -4A10 10 0 0 1 8.3 -4"/> }
     if has_child { <path class="has-child" d="M-4 1.5H4M0 -2.5V5.5"/> }
   </svg>
 }

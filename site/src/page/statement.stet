@@ -10,7 +10,7 @@ pub view Statement(accounts: List<Account>, edit chosen: Int?) {
 
   <aside class="statement" aria-label="Account">
     <select aria-label="Colony" value={@shown?.id} on.change={@chosen = value}>
-      <option value="">"Choose a mark, or a name"</option>
+      <option value="">"Choose a colony"</option>
       for account in accounts {
         <option value={account.id}>{words.name(account.species, account.id)}</option>
       }
