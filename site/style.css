@@ -94,7 +94,10 @@ dialog h2:focus { outline: none; }
 .floating-panel.colony { border-radius: var(--radius); padding: 0.6rem 0.8rem; background: #0a0f24e6; line-height: 1.3; pointer-events: none; }
 .colony p { margin: 0.15rem 0; color: #ffc2d8; }
 .colony p.lit { color: #ffd56b; }
-.colony small { display: block; width: 15rem; color: var(--muted-foreground); }
+.colony small { display: block; width: 16rem; color: var(--muted-foreground); }
+.colony .brief { margin: 0.3rem 0; color: inherit; }
+.family { margin: 0; padding: 0; list-style: none; font-size: 0.8rem; }
+.family li { margin: 0; }
 
 @media (max-width: 900px) {
   main > header { display: block; }
@@ -139,6 +142,8 @@ dialog h2:focus { outline: none; }
   .tally { gap: 0.6rem; line-height: 1; }
   .tally div { min-width: 2.4rem; }
   .tally dd { font-size: 14px; }
+  .colony small { width: 30rem; }
+  .family { display: flex; flex-wrap: wrap; gap: 0 1rem; width: 30rem; }
   .buttons { gap: 0; }
   .buttons > button { width: 30px; height: 28px; min-width: 0; min-height: 0; }
 }

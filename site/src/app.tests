@@ -400,7 +400,8 @@ test "the keys reach every colony's card in turn, in either direction" {
   if key == "shift+c" { corals.reverse() }
   for coral in corals + [corals[0]] {
     tab.press(key)
-    expect tab.texts(css(".colony b")) == ["{coral.species.title}, {coral.age} years old"]
+    expect tab.texts(css(".colony b"))
+      == ["{coral.species.title} {coral.id + 1}, {coral.age} years old"]
     expect tab.has_text(css(".colony"), "will then wait {coral.genes.patience} minutes for")
     ring = tab.bounding_box(css(".chosen"))
     middle = shading.vec2(F32(ring.x + ring.width / 2.0), F32(ring.y + ring.height / 2.0))
@@ -428,12 +429,16 @@ test "pointing at a colony shows its card" {
   coral = twin.reef.colonies.min_by(coral => coral.spot.y) else panic("the reef isn't empty")
   heart = life.heart(coral, twin.date.day)
   tab.point_at(css(canvas), F64(heart.x) / 2.0, F64(heart.y) / 2.0)
-  expect tab.texts(css(".colony b")) == ["{coral.species.title}, {coral.age} years old"]
+  expect tab.texts(css(".colony b"))
+    == ["{coral.species.title} {coral.id + 1}, {coral.age} years old"]
   expect tab.texts(css(".colony p")) == ["Waiting for a dark evening."]
   expect tab.has_text(
     css(".colony"),
     "{coral.eggs} eggs held, 0 released. It needs {coral.genes.darkness} minutes",
   )
+
+  expect tab.texts(css(".colony .brief")) == ["First egg this year: none, still waiting."]
+  expect tab.texts(css(".family li")) == ["Founder", "0 children in its life"]
 
   tab.point_at(css(canvas), 400.0, 170.0)
   expect tab.count(css(".colony")) == 0
@@ -623,7 +628,7 @@ test "the pointer, a finger and the keys can each choose any mark, whose account
 
   // A colony that has no mark can be chosen by its name.
   tab.press_in("Colony", "end")
-  expect shown_account(tab)[0] == "None, too young" and tab.count(css(".mark :checked")) == 0
+  expect shown_account(tab)[0] == "none, too young" and tab.count(css(".mark :checked")) == 0
   tab.press("home")
   expect shown_account(tab).is_empty()
 }

@@ -1,7 +1,10 @@
 // A card that tells about the colony that the pointer or the keys have chosen.
 import widgets/floating
 import ../rules/colony { Colony, adult_age }
+import ../sea/family
 import ./session
+import ./statement
+import ./words
 
 pub view Card() {
   if session.pointed_colony is some(coral) and session.hover is some(hover) {
@@ -12,14 +15,30 @@ pub view Card() {
       placement={floating.Placement { side: :top, align: :center, gap: 36 }}
       popup_class="colony"
     >
-      <b>{coral.species.title} <span class="muted">", {age(coral)}"</span></b>
+      <b>{words.name(coral.species, coral.id)} <span class="muted">", {age(coral)}"</span></b>
       <p>{doing(coral)}</p>
       if session.sea.lamp.reaches(coral.spot) { <p class="lit">"The lamp reaches it."</p> }
       <small>
         "{coral.eggs} eggs held, {coral.released} released. It needs {coral.genes.darkness} minutes of dark, and will then wait {coral.genes.patience} minutes for a neighbor."
       </small>
+      for account in session.sea.accounts(session.sea.date.year) if account.id == coral.id {
+        <small class="brief">{statement.in_brief(account)}</small>
+      }
+      <ul class="family">
+        if coral.parents is some(parents) {
+          <li class="parent">"Mother: {parent_name(parents.mother, coral)}"</li>
+          <li class="parent">"Father: {parent_name(parents.father, coral)}"</li>
+        } else {
+          <li>"Founder"</li>
+        }
+        <li class="child">"{family.count_children(coral, session.sea).with_noun("child", "children")} in its life"</li>
+      </ul>
     </floating.Panel>
   }
+}
+
+fn parent_name(id: Int, child: Colony) -> Text {
+  words.name(child.species, id) + (if family.is_alive(id, session.sea.reef) { "" } else { " (dead)" })
 }
 
 fn age(coral: Colony) -> Text {

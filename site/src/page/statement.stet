@@ -35,13 +35,28 @@ fn in_full(account: Account) -> List<(Text, Text)> {
   ]
 }
 
+// For a colony's card, which has already said how many eggs it has released.
+pub fn in_brief(account: Account) -> Text {
+  credits = account.credits
+  var said = "First egg this year: {timing(account)}."
+  if credits.eggs > 0 {
+    said += " {credits.fertilized} of its eggs fertilized, {credits.fathered} fathered, {credits.children().with_noun("new colony", "new colonies")}."
+  }
+
+  if account.dark_lost > 0 {
+    said += " Lost {account.dark_lost.with_noun("minute", "minutes")} of dark to the lamp."
+  }
+
+  said
+}
+
 fn timing(account: Account) -> Text {
   match account.timing {
     :in_step(first) => "{moment(first)}, in step"
     :alone(first) => "{moment(first)}, alone"
-    :too_young => "None, too young"
-    :waiting => "None, still waiting"
-    :missed => "None, missed its night"
+    :too_young => "none, too young"
+    :waiting => "none, still waiting"
+    :missed => "none, missed its night"
   }
 }
 

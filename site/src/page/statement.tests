@@ -24,11 +24,18 @@ test "an account gives the real date of a first egg, and each of its counts" {
 
 test "an account with no eggs says why" {
   (why, said) = each(
-    (Timing.too_young, "None, too young"),
-    (Timing.waiting, "None, still waiting"),
-    (Timing.missed, "None, missed its night"),
+    (Timing.too_young, "none, too young"),
+    (Timing.waiting, "none, still waiting"),
+    (Timing.missed, "none, missed its night"),
   )
 
   expect in_full(Account { ..busy, timing: why, credits: Credits {} })[..2].map(line => line.1)
     == [said, "0 released, 0 fertilized"]
+}
+
+test "in brief, an account leaves out what didn't happen" {
+  expect in_brief(busy)
+    == "First egg this year: August 20, 0:20, in step. 40 of its eggs fertilized, 7 fathered, 3 new colonies. Lost 118 minutes of dark to the lamp."
+  expect in_brief(Account { ..busy, timing: :waiting, dark_lost: 0, credits: Credits {} })
+    == "First egg this year: none, still waiting."
 }
