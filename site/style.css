@@ -98,6 +98,8 @@ dialog h2:focus { outline: none; }
 .colony .brief { margin: 0.3rem 0; color: inherit; }
 .family { margin: 0; padding: 0; list-style: none; font-size: 0.8rem; }
 .family li { margin: 0; }
+.family :is(.parent, .child)::before { content: ""; display: inline-block; width: 1.3rem; margin-right: 0.4rem; vertical-align: middle; border-top: 2px solid white; }
+.family .parent::before { border-top: 2px dashed #5cc4ff; }
 
 @media (max-width: 900px) {
   main > header { display: block; }
@@ -142,8 +144,9 @@ dialog h2:focus { outline: none; }
   .tally { gap: 0.6rem; line-height: 1; }
   .tally div { min-width: 2.4rem; }
   .tally dd { font-size: 14px; }
-  .colony small { width: 30rem; }
-  .family { display: flex; flex-wrap: wrap; gap: 0 1rem; width: 30rem; }
+  .floating-panel.colony { padding-block: 0.3rem; font-size: 12px; line-height: 1.2; }
+  .colony small, .family { width: 32rem; font-size: inherit; line-height: inherit; }
+  .family { display: flex; flex-wrap: wrap; gap: 0 1rem; }
   .buttons { gap: 0; }
   .buttons > button { width: 30px; height: 28px; min-width: 0; min-height: 0; }
 }

@@ -667,3 +667,93 @@ test "the chosen year stays chosen at new year, and a new reef clears the chart"
   expect tab.count(css("[aria-label='Year to chart'] option")) == 1
   expect tab.value("Year to chart") == "1" and tab.count(css(".mark")) == 0
 }
+
+// ## Families
+
+fn heart_of(id: Int, twin: World) -> shading.Vec2 {
+  coral = twin.reef.colonies.first_where(coral => coral.id == id) else panic("it's alive")
+  life.heart(coral, twin.date.day)
+}
+
+// Points at a place on the stage, and returns what the card there says of the family.
+fn family_at(tab: BrowserTab, at: shading.Vec2) -> List<Text> {
+  tab.point_at(css(canvas), F64(at.x) / 2.0, F64(at.y) / 2.0)
+  look_after(tab, 300ms)
+  tab.texts(css(".family li"))
+}
+
+// How many of 40 places along the middle of a line pass a test.
+fn count_between(
+  tab: BrowserTab,
+  from: shading.Vec2,
+  to: shading.Vec2,
+  matches: fn(TestColor) -> Bool,
+) -> Int {
+  List
+    .filled_by(40, k => from.mix(to, F32(k + 5) / 50))
+    .count(at => matches(color(tab, F64(at.x), F64(at.y))))
+}
+
+fn is_parent_line(seen: TestColor) -> Bool { seen.b > 225 and seen.b > seen.r + 80 }
+fn is_child_line(seen: TestColor) -> Bool { min(seen.r, min(seen.g, seen.b)) > 215 }
+
+test "a recruit's card names its parents, and a line runs to each that's alive" {
+  set_time_limit(900s)
+  (tab, twin) = (open_reef(), twin_after(75))
+  tab.click("Faster")
+  wait(25s)
+  tab.click("Pause")
+  expect date_shown(tab).starts_with("Year 2")
+
+  // The lines to its parents are dashed, and the card keeps off them.
+  (child, mother, father) = (heart_of(60, twin), heart_of(12, twin), heart_of(56, twin))
+  expect family_at(tab, child)
+    == ["Mother: Staghorn coral 13", "Father: Staghorn coral 57", "0 children in its life"]
+  card = tab.bounding_box(css(".colony"))
+  for parent in [mother, father] {
+    expect 14 < count_between(tab, child, parent, is_parent_line) < 30
+    expect card.y + card.height < F64(parent.y) / 2.0
+  }
+
+  // Its mother's line to it is solid, and there's none to its father.
+  expect family_at(tab, mother) == ["Founder", "1 child in its life"]
+  expect count_between(tab, mother, child, is_child_line) == 40
+  expect count_between(tab, child, father, is_parent_line) == 0
+  expect family_at(tab, shading.vec2(800, 340)).is_empty()
+  expect count_between(tab, mother, child, is_child_line) < 4
+
+  // This one's mother died at new year.
+  (orphan, grave) = (heart_of(61, twin), heart_of(0, World(1)))
+  expect family_at(tab, orphan)[..2]
+    == ["Mother: Staghorn coral 1 (dead)", "Father: Staghorn coral 45"]
+  expect count_between(tab, orphan, heart_of(44, twin), is_parent_line) > 14
+  expect count_between(tab, orphan.mix(grave, 0.6), grave, is_parent_line) == 0
+
+  tab.click("Logbook")
+  tab.type("Year to chart", "Year 1")
+  for (name, credit) in [
+    ("Staghorn coral 13", "1 as mother, 0 as father"),
+    ("Staghorn coral 57", "0 as mother, 1 as father"),
+    ("Staghorn coral 1", "1 as mother, 0 as father"),
+  ] {
+    tab.click(css(".mark [aria-label^='{name},']"))
+    expect shown_account(tab)[3] == credit
+  }
+}
+
+test "on a phone, and in a short window, the longest cards still fit above the reef" {
+  set_time_limit(900s)
+  tab = open_chart_of_two_nights()
+  tab.press("escape")
+  tab.click("Lamp")
+  for (width, height) in [(390, 800), (800, 360)] {
+    tab.resize(width, height)
+    for _ in 0..70 {
+      tab.press("c")
+      card = tab.bounding_box(css(".colony"))
+      expect card.y >= 0.0 and card.y + card.height < tab.bounding_box(css(".chosen")).y
+    }
+
+    tab.press("escape")
+  }
+}

@@ -3,12 +3,14 @@ import browser
 import gpu
 import graphics { Fragment, Frame, RenderPass, Texture }
 import shading { Rgb, Vec2, black, direction, exp, gray, random, smoothstep, transparent, vec2 }
+import ../sea/family { Tie }
 import ../sea/seabed
 import ../sea/stage { horizon, waterline }
 import ../sea/world { World }
 import ./clouds { Clouds }
 import ./corals { Corals, Look }
 import ./eggs
+import ./family_lines
 import ./harbor
 import ./light { Light }
 import ./moon_track
@@ -46,7 +48,7 @@ pub fn Picture.follow(edit self, world: World) {
   plankton.step(edit @specks, elapsed, world.current.swell_time, swirls, world.current.drift)
 }
 
-pub fn Picture.draw(self, world: World, canvas: HTMLCanvasElement) {
+pub fn Picture.draw(self, world: World, ties: List<Tie>, canvas: HTMLCanvasElement) {
   var frame = Frame.new(canvas)
   lighting = Light.of(world, frame.width, frame.height)
   scene = frame.render_to_texture(frame.width, frame.height, transparent, (edit pass) => {
@@ -62,6 +64,7 @@ pub fn Picture.draw(self, world: World, canvas: HTMLCanvasElement) {
     eggs.draw_scent(edit pass, world.rings(), lighting)
     @clouds.draw(edit pass, lighting)
     eggs.draw(edit pass, world.spawn.drifters, lighting)
+    family_lines.draw(edit pass, ties, lighting)
   })
 
   // The second blur fills the gaps between the first one's samples.

@@ -1,8 +1,8 @@
 // A card that tells about the colony that the pointer or the keys have chosen.
 import widgets/floating
 import ../rules/colony { Colony, adult_age }
-import ../sea/family
-import ./session
+import ../sea/family { Tie }
+import ./session { Hover }
 import ./statement
 import ./words
 
@@ -11,7 +11,7 @@ pub view Card() {
     <div class="chosen" style.left="{hover.x}px" style.top="{hover.y}px"></div>
     <floating.Panel
       id="card"
-      anchor={:point(hover.x, hover.y)}
+      anchor={:point(hover.x, top_of_family(hover, session.family_ties))}
       placement={floating.Placement { side: :top, align: :center, gap: 36 }}
       popup_class="colony"
     >
@@ -35,6 +35,13 @@ pub view Card() {
       </ul>
     </floating.Panel>
   }
+}
+
+// The card goes above the colony's highest relative, so that it covers none of the lines.
+fn top_of_family(hover: Hover, ties: [Tie]) -> F64 {
+  var top = hover.at.y
+  for tie in ties { top = min(top, tie.to.y) }
+  hover.y - F64((hover.at.y - top) / hover.pixel)
 }
 
 fn parent_name(id: Int, child: Colony) -> Text {

@@ -2,6 +2,7 @@
 import shading { Vec2, direction, vec2 }
 import ../rules/calendar { minutes_per_day, noon }
 import ../rules/lamp { Lamp, least_aim, most_aim }
+import ../sea/family { Tie }
 import ../sea/hand { Grip }
 import ../sea/life
 import ../sea/stage
@@ -26,12 +27,15 @@ pub var was_touched = false
 var grip: Grip? = none
 var grip_pointer = 0
 
-// Where the pointer rests or the keys have pointed, both on the stage and in the window.
-pub data Hover { at: Vec2, x: F64, y: F64 }
+// Where the pointer rests or the keys have pointed, both on the stage and in the window. `pixel` is
+// the size of one of the window's pixels on the stage.
+pub data Hover { at: Vec2, x: F64, y: F64, pixel: F32 }
 pub var hover: Hover? = none
 
 pub live pointed_colony =
   @hover.map(seen => life.colony_at(seen.at, @sea.reef, @sea.date.day)) else none
+
+pub live family_ties: List<Tie> = @pointed_colony.map(coral => family.ties(coral, @sea)) else []
 
 pub live pointed_target =
   @grip?.target else (@hover.map(seen => hand.target_at(seen.at)) else :water)
@@ -75,8 +79,9 @@ pub fn point_at_next_colony(by: Int) {
   coral = life.colony_after(@pointed_colony, by, @sea.reef) else return
   (width, height) = Window.size()
   at = life.heart(coral, @sea.date.day)
-  seen = stage.Viewport(F64(width), F64(height)).to_window(at)
-  @hover = Hover { at, x: F64(seen.x), y: F64(seen.y) }
+  viewport = stage.Viewport(F64(width), F64(height))
+  seen = viewport.to_window(at)
+  @hover = Hover { at, x: F64(seen.x), y: F64(seen.y), pixel: viewport.pixel }
 }
 
 pub fn stop_pointing() { @hover = none }
@@ -98,7 +103,7 @@ pub fn press(event: PointerEvent) {
 }
 
 fn hover_of(event: PointerEvent) -> Hover {
-  Hover { at: place_of(event), x: event.client_x, y: event.client_y }
+  Hover { at: place_of(event), x: event.client_x, y: event.client_y, pixel: viewport_of(event).pixel }
 }
 
 pub fn move(event: PointerEvent) {

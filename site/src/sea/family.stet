@@ -1,6 +1,8 @@
 // A colony's parents and children.
+import shading { Vec2 }
 import ../rules/colony { Colony }
 import ../rules/reef { Reef }
+import ./life
 import ./world { World }
 
 pub fn is_alive(id: Int, corals: Reef) -> Bool { corals.colonies.any(coral => coral.id == id) }
@@ -16,4 +18,17 @@ pub fn count_children(coral: Colony, sea: World) -> Int {
   })
 
   earlier + sea.reef.colonies.count(other => other.age == 0 and is_child_of(other, coral.id))
+}
+
+// A line from the middle of a colony to that of its parent or its child.
+pub data Tie { from: Vec2, to: Vec2, is_to_parent: Bool }
+
+pub fn ties(coral: Colony, sea: World) -> List<Tie> {
+  sea.reef.colonies
+    .filter(other => is_child_of(coral, other.id) or is_child_of(other, coral.id))
+    .map(relative => Tie {
+      from: life.heart(coral, sea.date.day),
+      to: life.heart(relative, sea.date.day),
+      is_to_parent: is_child_of(coral, relative.id),
+    })
 }

@@ -26,3 +26,30 @@ test "for fifteen years, the accounts and the counts of children agree with who 
     }
   }
 }
+
+fn colony_with(id: Int, sea: World) -> Colony {
+  sea.reef.colonies.first_where(coral => coral.id == id) else panic("it's alive")
+}
+
+test "a line runs each way between a recruit and each parent, until that parent dies" {
+  var sea = World(1)
+  while sea.date.year < 2 { sea.step(0.1) }
+  var orphans = 0
+  for child in sea.reef.colonies.filter(coral => coral.age == 1) {
+    parents = child.parents else panic("a recruit has parents")
+    living = [parents.mother, parents.father].filter(id => is_alive(id, sea.reef)).sorted()
+    heart = life.heart(child, sea.date.day)
+    expect ties(child, sea).size == living.size
+    for i, id in living {
+      parent = colony_with(id, sea)
+      theirs = life.heart(parent, sea.date.day)
+      expect ties(child, sea)[i] == Tie { from: heart, to: theirs, is_to_parent: true }
+      expect ties(parent, sea).has(Tie { from: theirs, to: heart, is_to_parent: false })
+      expect ties(parent, sea).size == count_children(parent, sea)
+    }
+
+    if living.size < 2 { orphans += 1 }
+  }
+
+  expect orphans > 0
+}
