@@ -8,6 +8,7 @@ import ./page/controls
 import ./page/panels
 import ./page/session
 import ./rules/colony { Colony }
+import ./rules/ledger { Ledger }
 import ./rules/reef { Reef }
 import ./sea/scent
 import ./sea/spawn { Drifter, Spawn }
@@ -29,6 +30,10 @@ claim never uses Reef.fertilize except [Drifter.mingle]
 claim never uses Colony.pass_day except [Reef.pass_day]
 claim never uses Colony.pass_minute except [Reef.pass_minute]
 claim never uses Colony.smell except [Reef.smell]
+
+// Only the passing of time writes in the ledger.
+claim never uses Ledger.pass_minute except [World.pass_minute]
+claim never uses Ledger.end_year except [World.pass_minute]
 
 // Nothing founds new colonies in a world that's already there.
 claim never uses Reef.new except [World.new]

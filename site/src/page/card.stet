@@ -31,7 +31,9 @@ pub view Card() {
         } else {
           <li>"Founder"</li>
         }
-        <li class="child">"{family.count_children(coral, session.sea).with_noun("child", "children")} in its life"</li>
+        <li class="child">
+          "{family.count_children(coral, session.sea).with_noun("child", "children")} in its life"
+        </li>
       </ul>
     </floating.Panel>
   }
@@ -45,7 +47,8 @@ fn top_of_family(hover: Hover, ties: [Tie]) -> F64 {
 }
 
 fn parent_name(id: Int, child: Colony) -> Text {
-  words.name(child.species, id) + (if family.is_alive(id, session.sea.reef) { "" } else { " (dead)" })
+  words.name(child.species, id)
+    + (if family.is_alive(id, session.sea.reef) { "" } else { " (dead)" })
 }
 
 fn age(coral: Colony) -> Text {

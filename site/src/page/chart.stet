@@ -51,17 +51,16 @@ pub fn Axis.percent(self, minute: Int) -> F64 { 100.0 * F64(minute - @from) / F6
 
 // Gives each mark of a row the first lane where it's at least `gap` minutes from the others.
 pub fn lanes(minutes: [Int], gap: Int) -> List<Int> {
-  claim result.size == minutes.size
-  claim every later in 0..minutes.size {
-    every earlier in 0..later {
-      result[earlier] != result[later] or (minutes[later] - minutes[earlier]).abs() >= gap
-    }
-  }
+  claim result.size == minutes.size and are_apart(minutes, result, gap)
 
   var given = List<Int>()
-  for minute in minutes {
+  for done, minute in minutes {
+    invariant given.size == done and are_apart(minutes[..done], given, gap)
+
     var taken = Set<Int>(), lane = 0
     for earlier, its_lane in given {
+      invariant every i in 0..earlier { taken.has(given[i]) or (minute - minutes[i]).abs() >= gap }
+
       if (minute - minutes[earlier]).abs() < gap { taken.add(its_lane) }
     }
 
@@ -70,6 +69,14 @@ pub fn lanes(minutes: [Int], gap: Int) -> List<Int> {
   }
 
   given
+}
+
+spec fn are_apart(minutes: [Int], given: [Int], gap: Int) -> Bool {
+  every later in 0..minutes.size {
+    every earlier in 0..later {
+      given[earlier] != given[later] or (minutes[later] - minutes[earlier]).abs() >= gap
+    }
+  }
 }
 
 // What's said in place of the panels.

@@ -103,7 +103,12 @@ pub fn press(event: PointerEvent) {
 }
 
 fn hover_of(event: PointerEvent) -> Hover {
-  Hover { at: place_of(event), x: event.client_x, y: event.client_y, pixel: viewport_of(event).pixel }
+  Hover {
+    at: place_of(event),
+    x: event.client_x,
+    y: event.client_y,
+    pixel: viewport_of(event).pixel,
+  }
 }
 
 pub fn move(event: PointerEvent) {

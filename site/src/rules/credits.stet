@@ -22,7 +22,12 @@ pub fn tally(corals: Reef) -> List<Credits> {
   claim cover(result, corals.brood.eggs)
 
   var all = List.filled(corals.colonies.size, Credits {})
-  for egg in corals.brood.eggs {
+  for done, egg in corals.brood.eggs {
+    invariant all.size == corals.colonies.size and cover(all, corals.brood.eggs[..done])
+    invariant every i, coral in corals.colonies {
+      are_due(all[i], coral.id, corals.brood.eggs[..done])
+    }
+
     mother = position_of(egg.mother.id, corals)
     all[mother].eggs += 1
     sire = egg.father else continue

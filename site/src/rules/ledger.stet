@@ -61,7 +61,13 @@ pub fn Ledger.pass_minute(edit self, corals: Reef, now: Date, moon: Moon, lamp: 
   @eggs_seen = corals.brood.eggs.size
 
   if not lamp.is_lit or not calendar.is_watch(now.minute) or moon.shines(now.minute) { return }
-  for coral in corals.colonies {
+  for done, coral in corals.colonies {
+    invariant every i, other in corals.colonies {
+      (@dark_lost.get(other.id) else 0)
+        == (old @dark_lost.get(other.id) else 0)
+          + (if i < done and loses_dark(other, now.minute, moon, lamp) { 1 } else { 0 })
+    }
+
     if coral.stage is :ripe | :primed and lamp.reaches(coral.spot) {
       @dark_lost.get_or_insert(coral.id, 0) += 1
     }

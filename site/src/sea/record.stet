@@ -1,5 +1,6 @@
 // What came of one year's spawning.
 import fields
+import ../rules/ledger { Account }
 import ../rules/reef { Reef }
 
 pub data Record { year: Int, colonies: Int, spawned: Int, eggs: Int, fertilized: Int, settled: Int }
@@ -16,4 +17,14 @@ pub fn Record.of(year: Int, corals: Reef) -> Record {
     fertilized: eggs.count(egg => egg.father is not none),
     settled: eggs.count(egg => egg.fate == :settled),
   }
+}
+
+// The accounts add up to this row, on the mothers' side and on the fathers'.
+pub spec fn Record.is_sum_of(self, accounts: [Account]) -> Bool {
+  all = accounts.map(account => account.credits)
+  all.sum(credits => credits.eggs) == @eggs
+    and all.sum(credits => credits.fertilized) == @fertilized
+    and all.sum(credits => credits.fathered) == @fertilized
+    and all.sum(credits => credits.as_mother) == @settled
+    and all.sum(credits => credits.as_father) == @settled
 }

@@ -48,6 +48,13 @@ pub type World {
   claim every method except [move_moon] {
     moon_lead(@moon, @date) == moon_lead(old @moon, old @date)
   }
+  // A finished year's accounts add up to its row in the logbook, and never change.
+  claim @ledger.past_years.size == @past_years.size
+  claim every i, row in @past_years { row.is_sum_of(@ledger.past_years[i]) }
+  claim every method {
+    @past_years.size >= old @past_years.size
+      and every i, accounts in old @ledger.past_years { @ledger.past_years[i] == accounts }
+  }
 
 // How many minutes further the moon is through its month than the calendar is.
 spec fn moon_lead(sky: Moon, now: Date) -> Int {
@@ -82,9 +89,14 @@ pub fn World.this_year(self) -> Record { Record.of(@date.year, @reef) }
 
 // The accounts of a finished year, or of this one so far.
 pub fn World.accounts(self, year: Int) -> List<Account> {
-  require 1 <= year <= @date.year
+  require 1 <= year <= @past_years.size + 1
+  claim if year <= @past_years.size {
+    result == @ledger.past_years[year - 1]
+  } else {
+    result == @ledger.this_year(@reef) and @this_year().is_sum_of(result)
+  }
 
-  if year == @date.year { @ledger.this_year(@reef) } else { @ledger.past_years[year - 1] }
+  if year <= @past_years.size { @ledger.past_years[year - 1] } else { @ledger.this_year(@reef) }
 }
 
 // ## What the viewer does
@@ -114,6 +126,9 @@ fn World.attend(edit self) {
 pub fn World.step(edit self, seconds: F32) {
   // No minute is jumped over or lived twice, even while days are skipped.
   claim minutes_so_far(@date) == minutes_so_far(old @date) + World.pass_minute.calls.size
+
+  // The simulation never looks up an account.
+  claim World.accounts never called
 
   @seconds += seconds
   @current.step(seconds)
@@ -165,7 +180,14 @@ fn World.pass_minute(edit self) {
   claim Spawn.spread_scent.calls.size == Reef.pass_minute.calls.size
   claim Spawn.pass_minute.calls.size == Reef.pass_minute.calls.size
 
-  // It's told the world's own date, moon and lamp.
+  // The ledger hears of each of those minutes and new years too.
+  claim Ledger.pass_minute.calls.size == Reef.pass_minute.calls.size
+  claim Ledger.end_year.calls.size == Reef.begin_year.calls.size
+  claim before Ledger.pass_minute(_, _, date, sky, light) {
+    Spawn.pass_minute called and date == now and sky == (old @moon).after(1) and light == old @lamp
+  }
+
+  // The reef is told the world's own date, moon and lamp.
   claim before Reef.pass_day(_, day) { day == now.day }
   claim before Reef.pass_minute(_, minute, sky, light) {
     minute == now.minute and sky == (old @moon).after(1) and light == old @lamp
