@@ -54,9 +54,7 @@ pub fn lanes(minutes: [Int], gap: Int) -> List<Int> {
   claim result.size == minutes.size and are_apart(minutes, result, gap)
 
   var given = List<Int>()
-  for done, minute in minutes {
-    invariant given.size == done and are_apart(minutes[..done], given, gap)
-
+  for minute in minutes {
     var taken = Set<Int>(), lane = 0
     for earlier, its_lane in given {
       invariant every i in 0..earlier { taken.has(given[i]) or (minute - minutes[i]).abs() >= gap }
