@@ -5,7 +5,8 @@ A coral reef in the browser, drawn by WebGPU and written in Stet. Each colony pi
 - **Drag the moon** along its dotted track. While it's below the horizon, a ring marks its place. Hold it in the evening sky, away from the sun so that it's more than a crescent, and the corals wait for another night.
 - **Tap the harbor lamp** to light it, or drag from it to aim. Colonies in its beam miss the dark, or mistake it for a full moon, and then spawn alone.
 - **Drag through the water** to mix the clouds, or to sweep them off the reef.
-- **Point at a colony** to see what it's waiting for, or step through them with `c`. The logbook has each year's count, and `?` lists the keys.
+- **Point at a colony** to see what it's waiting for and whose child it is, or step through them with `c`. Dashed lines run to its parents, and solid ones to its children. `?` lists the keys.
+- **Open the logbook** to see whose timing paid. It has each year's count, and a chart of when each colony spawned. Choose a mark for that colony's account, or Tab to the marks and use the arrow keys. The list beside the chart also has the colonies that didn't spawn.
 
 To run it:
 
@@ -29,7 +30,7 @@ A year has twelve months of thirty days, and the moon rises 48 minutes later eac
 - **It spawned in step** if another colony of its species released a first egg within 30 minutes of its own, and stands within a fifth of the reef's width to its left or right, which is 320 of the world's 1600. Both limits are inclusive. Otherwise it spawned **alone**, as the first to go does until a neighbor follows.
 - **The chart** has a panel for each night with a first egg, and hours after midnight belong to the evening before. A mark shows a new colony whether it was the mother or the father, but the lines below count each new colony once, by its mother. The logbook opens at this year, and the chosen year stays chosen at new year.
 - **A year's accounts add up to its logbook row, and never change once the year is over.** So an account doesn't say whether its colony has died since. Keeping and reading them changes no colony's moment and no egg's fate.
-- **A colony's count of children** includes those that have died. Its lines go only to living parents and children.
+- **A colony's count of children** includes those that have died. Its lines go only to living parents and children. One that's fading in its last autumn is alive until new year.
 
 ### Proved
 - **A colony releases only eggs that it has paid for.** It begins its life, and each year, with no food and no eggs. It earns at noon, at most 36 a day, and nothing before it's two. What it has earned always equals its savings plus the cost of the eggs that it holds or has released, and its savings are never negative. The reef's record has just as many eggs from each colony as that colony has released.
@@ -41,8 +42,14 @@ A year has twelve months of thirty days, and the moon rises 48 minutes later eac
 - **No two colonies ever share a place,** and none moves. At the year's end, all but those that are named as dying live on, a year older.
 - **The lamp affects only the colonies that it reaches.** In each minute, a colony that it doesn't reach changes just as it would under the moon alone, and one that it reaches counts no darkness. A lamp that's out reaches nothing, and no aim reaches the far end of the reef or anything above the bulb.
 - **The world keeps time for the reef.** It gives the reef each noon, each minute of the night and each new year once, with the world's own date, moon and lamp, even on days that it skips. Scent spreads and is smelled once in each of those minutes. Nothing else on the page can give a colony food, warmth, darkness or scent. The moon keeps step with the calendar unless the viewer moves it.
+- **Each egg and each new colony is credited once to its real mother and, if fertilized, once to its real father.** A year's accounts add up to the Eggs, Fertilized and Settled of its logbook row, on both sides. A new colony takes the next number, names its egg's own parents, and keeps them for life.
+- **A finished year's accounts never change.** They're the accounts as they stood when the year was closed.
+- **The ledger hears of each minute of the night once,** after that minute's spawning, with the world's own date, moon and lamp, even on days that are skipped. It dates a colony's first egg by the minute in which it first sees one. It counts lost dark, and tells in step from alone, by the rules above. Only the passing of time writes in it.
+- **Two marks in one lane of the chart are at least a given number of minutes apart.** That this number is a mark's width on the screen is only tested.
 
 ### Where the proofs stop
+- The ledger can only read the reef, and has no dice, which the compiler checks. That nothing else in the simulation goes by what the ledger holds is only tested, against the first reef's rows from before there were accounts.
+- That the ledger is shown the world's own reef, and that its accounts add up to the row's Colonies and Spawned, are only tested. So is which reason an account gives for having no egg.
 - They say who is inside the beam, a ring or a cloud by the simulation's own measure. The size of each, where it has drifted to, and that the picture shows it there, are only tested.
 - The lamp's claim is about light. Its other effects are in the rules above.
 - They don't stop the world from putting back an earlier copy of its reef. Nor do they say that a ring or a cloud starts at the colony that spawned. Both are only tested.
@@ -59,7 +66,10 @@ A year has twelve months of thirty days, and the moon rises 48 minutes later eac
 - That timing pays. Colonies that spawn together have over two thirds of their eggs fertilized, and those that the lamp has scattered have under a third.
 - That three reefs, left alone, each have at least six colonies of every species after twenty years. That isn't so of every reef: one of the first forty has lost a species by then.
 - That the keys reach every colony's card and can sweep the reef, and that a finger's tap may slip a little, in windows of three sizes.
-- What the page draws and says. The tests look in the picture for the sun, the moon, the pier, each kind of coral and its blush, the fish, the plankton, the beam's edges and the colonies that it lights, the scent, the clouds, the embryos and a new colony.
+- The chart's panels, rows and totals, a colony's count of children, and who its lines run to. That no mark hides another, that the keys reach every mark, and that a pointer and a finger can choose one.
+- That the logbook and the cards fit at 390×800 and 800×360, and that in short windows of four sizes the heading keeps off the moon and the gauges off the corals.
+- That the story doesn't flicker between eggs and larvae, in the first four years of three reefs.
+- What the page draws and says. The tests look in the picture for the sun, the moon, the pier, each kind of coral and its blush, the fish, the plankton, the beam's edges and the colonies that it lights, the scent, the clouds, the embryos, a new colony, the unlit lamp and the family lines.
 
 The pink clouds are dye that follows the same current as the eggs. They show about where the sperm is, but fertilization goes by a coarser model on the CPU. The page hasn't been run on a real GPU.
 
@@ -68,9 +78,9 @@ It's all in site/src, and sea/world.stet is the place to start.
 
 | Folder | What it has |
 |-|-|
-| rules | Colonies, eggs, the moon and the lamp, in whole numbers, with most of the claims |
+| rules | Colonies, eggs, the moon, the lamp and the ledger of accounts, in whole numbers, with most of the claims |
 | sea | The simulation: the current, what drifts in it, the fish, and the pace of the clock |
 | draw | The shaders. There are no images, since each shape is cut out of a quad |
-| page | The viewer's input, and the words, gauges and dialogs |
+| page | The viewer's input, and the words, gauges, dialogs and chart |
 
-The page uses Stet's look, icons, dialog, tooltips, shortcuts, floating panel and data table. It leaves extra/zoomable and extra/gestures, since the whole reef is always in view and a drag moves the moon or the water. It leaves toasts too, since the line of story at the top already gives the news.
+The page uses Stet's look, icons, dialog, tooltips, shortcuts, floating panel and data table. It leaves extra/zoomable and extra/gestures, since the whole reef is always in view and a drag moves the moon or the water. It leaves toasts too, since the line of story at the top already gives the news. Stet has no part for charts. The marks are the browser's radio buttons, which have their own arrow keys, so widgets/list_keys isn't needed. The year is chosen from a plain select and not from tabs, since a reef may have hundreds.
