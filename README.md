@@ -28,9 +28,16 @@ A year has twelve months of thirty days, and the moon rises 48 minutes later eac
 - **Each colony has an account for each year,** from the one in which it settles. It has the date and minute of its first egg, or why it had none. It counts its eggs, those of them that were fertilized (even if eaten later), the eggs that it fathered, and its new colonies as mother and as father.
 - **The dark that it lost to the lamp** is the moonless minutes of the watch that it spent in the beam, while ripe and not yet ready. Skipped days count. A crescent that's too thin for a coral to notice counts as no moon.
 - **It spawned in step** if another colony of its species released a first egg within 30 minutes of its own, and stands within a fifth of the reef's width to its left or right, which is 320 of the world's 1600. Both limits are inclusive. Otherwise it spawned **alone**, as the first to go does until a neighbor follows.
-- **The chart** has a panel for each night with a first egg, and hours after midnight belong to the evening before. A mark shows a new colony whether it was the mother or the father, but the lines below count each new colony once, by its mother. The logbook opens at this year, and the chosen year stays chosen at new year.
+- **The chart** has a panel for each night with a first egg, and hours after midnight belong to the evening before. All of a year's panels have the same times. A mark shows a new colony whether it was the mother or the father, but the lines below count each new colony once, by its mother. The logbook opens at this year, and the chosen year stays chosen at new year.
 - **A year's accounts add up to its logbook row, and never change once the year is over.** So an account doesn't say whether its colony has died since. Keeping and reading them changes no colony's moment and no egg's fate.
 - **A colony's count of children** includes those that have died. Its lines go only to living parents and children. One that's fading in its last autumn is alive until new year.
+
+### Trying a night again
+- **Again goes back to 17:15 on the latest evening on which a colony released its first egg.** Hours after midnight belong to the evening before. It keeps going back to that evening until a colony releases its first egg on a later one, even if none spawns in the new try.
+- **It never goes back into a finished year,** since that year's accounts never change. So it's disabled from each new year, and on a new reef, until a colony spawns.
+- **The reef is as it was when that minute began,** with its moon, lamp, water, fish and luck. So a night that's left alone both times has the same first eggs and the same counts. Pause and Faster stay as they're set, and a drag that's under way ends.
+- **The try that's given up never happened.** Nothing of it stays in the picture or the logbook, and the other rules are about the try that stands. So the numbers of its new colonies go to those of the next try.
+- **For a viewer who never presses it, it changes no colony's moment and no egg's fate.**
 
 ### Proved
 - **A colony releases only eggs that it has paid for.** It begins its life, and each year, with no food and no eggs. It earns at noon, at most 36 a day, and nothing before it's two. What it has earned always equals its savings plus the cost of the eggs that it holds or has released, and its savings are never negative. The reef's record has just as many eggs from each colony as that colony has released.
