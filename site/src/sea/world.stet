@@ -19,6 +19,8 @@ const opening_day = 228
 
 // `seconds` is how long the water has been moving. `speed` is the clock's, in minutes a second, and
 // `spare` is the part of a minute that it has yet to count, or of a day while it's skipping days.
+// `this_evening` is the world as it was at the last 17:15. If a colony then releases its first egg,
+// that becomes `spawning_evening`, which the viewer can go back to.
 pub type World {
   pub readonly reef: Reef,
   pub readonly date: Date = Date { year: 1, day: 0, minute: calendar.sunset },
@@ -35,17 +37,26 @@ pub type World {
   speed: F32 = 0,
   spare: F32 = 0,
   rng: Rng,
+  this_evening: Frozen<World>? = none,
+  spawning_evening: Frozen<World>? = none,
 }
   // A world never starts itself over.
   claim every method { World.new never called }
   // Only the viewer changes the lamp.
-  claim every method except [set_lamp, switch_lamp] { @lamp == old @lamp }
-  // What the viewer does has no effect on a colony or an egg until time passes.
-  claim every method except [step, run_clock, skip_days, pass_minute, end_year] {
-    @reef == old @reef and @date == old @date
-  }
+  claim every method except [set_lamp, switch_lamp, go_back] { @lamp == old @lamp }
+  // Short of going back, what the viewer does has no effect on a colony or an egg until time
+  // passes.
+  claim every method except [
+    step,
+    run_clock,
+    count_minutes,
+    skip_days,
+    pass_minute,
+    end_year,
+    go_back,
+  ] { @reef == old @reef and @date == old @date }
   // The moon keeps step with the calendar unless the viewer moves it, so the lamp can't.
-  claim every method except [move_moon] {
+  claim every method except [move_moon, go_back] {
     moon_lead(@moon, @date) == moon_lead(old @moon, old @date)
   }
   // A finished year's accounts add up to its row in the logbook, and never change.
@@ -67,6 +78,7 @@ pub fn World.new(seed: Int) -> World {
   founded = life.found_reef(edit rng)
   var world = World { reef: founded, rng }
   while (world.date.day, world.date.minute) != (opening_day, pace.evening) { world.pass_minute() }
+  world.remember_evening()
   world
 }
 
@@ -121,6 +133,27 @@ fn World.attend(edit self) {
   @speed = min(@speed, pace.watching)
 }
 
+// ## Trying a night again
+
+pub fn World.can_go_back(self) -> Bool { @spawning_evening is not none }
+
+pub fn World.go_back(edit self) {
+  evening = @spawning_evening else return
+  self = World { ..copy evening.value, spawning_evening: evening }
+}
+
+// This follows each minute that the clock counts. No colony spawns on a day that it skips.
+fn World.remember_evening(edit self) {
+  if @date.minute == pace.evening {
+    // It leaves out the earlier evenings, or they'd pile up inside each other.
+    @this_evening = Frozen.of(World { ..self, this_evening: none, spawning_evening: none })
+  } else if @this_evening is some(evening) and @count_spawned() > evening.count_spawned() {
+    @spawning_evening = @this_evening.take()
+  }
+}
+
+fn World.count_spawned(self) -> Int { @reef.colonies.count(coral => coral.released > 0) }
+
 // ## Time
 
 pub fn World.step(edit self, seconds: F32) {
@@ -129,6 +162,9 @@ pub fn World.step(edit self, seconds: F32) {
 
   // The simulation never looks up an account.
   claim World.accounts never called
+
+  // A world that has gone back may be partway through a step, which it has to finish as before.
+  if not @is_skipping { @count_minutes() }
 
   @seconds += seconds
   @current.step(seconds)
@@ -140,9 +176,14 @@ pub fn World.step(edit self, seconds: F32) {
 fn World.run_clock(edit self, seconds: F32) {
   @speed = if @spawn.is_empty() { @eased_speed(seconds) } else { pace.spawning }
   @spare += seconds * @speed
+  @count_minutes()
+}
+
+fn World.count_minutes(edit self) {
   while @spare >= 1 {
     @spare -= 1
     @pass_minute()
+    @remember_evening()
     if @date.minute == pace.afternoon and @can_skip_today() { (@is_skipping, @spare) = (true, 0) }
   }
 }
@@ -212,4 +253,7 @@ fn World.end_year(edit self) {
   @ledger.end_year(@reef)
   @reef.begin_year(@reef.colonies.filter(life.is_in_last_year).map(coral => coral.id))
   @spawn = Spawn()
+
+  // A finished year's accounts never change, so there's no going back into it.
+  (@this_evening, @spawning_evening) = (none, none)
 }

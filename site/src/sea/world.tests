@@ -2,6 +2,7 @@ import ../rules/colony { Colony }
 import ../rules/lamp { Aim }
 import ../rules/ledger { Timing }
 import ../rules/species
+import ./seabed
 
 fn run_for(edit world: World, seconds: Int) {
   for _ in 0..seconds * 10 { world.step(0.1) }
@@ -316,21 +317,20 @@ test "whatever the viewer does, the water agrees with the reef's record" (visit:
   _ = pay_visit(visit)
 }
 
+fn meddle(edit rng: Rng) -> Action {
+  match rng.below(4) {
+    0 => :move_moon(rng.between(-720, 719))
+    1 => :switch_lamp
+    2 => :aim(rng.between(700, 1500))
+    else => :stir(rng.between(-300, 300), rng.between(-300, 300))
+  }
+}
+
 // Generated visits are mostly too short to see a second night.
 test "the same goes for a viewer who meddles all through a season" {
   set_time_limit(300s)
   var rng = random.new(each(1..=3))
-  world = pay_visit(List.filled_by(30, _ => {
-    action: Action = match rng.below(4) {
-      0 => :move_moon(rng.between(-720, 719))
-      1 => :switch_lamp
-      2 => :aim(rng.between(700, 1500))
-      else => :stir(rng.between(-300, 300), rng.between(-300, 300))
-    }
-
-    (action, rng.between(2, 15))
-  }))
-
+  world = pay_visit(List.filled_by(30, _ => (meddle(edit rng), rng.between(2, 15))))
   expect (world.past_years + [world.this_year()]).any(year => year.settled > 0)
 }
 
@@ -393,4 +393,217 @@ test "keeping accounts, and reading them at every step, changes nothing on the f
 
   expect world.past_years.map(row => (row.spawned, row.eggs, row.fertilized, row.settled))
     == [(60, 3929, 2739, 12), (58, 4056, 2795, 5), (64, 4311, 3047, 5)]
+}
+
+// ## Trying a night again
+
+fn august(day: Int, hour: Int, minute: Int, year: Int = 1) -> Date {
+  Date { year, day: 209 + day, minute: hour * 60 + minute }
+}
+
+// These are the page's own steps, so the eggs have the same luck as they do there.
+fn run_to(edit world: World, date: Date) {
+  while world.date.minutes_after(date) < 0 { world.step(1.0 / 60.0) }
+}
+
+// This year's row, once the spawning is over.
+fn final_counts(take world: World) -> (Int, Int, Int, Int) {
+  run_to(edit world, Date { year: world.date.year, day: 340, minute: 0 })
+  row = world.this_year()
+  (row.spawned, row.eggs, row.fertilized, row.settled)
+}
+
+// What the viewer can see of a world. A World itself can't be compared, since its dice can't.
+data Scene {
+  date: Date,
+  reef: Reef,
+  sky: (Moon, Lamp),
+  water: (Current, Spawn, List<Fish>),
+  logbook: (List<Record>, Ledger),
+  seconds: F64,
+}
+
+fn scene(world: World) -> Scene {
+  Scene {
+    date: world.date,
+    reef: world.reef,
+    sky: (world.moon, world.lamp),
+    water: (world.current, world.spawn, world.fish),
+    logbook: (world.past_years, world.ledger),
+    seconds: world.seconds,
+  }
+}
+
+test "there's no night to go back to until the first egg" {
+  var world = World(1)
+  run_to(edit world, august(19, 20, 4))
+  before = scene(world)
+  world.go_back()
+  expect not world.can_go_back() and scene(world) == before
+  run_to(edit world, august(19, 20, 5))
+  expect world.can_go_back()
+}
+
+test "a night that's left alone both times comes out the same" {
+  var world = World(1)
+  run_to(edit world, august(19, 22, 0))
+  first_try = scene(world)
+  expect world.this_year().spawned == 60
+  world.go_back()
+  expect world.date == august(19, 17, 15) and scene(world) == scene(World(1))
+
+  run_to(edit world, august(19, 22, 0))
+  expect scene(world) == first_try
+  expect final_counts(world) == (60, 3929, 2722, 10)
+}
+
+test "a lamp that's lit for the second try makes 16 colonies miss their night" {
+  var world = World(1)
+  run_to(edit world, august(19, 22, 0))
+  world.go_back()
+  world.switch_lamp()
+  run_to(edit world, Date { year: 1, day: 359, minute: 0 })
+  expect (world.this_year().spawned, world.this_year().eggs) == (44, 2862)
+  missed = world.accounts(1).filter(account => account.timing == :missed)
+  expect missed.size == 16 and missed.all(account => account.dark_lost > 0)
+}
+
+test "going back undoes the first try's lamp and stirring" {
+  var world = World(1)
+  world.switch_lamp()
+  run_to(edit world, august(19, 21, 0))
+  world.stir(shading.vec2(800, 450), shading.vec2(400, 0))
+  run_to(edit world, august(19, 22, 0))
+  expect world.accounts(1).any(account => account.dark_lost > 0)
+  world.go_back()
+  expect not world.lamp.is_lit and world.accounts(1).all(account => account.dark_lost == 0)
+  expect final_counts(world) == (60, 3929, 2722, 10)
+}
+
+test "an evening can still be gone back to after a try in which none spawned" {
+  var world = World(1)
+  run_to(edit world, august(19, 21, 0))
+  world.go_back()
+  while world.date.minute < 22 * 60 {
+    world.move_moon(-300)
+    world.step(1.0 / 60.0)
+  }
+
+  // The next evening doesn't take its place just by beginning.
+  run_to(edit world, each(august(19, 22, 0), august(20, 18, 0)))
+  expect world.this_year().spawned == 0
+  world.go_back()
+  expect world.date == august(19, 17, 15) and world.moon == World(1).moon
+}
+
+test "a first egg on a later evening makes that the one to go back to" {
+  var world = World(1)
+  world.switch_lamp()
+  run_to(edit world, august(19, 23, 0))
+  world.switch_lamp()
+  run_to(edit world, august(20, 21, 0))
+  expect world.this_year().spawned == 47
+  for _ in 0..2 {
+    world.go_back()
+    expect world.date == august(20, 17, 15)
+    expect (world.this_year().spawned, world.this_year().eggs) == (44, 2862)
+  }
+
+  (spawned, eggs, _, _) = final_counts(world)
+  expect (spawned, eggs) == (60, 3929)
+}
+
+test "the second year's night can be tried again, and the first year stays as it was" {
+  set_time_limit(120s)
+  var world = World(1)
+  run_to(edit world, august(19, 22, 0, year: 2))
+  (rows, accounts) = (copy world.past_years, world.accounts(1))
+  world.go_back()
+  expect world.date == august(19, 17, 15, year: 2)
+  expect world.past_years == rows and world.accounts(1) == accounts
+  expect final_counts(world) == (58, 4056, 2819, 5)
+}
+
+test "a night can be tried again until the last minute of its year, and then no longer" {
+  var world = World(1)
+  finish_night(edit world)
+  while world.date.next_minute().year == 1 { world.pass_minute() }
+  expect world.can_go_back()
+  world.pass_minute()
+  before = scene(world)
+  world.go_back()
+  expect not world.can_go_back() and scene(world) == before
+}
+
+// A first egg after midnight needs more patience than the founders have.
+test "a first egg after midnight belongs to the evening before" {
+  genes = species.Genes { warmth: 3000, darkness: 115, patience: 240 }
+  founder = reef.Founder { species: :fan, genes, spot: seabed.sites[0].spot, age: 4 }
+  var world = World { reef: Reef([founder]), rng: random.new(1) }
+  while world.this_year().eggs == 0 { world.step(0.1) }
+  first_egg = world.date
+  expect first_egg.minute < 60
+  world.go_back()
+  expect world.date == Date { year: 1, day: first_egg.day - 1, minute: 17 * 60 + 15 }
+}
+
+// A step this long passes several minutes, so 17:15 begins partway through one.
+test "a night comes out the same both times, whatever the length of a step" {
+  set_time_limit(120s)
+  seconds: F32 = each(0.05, 0.1, 0.25)
+  var world = World(1)
+  while world.date.year == 1 or world.this_year().settled == 0 { world.step(seconds) }
+  first_try = scene(world)
+  world.go_back()
+  expect world.date == august(19, 17, 15, year: 2)
+  while world.seconds < first_try.seconds { world.step(seconds) }
+  expect scene(world) == first_try
+}
+
+// What someone would keep who watched every step: the world as the last 17:15 began, and as it
+// began on the last evening of this year when a colony's count of eggs left 0.
+data Album { latest: Scene, wanted: Scene? = none }
+
+fn watch_step(edit world: World, edit album: Album) {
+  (before, idle) = (world.date, world.reef.colonies.map(coral => coral.released == 0))
+  world.step(1.0 / 60.0)
+  if world.date.minute == 17 * 60 + 15 and world.date != before { album.latest = scene(world) }
+  if world.date.year != before.year {
+    album.wanted = none
+    return
+  }
+
+  for i, was_idle in idle {
+    if was_idle and world.reef.colonies[i].released > 0 {
+      expect 0 < world.date.minutes_after(album.latest.date) < 13 * 60
+      album.wanted = album.latest
+    }
+  }
+}
+
+test "a viewer who meddles, and often goes back, always finds the latest night as it began" {
+  set_time_limit(300s)
+  seed = each(1..=4)
+  var world = World(seed), rng = random.new(seed), evenings = Set<Date>()
+  var album = Album { latest: scene(world) }
+  while world.date.year <= 3 {
+    act(edit world, meddle(edit rng))
+    finished = copy world.ledger.past_years
+    for _ in 0..rng.between(1, 900) {
+      watch_step(edit world, edit album)
+      expect world.can_go_back() == (album.wanted is not none)
+    }
+
+    var again = copy world
+    again.go_back()
+    expect scene(again) == (album.wanted else scene(world))
+    expect again.ledger.past_years == world.ledger.past_years
+    expect again.ledger.past_years[..finished.size] == finished
+    if album.wanted is some(wanted) and rng.chance(0.15) {
+      evenings.add(wanted.date)
+      (world, album.latest) = (again, wanted)
+    }
+  }
+
+  expect evenings.size >= 3
 }
