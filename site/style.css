@@ -150,3 +150,9 @@ dialog h2:focus { outline: none; }
   .buttons { gap: 0; }
   .buttons > button { width: 30px; height: 28px; min-width: 0; min-height: 0; }
 }
+
+/* A narrower one closes up, to leave room for six buttons. */
+@media (max-height: 500px) and (min-width: 561px) and (max-width: 740px) {
+  main > footer, .cues, .tally { gap: 0.4rem; }
+  .buttons > button { width: 28px; }
+}

@@ -58,7 +58,7 @@ task find_gpu {
 
 task play {
   run while @has_gpu == true and @screen is some(canvas)
-  restart on session.seed
+  restart on session.seed, session.times_gone_back
 
   var painter = Picture()
   var last_frame = await Window.next_frame(), unspent = step_seconds / 4.0

@@ -757,3 +757,145 @@ test "on a phone, and in a short window, the longest cards still fit above the r
     tab.press("escape")
   }
 }
+
+// ## Trying a night again
+
+// At this rate, no frame passes more than one minute of an evening.
+fn wait_for_minute(tab: BrowserTab, date: Str) {
+  tab.set_frame_rate(60)
+  expect becomes_true(30s, () => date_shown(tab) == date)
+  tab.set_frame_rate(10)
+}
+
+const opening = "Year 1, August 19, 17:15"
+
+test "Again is disabled, and its key does nothing, until a colony of this reef has spawned" {
+  set_time_limit(400s)
+  tab = open_reef()
+  wait_for_minute(tab, "Year 1, August 19, 20:04")
+  tab.press("r")
+  expect tab.is_disabled("Again") and date_shown(tab) == "Year 1, August 19, 20:04"
+  wait_for_minute(tab, "Year 1, August 19, 20:05")
+  expect not tab.is_disabled("Again")
+
+  wait_for_date(tab, "Year 1, August 19, 21:0")
+  tab.click("Logbook")
+  tab.click("Found a new reef")
+  expect tab.is_disabled("Again")
+  tab.press("?")
+  expect tab.has_text(css("dialog"), "Try the night again")
+}
+
+// The colors of 200 places, from the sky down to the corals.
+fn sample_picture(tab: BrowserTab) -> List<(Int, Int, Int)> {
+  look_after(tab, 500ms)
+  List.filled_by(200, k => {
+    seen = color(tab, F64(k % 20 * 70 + 150), F64(k / 20 * 65 + 140))
+    (seen.r, seen.g, seen.b)
+  })
+}
+
+test "Again leaves the page paused at 17:15, in clear water, and the night then goes as before" {
+  set_time_limit(900s)
+  tab = open_reef()
+  tab.click("Pause")
+  at_first = sample_picture(tab)
+  tab.click("Pause")
+  wait_for_date(tab, "Year 1, August 19, 22:0")
+  tab.click("Pause")
+  look_after(tab, 300ms)
+  expect tab.texts(css(".cues small"))[2] == "60 spawned"
+  expect count_along(tab, 300.0, 400, 1200, is_pink) > 40
+
+  tab.click("Again")
+  expect sample_picture(tab) == at_first
+  expect date_shown(tab) == opening and tab.attribute("Pause", "aria-pressed") == "true"
+  expect tab.texts(css(".cues small")) == ["60 of 60 ripened", "0 ready", "0 spawned"]
+  expect tab.texts(css(".tally dd")) == ["0", "0", "0"]
+  tab.press("c")
+  expect tab.texts(css(".colony .brief")) == ["First egg this year: none, still waiting."]
+  tab.click("Logbook")
+  expect tab.count(css(".mark")) == 0
+  tab.press("escape")
+
+  tab.click("Faster")
+  wait_for_date(tab, "Year 1, October")
+  expect tab.texts(css(".cues small"))[2] == "60 spawned"
+  expect tab.texts(css(".tally dd")) == ["3,929", "2,722", "10"]
+  tab.click("Logbook")
+  expect tab.attribute(css(".night > div:nth-child(2) .mark:first-child input"), "aria-label")
+      ?.ends_with(", 20:05")
+    == true
+}
+
+test "the key undoes the lamp and the stirring, and Faster stays on" {
+  set_time_limit(900s)
+  tab = open_reef()
+  tab.click("Lamp")
+  tab.click("Faster")
+  wait_for_date(tab, "Year 1, August 19, 21:0")
+  tab.press("e")
+  wait_for_date(tab, "Year 1, August 19, 22:0")
+  tab.press("r")
+  expect date_shown(tab) == opening and tab.attribute("Lamp", "aria-pressed") == "false"
+  expect tab.attribute("Faster", "aria-pressed") == "true"
+  wait_for_date(tab, "Year 1, October")
+  expect tab.texts(css(".tally dd")) == ["3,929", "2,722", "10"]
+}
+
+test "a key that's held down goes back once" {
+  set_time_limit(400s)
+  tab = open_reef()
+  wait_for_date(tab, "Year 1, August 19, 20:1")
+  tab.key_down("r")
+  expect date_shown(tab) == opening
+  wait(1s)
+  later = date_shown(tab)
+  tab.key_repeat("r")
+  expect later != opening and date_shown(tab) == later
+}
+
+test "going back ends a drag, so that the moon is as it was" {
+  set_time_limit(400s)
+  tab = open_reef()
+  wait_for_date(tab, "Year 1, August 19, 20:1")
+  tab.point_at(css(canvas), 350.0, 40.0)
+  tab.pointer_down()
+  wait(200ms)
+  expect tab.texts(css(".cues span"))[1] == "Waxing moon"
+  tab.press("r")
+  wait(500ms)
+  tab.pointer_up()
+  expect tab.texts(css(".cues span"))[1] == "3 nights past full"
+}
+
+test "Again is disabled at new year, and the other keys still work if it had the focus" {
+  set_time_limit(900s)
+  tab = open_reef()
+  tab.click("Faster")
+  wait_for_date(tab, "Year 1, October")
+  tab.focus("Again")
+  wait_for_date(tab, "Year 2")
+  tab.press("r")
+  tab.press("p")
+  expect tab.is_disabled("Again") and date_shown(tab).starts_with("Year 2")
+  expect tab.attribute("Pause", "aria-pressed") == "true"
+}
+
+test "on a phone, and in a short window, all six buttons fit" {
+  set_time_limit(400s)
+  tab = open_reef()
+  tab.click("Faster")
+  wait_for_date(tab, "Year 1, August 19, 21:3")
+  for (width, height) in [(390, 800), (800, 360), (667, 375)] {
+    tab.resize(width, height)
+    buttons = tab.bounding_boxes(css(".buttons > button"))
+    gauges = tab.bounding_boxes(css(".cues li > *, .tally > div"))
+    expect buttons.size == 6 and not tab.overflows_horizontally(css("main > footer, .cues li"))
+    for i, box in buttons {
+      expect 0.0 <= box.x <= F64(width) - box.width and box.y + box.height <= F64(height)
+      expect min(box.width, box.height) >= 28.0
+      expect not (buttons[..i] + gauges).any(other => other.overlaps(box))
+    }
+  }
+}

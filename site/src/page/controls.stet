@@ -19,6 +19,7 @@ type Action =
   | next_colony
   | previous_colony
   | hide_card
+  | again
   | pause
   | hurry
   | logbook
@@ -36,6 +37,7 @@ const commands: List<Command<Action>> = [
   Command { id: :next_colony, label: "Look at the next colony", keys: "c" },
   Command { id: :previous_colony, label: "Look at the one before", keys: "shift+c" },
   Command { id: :hide_card, label: "Put its card away", keys: "escape" },
+  Command { id: :again, label: "Try the night again", keys: "r" },
   Command { id: :pause, label: "Pause", keys: "p" },
   Command { id: :hurry, label: "Go faster", keys: "f" },
   Command { id: :logbook, label: "Open the logbook", keys: "b" },
@@ -48,8 +50,8 @@ var shows_logbook = false
 
 pub fn press_key(event: KeyEvent) {
   chosen = @listener.press(event, commands) else return
-  is_switch = chosen is :lamp | :pause | :hurry
-  if not (is_switch and event.repeat) { run(chosen) }
+  acts_once = chosen is :lamp | :again | :pause | :hurry
+  if not (acts_once and event.repeat) { run(chosen) }
 }
 
 fn run(chosen: Action) {
@@ -65,6 +67,7 @@ fn run(chosen: Action) {
     :next_colony => session.point_at_next_colony(1)
     :previous_colony => session.point_at_next_colony(-1)
     :hide_card => session.stop_pointing()
+    :again => session.go_back()
     :pause => session.toggle_speed(:paused)
     :hurry => session.toggle_speed(:fast)
     :logbook => @shows_logbook = true
@@ -76,6 +79,15 @@ pub view Buttons() {
   <div class="buttons">
     <Tool label="Lamp" is_on={session.sea.lamp.is_lit} on.press={run(:lamp)}>
       <Icon name={icons.lightbulb}/>
+    </Tool>
+    // A browser clicks a button over and over while Enter is held on it.
+    <Tool
+      label="Again"
+      disabled={not session.sea.can_go_back()}
+      on.press={run(:again)}
+      on.keydown.enter={if event.repeat { event.prevent_default() }}
+    >
+      <Icon name={icons.rotate_ccw}/>
     </Tool>
     <Tool label="Pause" is_on={session.speed == :paused} on.press={run(:pause)}>
       <Icon name={icons.pause}/>
@@ -91,13 +103,14 @@ pub view Buttons() {
   if @shows_help { <About on.close={@shows_help = false}/> }
 }
 
-view Tool(label: Str, is_on: Bool? = none, on.press, children: view()) {
+view Tool(label: Str, is_on: Bool? = none, on.press, children: view(), ...button) {
   <button
     class="ghost icon"
     aria-label={label}
     data-tip={label}
     aria-pressed={is_on}
     on.click={on.press()}
+    ...
   >
     children()
   </button>

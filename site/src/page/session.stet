@@ -20,6 +20,9 @@ pub var seed = 1
 pub var sea = World(1)
 pub var speed = Speed.normal
 
+// The picture starts afresh whenever this changes, since it keeps the pink clouds itself.
+pub var times_gone_back = 0
+
 // The page stops hinting once the viewer has found out that the picture can be touched.
 pub var was_touched = false
 
@@ -50,6 +53,14 @@ pub fn step(seconds: F32) {
 pub fn found_new_reef() {
   @seed += 1
   @sea = World(@seed)
+}
+
+// A drag ends here, or it would carry its moon or its lamp into the new try.
+pub fn go_back() {
+  if not @sea.can_go_back() { return }
+  @sea.go_back()
+  @grip = none
+  @times_gone_back += 1
 }
 
 pub fn toggle_speed(chosen: Speed) {
