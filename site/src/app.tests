@@ -899,3 +899,33 @@ test "on a phone, and in a short window, all six buttons fit" {
     }
   }
 }
+
+test "a second night can be tried again, and its panel then has the same times as the first's" {
+  set_time_limit(900s)
+  tab = open_reef()
+  tab.click("Lamp")
+  tab.click("Faster")
+  wait_for_date(tab, "Year 1, August 19, 23:")
+  tab.click("Lamp")
+  wait_for_date(tab, "Year 1, August 20, 20:")
+  tab.click("Faster")
+  wait_for_minute(tab, "Year 1, August 20, 21:00")
+  expect tab.texts(css(".cues small"))[2] == "47 spawned"
+  for _ in 0..2 { tab.click("Again") }
+  expect date_shown(tab) == "Year 1, August 20, 17:15"
+  expect tab.texts(css(".cues small"))[2] == "44 spawned"
+  expect tab.texts(css(".tally dd"))[0] == "2,862"
+
+  tab.click("Faster")
+  tab.click("Logbook")
+  expect tab.texts(css(".night h3")) == ["August 19"]
+  wait_for_date(tab, "Year 1, October")
+  expect tab.count(css(".mark")) == 60 and tab.texts(css(".tally dd"))[0] == "3,929"
+  times: List<Text> = ["20:00", "20:30", "21:00", "21:30", "22:00", "22:30"]
+  expect tab.texts(css(".axis span")) == times + times
+  for (width, height) in [(390, 800), (800, 360)] {
+    tab.resize(width, height)
+    lefts = tab.bounding_boxes(css(".axis span")).map(box => box.x)
+    expect lefts[..6] == lefts[6..]
+  }
+}

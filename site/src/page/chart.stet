@@ -37,11 +37,13 @@ pub fn Night.row(self, kind: Species) -> List<Mark> {
   @marks.filter(mark => mark.account.species == kind)
 }
 
-// The minutes that a panel spans, and how many there are between its labels.
+// The minutes that each of a year's panels spans, and how many there are between its labels.
 pub data Axis { from: Int, to: Int, step: Int }
 
-pub fn Night.axis(self) -> Axis {
-  (first, last) = (@marks[0].minute, @marks[@marks.size - 1].minute)
+// There's none with no marks.
+pub fn axis(all: [Night]) -> Axis? {
+  minutes = all.flat_map(night => night.marks.map(mark => mark.minute))
+  (first, last) = (try minutes.min(), try minutes.max())
   step = if last - first < 150 { 30 } else { 60 }
   Axis { from: first / step * step, to: (last / step + 1) * step, step }
 }

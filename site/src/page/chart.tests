@@ -28,7 +28,7 @@ test "left alone, the whole reef spawns in step on one night" {
   expect Species.all.map(kind => night.row(kind)[0].minute)
     == [20 * 60 + 5, 20 * 60 + 20, 21 * 60 + 4, 21 * 60 + 18]
   expect (night.marks[59].account.species, night.marks[59].minute) == (:brain, 21 * 60 + 49)
-  expect night.axis() == Axis { from: 20 * 60, to: 22 * 60, step: 30 }
+  expect axis([night]) == Axis { from: 20 * 60, to: 22 * 60, step: 30 }
   expect accounts.all(account => account.dark_lost == 0)
   expect lines(accounts) == [
     "60 colonies, 3,929 eggs, {row.fertilized * 100 / 3929}% fertilized, {row.settled} new colonies",
@@ -46,6 +46,7 @@ test "a lamp that's lit for one evening puts 16 colonies off, and leaves two oth
   run_until(edit sea, now => now.date.day > 300)
   accounts = sea.accounts(1)
   expect panels(accounts) == [(august_19, 44), (august_20, 16)]
+  expect axis(nights(accounts)) == Axis { from: 20 * 60, to: 22 * 60 + 30, step: 30 }
   expect nights(accounts)[1].marks.all(mark => mark.account.dark_lost == 118)
   expect accounts.count(account => account.dark_lost > 0) == 16
   expect lines(accounts)[0].starts_with("58 colonies, 3,798 eggs, ")
@@ -97,8 +98,23 @@ test "the hours after midnight are in the panel of the evening before" {
   expect panels(accounts) == [(august_19, 2)]
   night = nights(accounts.reversed())[0]
   expect night.row(:plate).map(mark => (mark.account.id, mark.minute)) == [(0, 1430), (1, 1460)]
-  expect night.axis() == Axis { from: 1410, to: 1470, step: 30 }
+  expect axis([night]) == Axis { from: 1410, to: 1470, step: 30 }
 }
+
+test "the panels' times take in every night, whichever has the earliest mark" {
+  (early, late) = (19 * 60 + 40, 23 * 60 + 10)
+  (first, second) = each((early, late), (late, early))
+  accounts = accounts_of_pair(Date { year: 1, day: august_19, minute: first }, :plate, 320, Date {
+    year: 1,
+    day: august_20,
+    minute: second,
+  })
+
+  expect panels(accounts) == [(august_19, 1), (august_20, 1)]
+  expect axis(nights(accounts)) == Axis { from: 19 * 60, to: 24 * 60, step: 60 }
+}
+
+expect axis([]) is none
 
 test "the lines count a new colony once, and round the share down" {
   var book = Ledger()

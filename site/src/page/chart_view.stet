@@ -13,12 +13,12 @@ pub view Chart(accounts: List<Account>, edit chosen: Int?) {
   live nights = chart.nights(accounts)
 
   <div class="chart">
-    if @nights.is_empty() {
-      <p class="no-eggs">{chart.without_eggs(accounts)}</p>
-    } else {
+    if chart.axis(@nights) is some(axis) {
       <Legend/>
+      for night in @nights { <Panel night={night} axis={axis} chosen={edit @chosen}/> }
+    } else {
+      <p class="no-eggs">{chart.without_eggs(accounts)}</p>
     }
-    for night in @nights { <Panel night={night} chosen={edit @chosen}/> }
     <dl class="summary">
       for (title, totals) in chart.summary(accounts) key title {
         <div><dt>"{title}:"</dt> " " <dd>{totals}</dd></div>
@@ -37,30 +37,29 @@ view Legend() {
   </ul>
 }
 
-view Panel(night: Night, edit chosen: Int?) {
+view Panel(night: Night, axis: Axis, edit chosen: Int?) {
   var width = 300.0
-  live axis = night.axis()
 
   // The minutes that one mark covers.
-  live gap = (mark_pixels * (@axis.to - @axis.from)).ceil_div(@width.to_int_clamped(1, 100_000))
+  live gap = (mark_pixels * (axis.to - axis.from)).ceil_div(@width.to_int_clamped(1, 100_000))
 
   fn measure(ruler: HTMLElement) {
     ResizeObserver(_ => @width = F64(ruler.client_width)).observe(ruler)
   }
 
-  <section class="night" style.--steps="{(@axis.to - @axis.from) / @axis.step}">
+  <section class="night" style.--steps="{(axis.to - axis.from) / axis.step}">
     <div class="heading">
       <h3>{words.day(night.evening)}</h3>
       <div class="axis" aria-hidden="true" on.mount={measure(element)}>
-        for minute in @axis.from..=@axis.to by @axis.step {
-          <span style.left="{@axis.percent(minute)}%">{words.clock(minute)}</span>
+        for minute in axis.from..=axis.to by axis.step {
+          <span style.left="{axis.percent(minute)}%">{words.clock(minute)}</span>
         }
       </div>
     </div>
     for kind in Species.all {
       <div>
         <h4>{kind.title}</h4>
-        <Row marks={night.row(kind)} axis={@axis} gap={@gap} chosen={edit @chosen}/>
+        <Row marks={night.row(kind)} axis={axis} gap={@gap} chosen={edit @chosen}/>
       </div>
     }
   </section>
