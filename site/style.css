@@ -48,8 +48,9 @@ dialog { pointer-events: auto; }
 dialog.logbook { width: 58rem; margin-top: 1rem; } /* Its top stays put as the chart grows. */
 dialog h2:focus { outline: none; }
 
-.logbook > header { display: flex; gap: 1rem; align-items: center; justify-content: space-between; }
-.logbook > header > * { width: auto; margin: 0; }
+.logbook > header { display: flex; gap: 0.5rem; align-items: center; }
+.logbook > header > h2 { flex: 1; margin: 0; }
+.logbook > header > select { width: auto; margin: 0; }
 
 /* The table's columns share its width, so that all six fit on a phone. */
 .years table { table-layout: auto; width: 100%; min-width: 0; }

@@ -633,6 +633,22 @@ test "the pointer, a finger and the keys can each choose any mark, whose account
   expect shown_account(tab).is_empty()
 }
 
+test "on a phone, and in a short window, the logbook can be closed without scrolling" {
+  set_time_limit(900s)
+  tab = open_chart_of_two_nights()
+  for (width, height) in [(390, 800), (800, 360)] {
+    tab.resize(width, height)
+    wait(200ms)
+    (button, heading) = (tab.bounding_box("Close"), tab.bounding_box(css("dialog h2")))
+    expect tab.bounding_box("Back to the reef").y > F64(height)
+    expect 0.0 < button.y < heading.y + heading.height < 100.0
+    expect button.x + button.width < F64(width) and min(button.width, button.height) >= 28.0
+    tab.tap("Close")
+    expect tab.count(css("dialog")) == 0
+    tab.click("Logbook")
+  }
+}
+
 test "the chart fills in while it's open" {
   set_time_limit(400s)
   tab = open_reef()

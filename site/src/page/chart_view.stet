@@ -15,7 +15,9 @@ pub view Chart(accounts: List<Account>, edit chosen: Int?) {
   <div class="chart">
     if chart.axis(@nights) is some(axis) {
       <Legend/>
-      for night in @nights { <Panel night={night} axis={axis} chosen={edit @chosen}/> }
+      for night in @nights {
+        <Panel night={night} axis={axis} chosen={edit @chosen}/>
+      }
     } else {
       <p class="no-eggs">{chart.without_eggs(accounts)}</p>
     }

@@ -1,4 +1,5 @@
 // The reef's history, a year to a row, with a chart of one year, and the way to start again.
+import icons { Icon }
 import extra/data_table
 import widgets/dialog
 import ../sea/record { Record }
@@ -28,6 +29,9 @@ pub view Logbook(on.close) {
       <select aria-label="Year to chart" value={edit @year}>
         for row in @years key row.year { <option value={row.year}>"Year {row.year}"</option> }
       </select>
+      <button class="ghost icon" aria-label="Close" on.click={on.close()}>
+        <Icon name={icons.x}/>
+      </button>
     </header>
     <div class="year">
       <Chart accounts={@accounts} chosen={edit @chosen}/>
