@@ -4,7 +4,7 @@ import ../rules/ledger { Account }
 import ../rules/species { Species }
 
 // `minute` runs on past 1440 after midnight, which belongs to the evening before.
-pub data Mark { account: Account, evening: Day, minute: Int }
+pub data Mark { account: Account, evening: Day, minute: Size }
 
 // One night's marks, earliest first.
 pub data Night { key evening: Day, marks: List<Mark> }
@@ -42,6 +42,10 @@ pub data Axis { from: Int, to: Int, step: Int }
 
 // There's none with no marks.
 pub fn axis(all: [Night]) -> Axis? {
+  claim every night in all {
+    every mark in night.marks { result is some(span) and span.from <= mark.minute < span.to }
+  }
+
   minutes = all.flat_map(night => night.marks.map(mark => mark.minute))
   (first, last) = (try minutes.min(), try minutes.max())
   step = if last - first < 150 { 30 } else { 60 }

@@ -66,6 +66,32 @@ pub type World {
     @past_years.size >= old @past_years.size
       and every i, accounts in old @ledger.past_years { @ledger.past_years[i] == accounts }
   }
+  // Going back leads only to a 17:15 of this year that has already come.
+  claim if @this_evening is some(evening) { is_evening_of(evening.value, self) }
+  claim if @spawning_evening is some(evening) { is_evening_of(evening.value, self) }
+  // Only time changes where it leads, so nothing that the viewer does in one try is in the next.
+  claim every method except [
+    step,
+    run_clock,
+    count_minutes,
+    skip_days,
+    pass_minute,
+    end_year,
+    remember_evening,
+  ] { identical(@spawning_evening, old @spawning_evening) }
+
+spec fn is_evening_of(earlier: World, now: World) -> Bool {
+  earlier.date.minute == 17 * 60 + 15
+    and earlier.date.year == now.date.year
+    and minutes_so_far(earlier.date) <= minutes_so_far(now.date)
+    and earlier.past_years == now.past_years
+    and earlier.ledger.past_years == now.ledger.past_years
+}
+
+// All of a world but the evenings that it remembers.
+spec fn present(world: World) -> World {
+  World { ..world, this_evening: none, spawning_evening: none }
+}
 
 // How many minutes further the moon is through its month than the calendar is.
 spec fn moon_lead(sky: Moon, now: Date) -> Int {
@@ -138,12 +164,27 @@ fn World.attend(edit self) {
 pub fn World.can_go_back(self) -> Bool { @spawning_evening is not none }
 
 pub fn World.go_back(edit self) {
+  claim if old @spawning_evening is some(evening) {
+    identical(present(self), present(evening.value))
+  } else {
+    identical(self, old self)
+  }
+
+  // It never reopens a finished year, or leaps ahead.
+  claim @date.year == old @date.year and minutes_so_far(@date) <= minutes_so_far(old @date)
+  claim @past_years == old @past_years and @ledger.past_years == old @ledger.past_years
+
   evening = @spawning_evening else return
   self = World { ..copy evening.value, spawning_evening: evening }
 }
 
 // This follows each minute that the clock counts. No colony spawns on a day that it skips.
 fn World.remember_evening(edit self) {
+  claim identical(present(self), present(old self))
+  claim if @date.minute == 17 * 60 + 15 {
+    @this_evening is some(evening) and identical(evening.value, present(self))
+  }
+
   if @date.minute == pace.evening {
     // It leaves out the earlier evenings, or they'd pile up inside each other.
     @this_evening = Frozen.of(World { ..self, this_evening: none, spawning_evening: none })
@@ -163,6 +204,9 @@ pub fn World.step(edit self, seconds: F32) {
   // The simulation never looks up an account.
   claim World.accounts never called
 
+  // Nor does it go back by itself.
+  claim World.go_back never called
+
   // A world that has gone back may be partway through a step, which it has to finish as before.
   if not @is_skipping { @count_minutes() }
 
@@ -180,6 +224,8 @@ fn World.run_clock(edit self, seconds: F32) {
 }
 
 fn World.count_minutes(edit self) {
+  claim minutes_so_far(@date) == minutes_so_far(old @date) + World.pass_minute.calls.size
+
   while @spare >= 1 {
     @spare -= 1
     @pass_minute()
@@ -195,10 +241,18 @@ fn World.eased_speed(self, seconds: F32) -> F32 {
 }
 
 fn World.skip_days(edit self, seconds: F32) {
+  claim minutes_so_far(@date) == minutes_so_far(old @date) + World.pass_minute.calls.size
+
   @spare += seconds * pace.days_per_second(@reef)
   while @spare >= 1 and @can_skip_today() {
+    invariant minutes_so_far(@date) == minutes_so_far(old @date) + World.pass_minute.calls.size
+
     @spare -= 1
-    for _ in 0..minutes_per_day { @pass_minute() }
+    for _ in 0..minutes_per_day {
+      invariant minutes_so_far(@date) == minutes_so_far(old @date) + World.pass_minute.calls.size
+
+      @pass_minute()
+    }
   }
 
   if not @can_skip_today() { (@is_skipping, @spare, @speed) = (false, 0, 0) }
