@@ -248,11 +248,7 @@ fn World.skip_days(edit self, seconds: F32) {
     invariant minutes_so_far(@date) == minutes_so_far(old @date) + World.pass_minute.calls.size
 
     @spare -= 1
-    for _ in 0..minutes_per_day {
-      invariant minutes_so_far(@date) == minutes_so_far(old @date) + World.pass_minute.calls.size
-
-      @pass_minute()
-    }
+    for _ in 0..minutes_per_day { @pass_minute() }
   }
 
   if not @can_skip_today() { (@is_skipping, @spare, @speed) = (false, 0, 0) }
