@@ -78,7 +78,10 @@ pub type World {
     pass_minute,
     end_year,
     remember_evening,
-  ] { identical(@spawning_evening, old @spawning_evening) }
+  ] {
+    identical(@spawning_evening, old @spawning_evening)
+      and (@this_evening is none or identical(@this_evening, old @this_evening))
+  }
 
 spec fn is_evening_of(earlier: World, now: World) -> Bool {
   earlier.date.minute == 17 * 60 + 15
