@@ -5,6 +5,7 @@ A coral reef in the browser, drawn by WebGPU and written in Stet. Each colony pi
 - **Drag the moon** along its dotted track. While it's below the horizon, a ring marks its place. Hold it in the evening sky, away from the sun so that it's more than a crescent, and the corals wait for another night.
 - **Tap the harbor lamp** to light it, or drag from it to aim. Colonies in its beam miss the dark, or mistake it for a full moon, and then spawn alone.
 - **Drag through the water** to mix the clouds, or to sweep them off the reef.
+- **Press Again,** or `r`, to go back to 17:15 on the latest spawning night of this year. Watch it once more, or pause first, set the moon and the lamp, and see what they'd have done.
 - **Point at a colony** to see what it's waiting for and whose child it is, or step through them with `c`. Dashed lines run to its parents, and solid ones to its children. `?` lists the keys.
 - **Open the logbook** to see whose timing paid. It has each year's count, and a chart of when each colony spawned. Choose a mark for that colony's account, or Tab to the marks and use the arrow keys. The list beside the chart also has the colonies that didn't spawn.
 
@@ -24,7 +25,7 @@ A year has twelve months of thirty days, and the moon rises 48 minutes later eac
 - **A viewer can kill the reef.** One who hides every dark night does so in twelve years. The page then says so, and offers a new one.
 
 ### Accounts and families
-- **A colony's name** is its species and a number, which counts from 1 across all species and is never used again on that reef.
+- **A colony's name** is its species and a number, which counts from 1 across all species and is never used again on that reef, unless Again undoes the night on which it settled.
 - **Each colony has an account for each year,** from the one in which it settles. It has the date and minute of its first egg, or why it had none. It counts its eggs, those of them that were fertilized (even if eaten later), the eggs that it fathered, and its new colonies as mother and as father.
 - **The dark that it lost to the lamp** is the moonless minutes of the watch that it spent in the beam, while ripe and not yet ready. Skipped days count. A crescent that's too thin for a coral to notice counts as no moon.
 - **It spawned in step** if another colony of its species released a first egg within 30 minutes of its own, and stands within a fifth of the reef's width to its left or right, which is 320 of the world's 1600. Both limits are inclusive. Otherwise it spawned **alone**, as the first to go does until a neighbor follows.
@@ -48,10 +49,12 @@ A year has twelve months of thirty days, and the moon rises 48 minutes later eac
 - **Once the reef is founded, a new colony comes only from a fertilized egg,** which settles once. The colony stands in the empty place that the larva was offered, as its mother's species, and no other colony or egg changes. Each of its thresholds is near that of one of the egg's two parents.
 - **No two colonies ever share a place,** and none moves. At the year's end, all but those that are named as dying live on, a year older.
 - **The lamp affects only the colonies that it reaches.** In each minute, a colony that it doesn't reach changes just as it would under the moon alone, and one that it reaches counts no darkness. A lamp that's out reaches nothing, and no aim reaches the far end of the reef or anything above the bulb.
-- **The world keeps time for the reef.** It gives the reef each noon, each minute of the night and each new year once, with the world's own date, moon and lamp, even on days that it skips. Scent spreads and is smelled once in each of those minutes. Nothing else on the page can give a colony food, warmth, darkness or scent. The moon keeps step with the calendar unless the viewer moves it.
+- **The world keeps time for the reef.** Until the viewer goes back, it gives the reef each noon, each minute of the night and each new year once, with the world's own date, moon and lamp, even on days that it skips. Scent spreads and is smelled once in each of those minutes. Nothing else on the page can give a colony food, warmth, darkness or scent. The moon keeps step with the calendar unless the viewer moves it, or goes back.
 - **Each egg and each new colony is credited once to its real mother and, if fertilized, once to its real father.** A year's accounts add up to the Eggs, Fertilized and Settled of its logbook row, on both sides. A new colony takes the next number, names its egg's own parents, and keeps them for life.
-- **A finished year's accounts never change.** They're the accounts as they stood when the year was closed.
-- **The ledger hears of each minute of the night once,** after that minute's spawning, with the world's own date, moon and lamp, even on days that are skipped. It dates a colony's first egg by the minute in which it first sees one. It counts lost dark, and tells in step from alone, by the rules above. Only the passing of time writes in it.
+- **A finished year's accounts never change.** They're the accounts as they stood when the year was closed, and Again leaves them alone.
+- **Again puts back the whole of a remembered world,** with its luck, or changes nothing if there's none. That world is at 17:15 on a day of this year, and never in the future. Taking the copy changes nothing else, and moving the moon, the lamp or the water doesn't alter it. The world never goes back by itself. That the evening is the right one is only tested.
+- **The ledger hears of each minute of the night once,** after that minute's spawning, with the world's own date, moon and lamp, even on days that are skipped. It dates a colony's first egg by the minute in which it first sees one. It counts lost dark, and tells in step from alone, by the rules above. Only the passing of time writes in it, though Again puts it back with the rest of the world.
+- **The chart's times take in every mark of every night.** That each panel is drawn with those times is only tested.
 - **Two marks in one lane of the chart are at least a given number of minutes apart.** That this number is a mark's width on the screen is only tested.
 
 ### Where the proofs stop
@@ -59,7 +62,7 @@ A year has twelve months of thirty days, and the moon rises 48 minutes later eac
 - That the ledger is shown the world's own reef, and that its accounts add up to the row's Colonies and Spawned, are only tested. So is which reason an account gives for having no egg.
 - They say who is inside the beam, a ring or a cloud by the simulation's own measure. The size of each, where it has drifted to, and that the picture shows it there, are only tested.
 - The lamp's claim is about light. Its other effects are in the rules above.
-- They don't stop the world from putting back an earlier copy of its reef. Nor do they say that a ring or a cloud starts at the colony that spawned. Both are only tested.
+- They don't stop a step of the world from putting back an earlier copy of its reef. Nor do they say that a ring or a cloud starts at the colony that spawned. Both are only tested.
 - That the founders stand in different places is checked at run time, each time that a reef is founded.
 - A claim says nothing about a call that panics. Those about scent and clouds are for the CPU's arithmetic, and none is about a shader.
 
@@ -73,8 +76,10 @@ A year has twelve months of thirty days, and the moon rises 48 minutes later eac
 - That timing pays. Colonies that spawn together have over two thirds of their eggs fertilized, and those that the lamp has scattered have under a third.
 - That three reefs, left alone, each have at least six colonies of every species after twenty years. That isn't so of every reef: one of the first forty has lost a species by then.
 - That the keys reach every colony's card and can sweep the reef, and that a finger's tap may slip a little, in windows of three sizes.
+- That Again goes to the latest evening with a first egg, as that minute began, and is enabled just when this year has one. These are tried against notes taken at every step, for a viewer who meddles on four reefs for three years.
+- That a night that's left alone comes out the same both times, and that the first reef's counts are what they were before there was an Again. That going back clears the picture, keeps Pause and Faster, ends a drag, and happens once while `r` is held.
 - The chart's panels, rows and totals, a colony's count of children, and who its lines run to. That no mark hides another, that the keys reach every mark, and that a pointer and a finger can choose one.
-- That the logbook and the cards fit at 390×800 and 800×360, and that in short windows of four sizes the heading keeps off the moon and the gauges off the corals.
+- That the six buttons, the logbook and the cards fit at 390×800 and 800×360, where the logbook can be closed without scrolling, and that in short windows of four sizes the heading keeps off the moon and the gauges off the corals.
 - That the story doesn't flicker between eggs and larvae, in the first four years of three reefs.
 - What the page draws and says. The tests look in the picture for the sun, the moon, the pier, each kind of coral and its blush, the fish, the plankton, the beam's edges and the colonies that it lights, the scent, the clouds, the embryos, a new colony, the unlit lamp and the family lines.
 
