@@ -89,6 +89,8 @@ spec fn is_evening_of(earlier: World, now: World) -> Bool {
     and minutes_so_far(earlier.date) <= minutes_so_far(now.date)
     and earlier.past_years == now.past_years
     and earlier.ledger.past_years == now.ledger.past_years
+    and earlier.this_evening is none
+    and earlier.spawning_evening is none
 }
 
 // All of a world but the evenings that it remembers.
