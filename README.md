@@ -1,6 +1,6 @@
 # The Night the Reef Spawns
 
-A coral reef in the browser, drawn by WebGPU and written in Stet. Each colony picks its season by the water's warmth, its night by the darkness after sunset, and its minute by the scent of a neighbor. Pink clouds rise and mingle, eggs that meet another colony's cloud turn gold, and a few of those settle as next year's colonies, with their parents' sense of timing. A year takes under two minutes, and the first spawning begins some twelve seconds in.
+A coral reef in the browser, drawn by WebGPU and written in Stet. Each colony picks its season by the water's warmth, its night by the darkness after sunset, and its minute by the scent of a neighbor. Pink clouds rise and mingle, eggs that meet another colony's cloud turn gold, and a few of those settle as next year's colonies, with their parents' sense of timing. A year takes about two minutes, and the first spawning begins some twelve seconds in.
 
 - **Drag the moon** along its dotted track. While it's below the horizon, a ring marks its place. Hold it in the evening sky, away from the sun so that it's more than a crescent, and the corals wait for another night.
 - **Tap the harbor lamp** to light it, or drag from it to aim. Colonies in its beam miss the dark, or mistake it for a full moon, and then spawn alone.
@@ -41,30 +41,30 @@ A year has twelve months of thirty days, and the moon rises 48 minutes later eac
 - **For a viewer who never presses it, it changes no colony's moment and no egg's fate.**
 
 ### Proved
-- **A colony releases only eggs that it has paid for.** It begins its life, and each year, with no food and no eggs. It earns at noon, at most 36 a day, and nothing before it's two. What it has earned always equals its savings plus the cost of the eggs that it holds or has released, and its savings are never negative. The reef's record has just as many eggs from each colony as that colony has released.
-- **It releases them only after its own cues,** and begins each year with no warmth and no memory of any evening. In this order, it must feel as much warmth as its genes ask for, end a watch with no darkness counted, and count enough dark minutes in one watch. It then spawns when its patience runs out, or when it smells its own species. It goes on as soon as it has had each cue.
-- **Warmth goes by depth.** Each colony feels the water at its own place, and deeper water is cooler.
-- **A colony smells just the rings of scent that its middle is inside.** Scent hurries one that's ready and of the same species, and changes no other.
-- **Each egg is fertilized at most once, by another colony of its species** that has spawned this year, and only while it's in that colony's cloud. An egg that's adrift and has no father accepts any such colony that's offered, and keeps that father for the rest of the year.
-- **Once the reef is founded, a new colony comes only from a fertilized egg,** which settles once. The colony stands in the empty place that the larva was offered, as its mother's species, and no other colony or egg changes. Each of its thresholds is near that of one of the egg's two parents.
-- **No two colonies ever share a place,** and none moves. At the year's end, all but those that are named as dying live on, a year older.
-- **The lamp affects only the colonies that it reaches.** In each minute, a colony that it doesn't reach changes just as it would under the moon alone, and one that it reaches counts no darkness. A lamp that's out reaches nothing, and no aim reaches the far end of the reef or anything above the bulb.
-- **The world keeps time for the reef.** Until the viewer goes back, it gives the reef each noon, each minute of the night and each new year once, with the world's own date, moon and lamp, even on days that it skips. Scent spreads and is smelled once in each of those minutes. Nothing else on the page can give a colony food, warmth, darkness or scent. The moon keeps step with the calendar unless the viewer moves it, or goes back.
-- **Each egg and each new colony is credited once to its real mother and, if fertilized, once to its real father.** A year's accounts add up to the Eggs, Fertilized and Settled of its logbook row, on both sides. A new colony takes the next number, names its egg's own parents, and keeps them for life.
-- **A finished year's accounts never change.** They're the accounts as they stood when the year was closed, and Again leaves them alone.
-- **Again puts back the whole of a remembered world,** with its luck, or changes nothing if there's none. That world is at 17:15 on a day of this year, and never in the future. Taking the copy changes nothing else, and moving the moon, the lamp or the water doesn't alter it. The world never goes back by itself. That the evening is the right one is only tested.
-- **The ledger hears of each minute of the night once,** after that minute's spawning, with the world's own date, moon and lamp, even on days that are skipped. It dates a colony's first egg by the minute in which it first sees one. It counts lost dark, and tells in step from alone, by the rules above. Only the passing of time writes in it, though Again puts it back with the rest of the world.
-- **The chart's times take in every mark of every night.** That each panel is drawn with those times is only tested.
-- **Two marks in one lane of the chart are at least a given number of minutes apart.** That this number is a mark's width on the screen is only tested.
+- **A colony releases only eggs that it has paid for.** It begins its life, and each year, with no food and no eggs. From the age of two it earns food at noon, at most 36 a day, and it's never in debt. The reef counts just the eggs that each colony has released.
+- **It releases them only after its own cues,** which start afresh each year. In this order, it needs enough warmth, one watch with no darkness, and enough dark minutes in one watch. It's then ready, and starts to spawn when its patience runs out or it smells its own species. It goes on as soon as it has had each cue.
+- **Deeper water is cooler,** and each colony feels the water at its own depth.
+- **Scent hurries a colony just if it's ready, and its middle is inside a ring from its own species.** It changes no other.
+- **Each egg is fertilized at most once, by another colony of its species** that has spawned this year, and only while it's in that colony's cloud. It keeps that father.
+- **Once the reef is founded, a new colony comes only from a fertilized egg,** which settles once, in an empty place. It has its mother's species and a number that no colony has had, and it names the egg's own parents for life. Its needs for warmth and darkness, and its patience, are each near one parent's.
+- **No two colonies ever share a place,** and none moves. A colony can die only at new year, when the rest grow a year older.
+- **The lamp's light affects only the colonies that it reaches.** They count no darkness, and the rest go by the moon alone. A lamp that's out reaches nothing, and no aim reaches the far end of the reef or anything above the bulb. Its effects by way of other colonies are in the rules above.
+- **Each noon, each minute of the night and each new year comes once,** even on days that the clock skips, unless the viewer goes back. The colonies and their accounts get that moment's date, moon and lamp, and scent spreads once a minute. Nothing else on the page can give a colony food, warmth, darkness or scent.
+- **The moon keeps step with the calendar,** unless the viewer moves it or goes back.
+- **Each egg and each new colony is credited once to its real mother and, if fertilized, once to its real father.** A year's accounts add up to the Eggs, Fertilized and Settled of its logbook row, for mothers and for fathers.
+- **An account dates the first egg, counts the dark lost to the lamp, and tells in step from alone** by the rules above. Only the passing of time writes these down.
+- **A finished year's accounts never change,** even by Again. That they're the ones that the year really ended with is only tested.
+- **Again puts back a saved evening whole,** with its luck, or changes nothing if there's none. That evening is a 17:15 of this year that has already come. Saving it changes nothing else, moving the moon, the lamp or the water doesn't alter it, and the clock never goes back by itself. That there is one after a spawning, that it's the right one, and that it's still just as it was at 17:15, are only tested.
+- **The chart's times take in every mark, and two marks on one line are kept some minutes apart.** That the panels are drawn with those times, and that those minutes are as wide as a mark, are only tested.
 
 ### Where the proofs stop
-- The ledger can only read the reef, and has no dice, which the compiler checks. That nothing else in the simulation goes by what the ledger holds is only tested, against the first reef's rows from before there were accounts.
-- That the ledger is shown the world's own reef, and that its accounts add up to the row's Colonies and Spawned, are only tested. So is which reason an account gives for having no egg.
-- They say who is inside the beam, a ring or a cloud by the simulation's own measure. The size of each, where it has drifted to, and that the picture shows it there, are only tested.
-- The lamp's claim is about light. Its other effects are in the rules above.
-- They don't stop a step of the world from putting back an earlier copy of its reef. Nor do they say that a ring or a cloud starts at the colony that spawned. Both are only tested.
-- That the founders stand in different places is checked at run time, each time that a reef is founded.
-- A claim says nothing about a call that panics. Those about scent and clouds are for the CPU's arithmetic, and none is about a shader.
+A claim says nothing about a call that panics, or about what's drawn. That the founders stand in different places is checked each time that a reef is founded. The rules above also rely on these, which are only tested:
+
+- **That the spawning comes to anything.** The proofs would still hold if a spawning colony let no egg go, no cloud fertilized one, or no larva settled.
+- **Where the beam, a ring or a cloud is.** The proofs take each one's size and place as given, and don't say that a ring or a cloud starts at the colony that spawned.
+- **That the simulation never mixes up copies of the reef.** The proofs don't stop it from putting back an earlier one, or from taking the accounts from the wrong one.
+- **The rest of an account:** the reason that it gives for having no egg, and that the accounts add up to the row's Colonies and Spawned.
+- **That keeping accounts changes no colony's moment and no egg's fate.** The compiler checks that the code that keeps them can't change the reef or its luck. The rest is tested against the first reef's rows from before there were accounts.
 
 ### Only tested
 - The temperature of each day, the hours of the watch, the moon's rising and the shape of the beam. That the deeper of two like colonies ripens days later.
