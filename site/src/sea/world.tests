@@ -607,3 +607,61 @@ test "a viewer who meddles, and often goes back, always finds the latest night a
 
   expect evenings.size >= 3
 }
+
+// ## Numbers
+
+fn november(year: Int) -> Date { Date { year, day: 300, minute: 0 } }
+
+// The numbers in the names of this year's new colonies.
+fn new_numbers(world: World) -> List<Int> {
+  world.reef.colonies.filter(coral => coral.age == 0).map(coral => coral.id + 1)
+}
+
+test "the second try's new colonies take the numbers after the first try's" {
+  set_time_limit(120s)
+  var world = World(1)
+  run_to(edit world, november(1))
+  expect new_numbers(world) == List.filled_by(10, k => 61 + k)
+  world.go_back()
+  world.switch_lamp()
+  run_to(edit world, november(1))
+  expect world.this_year()
+    == Record { year: 1, colonies: 60, spawned: 44, eggs: 2862, fertilized: 1766, settled: 7 }
+  expect new_numbers(world) == List.filled_by(7, k => 71 + k)
+  expect world.reef.colonies[60].species == :plate
+}
+
+test "a night that's left alone both times leads to the same twelve years, but for the numbers" {
+  set_time_limit(300s)
+  var once = World(1)
+  run_to(edit once, november(1))
+  var twice = copy once
+  twice.go_back()
+  run_to(edit twice, november(1))
+  expect new_numbers(twice) == List.filled_by(10, k => 71 + k)
+  run_to(edit twice, november(2))
+  expect new_numbers(twice) == List.filled_by(5, k => 81 + k)
+
+  run_to(edit once, november(12))
+  run_to(edit twice, november(12))
+  expect twice.past_years == once.past_years and twice.this_year() == once.this_year()
+  expect twice.this_year()
+    == Record { year: 12, colonies: 68, spawned: 60, eggs: 3989, fertilized: 2914, settled: 5 }
+
+  // Accounts and parents go by the new numbers too.
+  for year in 1..=12 {
+    expect twice.accounts(year)
+      == once.accounts(year).map(account => Account { ..account, id: ten_on(account.id) })
+  }
+
+  expect twice.reef.colonies.map(coral => coral.parents)
+    == once.reef.colonies.map(coral => coral.parents.map(pair => colony.Parents {
+      mother: ten_on(pair.mother),
+      father: ten_on(pair.father),
+    }))
+}
+
+// The founders keep their ids.
+fn ten_on(id: Int) -> Int {
+  if id < 60 { id } else { id + 10 }
+}
