@@ -8,7 +8,7 @@ import ./lamp { Lamp, Spot }
 import ./moon { Moon }
 import ./species { Genes, Species, takes_after }
 
-pub type Reef { pub readonly colonies: List<Colony>, pub readonly brood: Brood, next_id: Int }
+pub type Reef { pub readonly colonies: List<Colony>, pub readonly brood: Brood, pub readonly next_id: Int }
   // No two colonies have the same id, or stand in the same place.
   claim every coral in @colonies { coral.id < @next_id }
   claim every i, a in @colonies {

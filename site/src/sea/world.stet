@@ -66,6 +66,8 @@ pub type World {
     @past_years.size >= old @past_years.size
       and every i, accounts in old @ledger.past_years { @ledger.past_years[i] == accounts }
   }
+  // An id that has been given out is never free again, in this try or any other.
+  claim every method { @reef.next_id >= old @reef.next_id }
   // Going back leads only to a 17:15 of this year that has already come.
   claim if @this_evening is some(evening) { is_evening_of(evening.value, self) }
   claim if @spawning_evening is some(evening) { is_evening_of(evening.value, self) }

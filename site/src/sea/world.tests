@@ -665,3 +665,35 @@ test "a night that's left alone both times leads to the same twelve years, but f
 fn ten_on(id: Int) -> Int {
   if id < 60 { id } else { id + 10 }
 }
+
+// Where a colony stands and what it was born with.
+fn likeness(coral: Colony) -> (species.Species, species.Genes, lamp.Spot, colony.Parents?) {
+  (coral.species, coral.genes, coral.spot, coral.parents)
+}
+
+test "whatever is tried and undone, each number names one colony, and none is left out" {
+  set_time_limit(300s)
+  seed = each(1..=4)
+  var world = World(seed), rng = random.new(seed), undone = Set<Int>()
+  var named = world.reef.colonies.map(likeness)
+  while world.date.year <= 3 {
+    act(edit world, meddle(edit rng))
+    for _ in 0..rng.between(1, 400) {
+      world.step(0.1)
+      for coral in world.reef.colonies {
+        if coral.id == named.size { named.push(likeness(coral)) }
+        expect named.get(coral.id) == likeness(coral) and not undone.has(coral.id)
+      }
+    }
+
+    if rng.chance(0.3) {
+      living = world.reef.colonies.map(coral => coral.id)
+      world.go_back()
+      for id in living {
+        if not world.reef.colonies.any(coral => coral.id == id) { undone.add(id) }
+      }
+    }
+  }
+
+  expect not undone.is_empty()
+}
