@@ -25,7 +25,7 @@ A year has twelve months of thirty days, and the moon rises 48 minutes later eac
 - **A viewer can kill the reef.** One who hides every dark night does so in twelve years. The page then says so, and offers a new one.
 
 ### Accounts and families
-- **A colony's name** is its species and a number, which counts from 1 across all species and is never used again on that reef, unless Again undoes the night on which it settled.
+- **A colony's name** is its species and a number, which counts from 1 across all species. Each new colony takes the next number that no colony has had on that reef, in any try, so a number names one colony for good.
 - **Each colony has an account for each year,** from the one in which it settles. It has the date and minute of its first egg, or why it had none. It counts its eggs, those of them that were fertilized (even if eaten later), the eggs that it fathered, and its new colonies as mother and as father.
 - **The dark that it lost to the lamp** is the moonless minutes of the watch that it spent in the beam, while ripe and not yet ready. Skipped days count. A crescent that's too thin for a coral to notice counts as no moon.
 - **It spawned in step** if another colony of its species released a first egg within 30 minutes of its own, and stands within a fifth of the reef's width to its left or right, which is 320 of the world's 1600. Both limits are inclusive. Otherwise it spawned **alone**, as the first to go does until a neighbor follows.
@@ -36,8 +36,8 @@ A year has twelve months of thirty days, and the moon rises 48 minutes later eac
 ### Trying a night again
 - **Again goes back to 17:15 on the latest evening on which a colony released its first egg.** Hours after midnight belong to the evening before. It keeps going back to that evening until a colony releases its first egg on a later one, even if none spawns in the new try.
 - **It never goes back into a finished year,** since that year's accounts never change. So it's disabled from each new year, and on a new reef, until a colony spawns.
-- **The reef is as it was when that minute began,** with its moon, lamp, water, fish and luck. So a night that's left alone both times has the same first eggs and the same counts. Pause and Faster stay as they're set, and a drag that's under way ends.
-- **The try that's given up never happened.** Nothing of it stays in the picture or the logbook, and the other rules are about the try that stands. So the numbers of its new colonies go to those of the next try.
+- **The reef is as it was when that minute began,** with its moon, lamp, water, fish and luck. So a night that's left alone both times has the same first eggs and the same counts, and leads to the same later years but for the colonies' numbers. Pause and Faster stay as they're set, and a drag that's under way ends.
+- **The try that's given up never happened.** Nothing of it stays in the picture or the logbook, and the other rules are about the try that stands. Only the numbers of its new colonies stay used, so the next try's go on from them.
 - **For a viewer who never presses it, it changes no colony's moment and no egg's fate.**
 
 ### Proved

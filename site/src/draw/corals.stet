@@ -40,7 +40,8 @@ pub fn Look.of(coral: Colony, world: World) -> Look {
   (day, time) = (world.date.day, world.wave_time())
   root = stage.place_of(coral.spot)
   decay = life.decay(coral, day)
-  flesh = flesh_color(coral.species).mix(rgb(0.7, 0.55, 0.4), shading.random(coral.id + 7) * 0.1)
+  flesh =
+    flesh_color(coral.species).mix(rgb(0.7, 0.55, 0.4), shading.random(coral.birth_order + 7) * 0.1)
   Look {
     root,
     size: life.height(coral, day) * (1 - smoothstep(0.55, 1, decay)),

@@ -1,5 +1,5 @@
 // The shape of each kind of coral, as a list of pieces. A skeleton stands on (0, 0), and is about 1
-// high. A colony's id seeds it, so no two are alike.
+// high. A colony's birth order seeds it, so no two are alike.
 import math { pi }
 import random { Rng }
 import shading { Vec2, direction, vec2 }
@@ -14,7 +14,7 @@ pub data Piece { form: Form, from: Vec2, to: Vec2, radius: F32, owner: u32 = 0 }
 const upward = F32(-pi / 2.0)
 
 pub fn of(coral: Colony) -> List<Piece> {
-  var rng = random.new(coral.id), pieces = List<Piece>()
+  var rng = random.new(coral.birth_order), pieces = List<Piece>()
   match coral.species {
     :staghorn => add_antlers(edit pieces, edit rng)
     :plate => add_shelves(edit pieces, edit rng)

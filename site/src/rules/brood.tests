@@ -14,7 +14,7 @@ fn mixed_brood() -> Brood {
 }
 
 test "a colony that isn't spawning adds no eggs" {
-  var brood = Brood(), coral = Colony(1, :fan, quick_genes, Spot { x: 0, y: 0 }, 5)
+  var brood = Brood(), coral = Colony(1, 1, :fan, quick_genes, Spot { x: 0, y: 0 }, 5)
   brood.collect(edit coral)
   expect brood.eggs.is_empty()
 }

@@ -19,11 +19,15 @@ pub type Stage = growing | ripe | primed | ready | spawning | spent | missed
 // The ids of the two colonies that a recruit came from. A founder has none.
 pub data Parents { mother: Int, father: Int }
 
+// `id` names it for good. `birth_order` is how many colonies its reef had before it, leaving out
+// those of tries that were given up. Its lifespan, size and shape go by that, and never by its id.
+//
 // `earned` is the food that it has put by this year, of which `savings` isn't spent yet. It holds
 // `eggs`, and has let go of `released`. `warmth`, `darkness` and `waited` are what it has felt, to
 // compare with its genes.
 pub type Colony {
   pub readonly id: Int,
+  pub readonly birth_order: Int,
   pub readonly species: Species,
   pub readonly genes: Genes,
   pub readonly spot: Spot,
@@ -66,6 +70,7 @@ pub type Colony {
 // What a colony keeps for life.
 pub spec fn is_same_colony(a: Colony, b: Colony) -> Bool {
   a.id == b.id
+    and a.birth_order == b.birth_order
     and a.species == b.species
     and a.genes == b.genes
     and a.spot == b.spot
@@ -82,6 +87,7 @@ pub spec fn has_nothing(coral: Colony) -> Bool {
 
 pub fn Colony.new(
   id: Int,
+  birth_order: Int,
   species: Species,
   genes: Genes,
   spot: Spot,
@@ -89,16 +95,16 @@ pub fn Colony.new(
   parents: Parents? = none,
 ) -> Colony {
   claim has_nothing(result) and result.parents == parents
-  claim (result.id, result.species, result.genes, result.spot, result.age)
-    == (id, species, genes, spot, age)
+  claim (result.id, result.birth_order, result.species, result.genes, result.spot, result.age)
+    == (id, birth_order, species, genes, spot, age)
 
-  Colony { id, species, genes, spot, age, parents }
+  Colony { id, birth_order, species, genes, spot, age, parents }
 }
 
 pub fn Colony.next_year(self) -> Colony {
   claim is_same_colony(self, result) and result.age == @age + 1 and has_nothing(result)
 
-  Colony(@id, @species, @genes, @spot, @age + 1, parents: @parents)
+  Colony(@id, @birth_order, @species, @genes, @spot, @age + 1, parents: @parents)
 }
 
 // Larger colonies catch more food, and young ones put it all into growing.

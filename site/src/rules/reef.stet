@@ -8,7 +8,13 @@ import ./lamp { Lamp, Spot }
 import ./moon { Moon }
 import ./species { Genes, Species, takes_after }
 
-pub type Reef { pub readonly colonies: List<Colony>, pub readonly brood: Brood, pub readonly next_id: Int }
+// `births` counts the colonies that it has had. `next_id` is further on if a try was given up.
+pub type Reef {
+  pub readonly colonies: List<Colony>,
+  pub readonly brood: Brood,
+  births: Int,
+  pub readonly next_id: Int,
+}
   // No two colonies have the same id, or stand in the same place.
   claim every coral in @colonies { coral.id < @next_id }
   claim every i, a in @colonies {
@@ -16,6 +22,8 @@ pub type Reef { pub readonly colonies: List<Colony>, pub readonly brood: Brood, 
   }
   // Ids only go up, and a recruit takes the next, so a dead colony's is never used again.
   claim every method { @next_id >= old @next_id }
+  claim every method except [settle, skip_ids] { @next_id == old @next_id }
+  claim every method except [settle] { @births == old @births }
   // The eggs in the record are just those that the colonies have released, and so have paid for.
   claim @brood.eggs.size == @colonies.sum(coral => coral.released)
   claim every egg in @brood.eggs { egg.mother.id < @next_id }
@@ -71,15 +79,15 @@ pub fn Reef.new(founders: [Founder]) -> Reef {
 
   claim result.colonies.size == founders.size and result.brood.eggs.is_empty()
   claim every i, founder in founders {
-    result.colonies[i] == Colony(i, founder.species, founder.genes, founder.spot, founder.age)
+    result.colonies[i] == Colony(i, i, founder.species, founder.genes, founder.spot, founder.age)
   }
 
   var colonies = List<Colony>()
   for id, founder in founders {
-    colonies.push(Colony(id, founder.species, founder.genes, founder.spot, founder.age))
+    colonies.push(Colony(id, id, founder.species, founder.genes, founder.spot, founder.age))
   }
 
-  Reef { colonies, brood: Brood(), next_id: founders.size }
+  Reef { colonies, brood: Brood(), births: founders.size, next_id: founders.size }
 }
 
 // Deeper water is a little cooler, so deep colonies ripen later.
@@ -197,7 +205,8 @@ pub fn Reef.settle(edit self, egg: Size, spot: Spot, edit rng: Rng) -> Bool {
   // It has a new id, and names the egg's own mother and father.
   claim if result and larva.father is some(sire) {
     recruit = @colonies[old @colonies.size]
-    recruit.id == old @next_id
+    (recruit.id, recruit.birth_order) == (old @next_id, old @births)
+      and (@next_id, @births) == (old @next_id + 1, old @births + 1)
       and recruit.parents == Parents { mother: larva.mother.id, father: sire.id }
   }
 
@@ -213,14 +222,27 @@ pub fn Reef.settle(edit self, egg: Size, spot: Spot, edit rng: Rng) -> Bool {
   if not @is_vacant(spot) or not @brood.end(egg, :settled) { return false }
   genes = Genes.of_child(mother.genes, father.genes, edit rng)
   parents = Parents { mother: mother.id, father: father.id }
-  @colonies.push(Colony(@next_id, mother.species, genes, spot, 0, parents: parents))
+  @colonies.push(Colony(@next_id, @births, mother.species, genes, spot, 0, parents: parents))
   @next_id += 1
+  @births += 1
   true
 }
 
 spec fn drawn_from(mother: Genes, father: Genes, rng: Rng) -> Genes {
   var dice = rng
   Genes.of_child(mother, father, edit dice)
+}
+
+// The ids before `next_id` went to colonies of a try that has been given up.
+pub fn Reef.skip_ids(edit self, next_id: Int) {
+  require next_id >= @next_id
+  claim @next_id == next_id and is_same_but_for_next_id(self, old self)
+
+  @next_id = next_id
+}
+
+pub spec fn is_same_but_for_next_id(a: Reef, b: Reef) -> Bool {
+  identical(a.colonies, b.colonies) and identical(a.brood, b.brood) and a.births == b.births
 }
 
 // The colonies that are `dying` make room, and the rest begin again with no eggs.

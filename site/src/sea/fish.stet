@@ -46,6 +46,8 @@ pub fn step(
   time: F32,
   seconds: F32,
 ) {
+  claim corals.next_id == old corals.next_id
+
   for edit fish in all {
     var goal = route(fish.school(), time) + place_in_school(fish.number, time)
     fish.full_for -= seconds

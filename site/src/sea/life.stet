@@ -25,8 +25,8 @@ pub fn found_reef(edit rng: Rng) -> Reef {
   Reef(founders)
 }
 
-// A colony lives for 8 to 13 years, which its id decides.
-pub fn is_in_last_year(coral: Colony) -> Bool { coral.age >= 8 + coral.id * 5 % 6 }
+// A colony lives for 8 to 13 years, which its place in the order of births decides.
+pub fn is_in_last_year(coral: Colony) -> Bool { coral.age >= 8 + coral.birth_order * 5 % 6 }
 
 // How far a dying colony has faded, from 0 to 1. That begins after the spawning season.
 pub fn decay(coral: Colony, day: Day) -> F32 {
@@ -38,7 +38,7 @@ pub fn height(coral: Colony, day: Day) -> F32 {
   years = F32(coral.age) + F32(day) / F32(days_per_year)
   grown = 1.1 - 1.17 * exp(-max(years, 0.6) / 3)
   nearness = 0.84 + 0.16 * F32(seabed.terrace_of(coral.spot))
-  full_height * grown * nearness * (0.85 + shading.random(coral.id) * 0.3)
+  full_height * grown * nearness * (0.85 + shading.random(coral.birth_order) * 0.3)
 }
 
 // The middle of the colony.
@@ -76,7 +76,7 @@ test "a colony's last year comes when it's from 8 to 13 years old" {
   genes = Genes { warmth: 3000, darkness: 60, patience: 20 }
   dying = [7, 8, 12, 13].map(age => {
     List
-      .filled_by(6, id => Colony(id, :fan, genes, seabed.sites[0].spot, age))
+      .filled_by(6, order => Colony(0, order, :fan, genes, seabed.sites[0].spot, age))
       .count(is_in_last_year)
   })
 

@@ -94,6 +94,8 @@ fn Spawn.release(edit self, index: Size, edit corals: Reef, day: Day, edit rng: 
 }
 
 pub fn Spawn.step(edit self, edit corals: Reef, water: Current, seconds: F32, edit rng: Rng) {
+  claim corals.next_id >= old corals.next_id
+
   for edit cloud in @clouds {
     cloud.at += (water.at(cloud.at) + buoyancy(cloud.at, 0.5)) * seconds
     cloud.age += seconds

@@ -89,6 +89,7 @@ spec fn is_evening_of(earlier: World, now: World) -> Bool {
   earlier.date.minute == 17 * 60 + 15
     and earlier.date.year == now.date.year
     and minutes_so_far(earlier.date) <= minutes_so_far(now.date)
+    and earlier.reef.next_id <= now.reef.next_id
     and earlier.past_years == now.past_years
     and earlier.ledger.past_years == now.ledger.past_years
     and earlier.this_evening is none
@@ -172,7 +173,8 @@ pub fn World.can_go_back(self) -> Bool { @spawning_evening is not none }
 
 pub fn World.go_back(edit self) {
   claim if old @spawning_evening is some(evening) {
-    identical(present(self), present(evening.value))
+    identical(present(self), World { ..present(evening.value), reef: @reef })
+      and reef.is_same_but_for_next_id(@reef, evening.reef)
   } else {
     identical(self, old self)
   }
@@ -181,8 +183,13 @@ pub fn World.go_back(edit self) {
   claim @date.year == old @date.year and minutes_so_far(@date) <= minutes_so_far(old @date)
   claim @past_years == old @past_years and @ledger.past_years == old @ledger.past_years
 
+  // The numbers go on from where the try that's given up left them.
+  claim @reef.next_id == old @reef.next_id
+
   evening = @spawning_evening else return
-  self = World { ..copy evening.value, spawning_evening: evening }
+  var corals = evening.reef
+  corals.skip_ids(@reef.next_id)
+  self = World { ..copy evening.value, reef: corals, spawning_evening: evening }
 }
 
 // This follows each minute that the clock counts. No colony spawns on a day that it skips.
@@ -221,10 +228,13 @@ pub fn World.step(edit self, seconds: F32) {
   @current.step(seconds)
   fish.step(edit @fish, @spawn.drifters, edit @reef, @current, @wave_time(), seconds)
   @spawn.step(edit @reef, @current, seconds, edit @rng)
+  prove @reef.next_id >= old @reef.next_id
   if @is_skipping { @skip_days(seconds) } else { @run_clock(seconds) }
 }
 
 fn World.run_clock(edit self, seconds: F32) {
+  claim minutes_so_far(@date) == minutes_so_far(old @date) + World.pass_minute.calls.size
+
   @speed = if @spawn.is_empty() { @eased_speed(seconds) } else { pace.spawning }
   @spare += seconds * @speed
   @count_minutes()

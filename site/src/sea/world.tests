@@ -1,3 +1,4 @@
+import ../rules/brood { Brood }
 import ../rules/colony { Colony }
 import ../rules/lamp { Aim }
 import ../rules/ledger { Timing }
@@ -416,7 +417,8 @@ fn final_counts(take world: World) -> (Int, Int, Int, Int) {
 // What the viewer can see of a world. A World itself can't be compared, since its dice can't.
 data Scene {
   date: Date,
-  reef: Reef,
+  colonies: List<Colony>,
+  brood: Brood,
   sky: (Moon, Lamp),
   water: (Current, Spawn, List<Fish>),
   logbook: (List<Record>, Ledger),
@@ -426,7 +428,8 @@ data Scene {
 fn scene(world: World) -> Scene {
   Scene {
     date: world.date,
-    reef: world.reef,
+    colonies: world.reef.colonies,
+    brood: world.reef.brood,
     sky: (world.moon, world.lamp),
     water: (world.current, world.spawn, world.fish),
     logbook: (world.past_years, world.ledger),
@@ -553,11 +556,25 @@ test "a night comes out the same both times, whatever the length of a step" {
   seconds: F32 = each(0.05, 0.1, 0.25)
   var world = World(1)
   while world.date.year == 1 or world.this_year().settled == 0 { world.step(seconds) }
-  first_try = scene(world)
+  (first_try, settled) = (scene(world), world.this_year().settled)
   world.go_back()
   expect world.date == august(19, 17, 15, year: 2)
   while world.seconds < first_try.seconds { world.step(seconds) }
-  expect scene(world) == first_try
+  colonies = first_try.colonies.map(coral => renumbered_if_new(coral, settled))
+  expect scene(world) == Scene { ..first_try, colonies }
+}
+
+fn renumbered_if_new(coral: Colony, by: Int) -> Colony {
+  if coral.age > 0 { return coral }
+  Colony(
+    coral.id + by,
+    coral.birth_order,
+    coral.species,
+    coral.genes,
+    coral.spot,
+    0,
+    parents: coral.parents,
+  )
 }
 
 // What someone would keep who watched every step: the world as the last 17:15 began, and as it
