@@ -945,3 +945,29 @@ test "a second night can be tried again, and its panel then has the same times a
     expect lefts[..6] == lefts[6..]
   }
 }
+
+// ## The moon between seasons
+
+fn phase_shown(tab: BrowserTab) -> Text { tab.texts(css(".cues span"))[1] }
+
+// Hurries on to a date, and pauses there.
+fn pause_at(tab: BrowserTab, start: Str) {
+  tab.click("Faster")
+  wait_for_date(tab, start)
+  tab.click("Pause")
+}
+
+// The sun lights this side of a moon that's held at (300, 130) in the afternoon.
+fn is_moon_in_the_east(tab: BrowserTab) -> Bool { color(tab, 318.0, 130.0).r > 175 }
+
+test "paused in October, the page shows the moon's phase, and the moon where it's dragged" {
+  set_time_limit(900s)
+  tab = open_reef()
+  pause_at(tab, "Year 1, October")
+  look_after(tab, 300ms)
+  expect phase_shown(tab) != "" and not is_moon_in_the_east(tab)
+  drag(tab, [(700.0, 80.0), (300.0, 130.0)])
+  look_after(tab, 300ms)
+  expect is_moon_in_the_east(tab) and phase_shown(tab) == "Waxing moon"
+  expect date_shown(tab) == "Year 1, October"
+}
