@@ -971,3 +971,36 @@ test "paused in October, the page shows the moon's phase, and the moon where it'
   expect is_moon_in_the_east(tab) and phase_shown(tab) == "Waxing moon"
   expect date_shown(tab) == "Year 1, October"
 }
+
+// The colors at the dots of the moon's track.
+fn sample_track(tab: BrowserTab) -> List<(Int, Int, Int)> {
+  look_after(tab, 300ms)
+  List.filled_by(120, k => {
+    at = stage.place_in_sky(F32(k * 12))
+    seen = color(tab, F64(at.x), F64(at.y))
+    (seen.r, seen.g, seen.b)
+  })
+}
+
+test "in any season, a paused page shows the moon as it does to a viewer who moves it" {
+  set_time_limit(900s)
+  tab = open_reef()
+  for month in ["Year 1, November", "Year 2, March", "Year 2, August"] {
+    pause_at(tab, month)
+    (track, phase) = (sample_track(tab), phase_shown(tab))
+    tab.press("right")
+    expect phase != "" and sample_track(tab) != track
+    tab.press("left")
+    expect phase_shown(tab) == phase and sample_track(tab) == track
+  }
+}
+
+test "while the months race by, the moon's phase is hidden until the viewer moves it" {
+  set_time_limit(900s)
+  tab = open_reef()
+  pause_at(tab, "Year 1, October")
+  tab.click("Pause")
+  expect phase_shown(tab) == ""
+  tab.press("left")
+  expect phase_shown(tab) != ""
+}
