@@ -21,6 +21,7 @@ A year has twelve months of thirty days, and the moon rises 48 minutes later eac
 - **A colony is in the beam if its foot is,** and is then drawn wholly lit. So one at the beam's edge can lose its dark though its middle is outside.
 - **The lamp may affect an unlit colony by way of others.** That colony may lose the scent or the sperm of a lit neighbor, and the fish have fewer other eggs to eat. The lamp also slows the clock, so the fish are elsewhere when the spawning comes, and luck picks other eggs to be eaten, fertilized or settled.
 - **A pink cloud outlasts its sperm.** The sperm lasts 18 seconds, and the dye that shows it for up to 45, so a late egg can drift through pink and not turn gold.
+- **The moon or its ring, its track and its phase always show while the page is paused or the viewer is moving the moon.** They may be hidden while the months race by.
 - **A reef isn't kept.** A reload loses it and its logbook, and so does "Found a new reef", which doesn't ask first.
 - **A viewer can kill the reef.** One who hides every dark night does so in twelve years. The page then says so, and offers a new one.
 

@@ -75,7 +75,7 @@ task play {
 
     graphics.resize_to_display(canvas, most_pixels: 2_500_000)
     painter.follow(session.sea)
-    painter.draw(session.sea, session.family_ties, canvas)
+    painter.draw(session.sea, session.family_ties, session.is_paused, canvas)
   }
 }
 

@@ -48,9 +48,15 @@ pub fn Picture.follow(edit self, world: World) {
   plankton.step(edit @specks, elapsed, world.current.swell_time, swirls, world.current.drift)
 }
 
-pub fn Picture.draw(self, world: World, ties: List<Tie>, canvas: HTMLCanvasElement) {
+pub fn Picture.draw(
+  self,
+  world: World,
+  ties: List<Tie>,
+  is_paused: Bool,
+  canvas: HTMLCanvasElement,
+) {
   var frame = Frame.new(canvas)
-  lighting = Light.of(world, frame.width, frame.height)
+  lighting = Light.of(world, frame.width, frame.height, is_paused: is_paused)
   scene = frame.render_to_texture(frame.width, frame.height, transparent, (edit pass) => {
     pass.camera = lighting.view
     draw_backdrop(edit pass, lighting)

@@ -89,7 +89,7 @@ pub view Buttons() {
     >
       <Icon name={icons.rotate_ccw}/>
     </Tool>
-    <Tool label="Pause" is_on={session.speed == :paused} on.press={run(:pause)}>
+    <Tool label="Pause" is_on={session.is_paused} on.press={run(:pause)}>
       <Icon name={icons.pause}/>
     </Tool>
     <Tool label="Faster" is_on={session.speed == :fast} on.press={run(:hurry)}>

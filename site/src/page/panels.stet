@@ -16,7 +16,7 @@ pub view Heading() {
 
 pub view Cues() {
   <ul class="cues" aria-label="The corals’ cues">
-    for cue in cues.of(session.sea) {
+    for cue in cues.of(session.sea, is_paused: session.is_paused) {
       <li>
         <b>{cue.name}</b>
         <span class="muted">{cue.reading}</span>

@@ -19,6 +19,7 @@ pub table Speed | steps: Int {
 pub var seed = 1
 pub var sea = World(1)
 pub var speed = Speed.normal
+pub live is_paused = @speed == :paused
 
 // The picture starts afresh whenever this changes, since it keeps the pink clouds itself.
 pub var times_gone_back = 0

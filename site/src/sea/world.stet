@@ -131,6 +131,19 @@ pub fn World.rings(self) -> List<Trace> {
 // An F32 would make the waves judder after some hours, so their clock goes round.
 pub fn World.wave_time(self) -> F32 { F32(@seconds % 7200.0) }
 
+// Whether the days are racing by. They stop for a viewer who has just moved the moon or the lamp.
+pub fn World.is_racing(self) -> Bool { @is_skipping and not @is_tonight_wanted }
+
+// While the days race by, the moon's phase would only be a flicker.
+pub fn World.shows_phase(self, is_paused: Bool) -> Bool { is_paused or not @is_racing() }
+
+// So would the moon, but for the slower days when the eggs are ripe.
+pub fn World.shows_moon(self, is_paused: Bool) -> Bool {
+  claim if is_paused { result }
+
+  @shows_phase(is_paused) or pace.has_ripe_eggs(@reef)
+}
+
 pub fn World.this_year(self) -> Record { Record.of(@date.year, @reef) }
 
 // The accounts of a finished year, or of this one so far.
@@ -150,6 +163,9 @@ pub fn World.accounts(self, year: Int) -> List<Account> {
 pub fn World.stir(edit self, at: Vec2, stroke: Vec2) { @current.stir(at, stroke) }
 
 pub fn World.move_moon(edit self, hour_angle: HourAngle) {
+  // The viewer sees where it has gone, even on a page that isn't paused.
+  claim @shows_moon(false) and @shows_phase(false)
+
   @moon = Moon.placed(hour_angle, @date.minute)
   @attend()
 }
