@@ -1004,3 +1004,66 @@ test "while the months race by, the moon's phase is hidden until the viewer move
   tab.press("left")
   expect phase_shown(tab) != ""
 }
+
+// ## Only looking
+
+fn tally_in_october(tab: BrowserTab, year: Int) -> List<Text> {
+  pause_at(tab, "Year {year}, October")
+  tab.texts(css(".tally dd"))
+}
+
+fn card_title(tab: BrowserTab) -> Text? { tab.texts(css(".colony b")).first()?.cut(',').0 }
+
+// Where a place on the stage is in the window.
+fn in_window(tab: BrowserTab, at: shading.Vec2) -> shading.Vec2 {
+  window = tab.bounding_box(css(canvas))
+  stage.Viewport(window.width, window.height).to_window(at)
+}
+
+fn point_at(tab: BrowserTab, at: shading.Vec2) {
+  seen = in_window(tab, at)
+  tab.point_at(css(canvas), F64(seen.x), F64(seen.y))
+}
+
+const no_slip = shading.vec2(0, 0)
+const open_water = shading.vec2(800, 340)
+
+test "tapping a colony to read its card, or tapping the water, doesn't change the night" {
+  set_time_limit(900s)
+  (tab, twin) = (open_reef(), World(1))
+  tab.resize(390, 800)
+  wait_for_minute(tab, "Year 1, August 19, 20:05")
+  tab.click("Pause")
+  for slip in [no_slip, shading.vec2(5, 0)] {
+    touch(tab, heart_of(12, twin), slip)
+    expect card_title(tab) == "Staghorn coral 13"
+  }
+
+  touch(tab, open_water, no_slip)
+  point_at(tab, heart_of(56, twin))
+  tab.pointer_down()
+  tab.pointer_up()
+  expect card_title(tab) == "Staghorn coral 57"
+
+  expect tally_in_october(tab, 1) == ["3,929", "2,722", "10"]
+  expect tab.texts(css(".cues small"))[2] == "60 spawned"
+  tab.click("Logbook")
+  expect tab.count(css(".mark [aria-label='Staghorn coral 57, 20:15']")) == 1
+}
+
+test "a tap that just misses the lamp leaves the moon where it is" {
+  set_time_limit(900s)
+  tab = open_reef()
+  tab.resize(390, 800)
+  tab.click("Pause")
+  touch(tab, bulb + shading.vec2(0, 20 * stage.Viewport(390.0, 800.0).pixel), no_slip)
+  expect tab.attribute("Lamp", "aria-pressed") == "false"
+  expect phase_shown(tab) == "3 nights past full"
+
+  // Nor does a pause between seasons change anything.
+  _ = tally_in_october(tab, 1)
+  wait(1s)
+  expect tally_in_october(tab, 2) == ["4,056", "2,819", "5"]
+  tab.click("Logbook")
+  expect tab.texts(css(".night h3")) == ["August 19"]
+}
