@@ -10,6 +10,7 @@ import ./page/session
 import ./rules/colony { Colony }
 import ./rules/ledger { Ledger }
 import ./rules/reef { Reef }
+import ./sea/hand { Grip }
 import ./sea/scent
 import ./sea/spawn { Drifter, Spawn }
 import ./sea/world { World }
@@ -34,6 +35,10 @@ claim never uses Colony.smell except [Reef.smell]
 // Only the passing of time writes in the ledger.
 claim never uses Ledger.pass_minute except [World.pass_minute]
 claim never uses Ledger.end_year except [World.pass_minute]
+
+// Only a drag and its keys move the water or the moon.
+claim never uses World.stir except [Grip.drag, session.stir_anywhere, session.sweep_water]
+claim never uses World.move_moon except [Grip.hold, session.nudge_moon]
 
 // Nothing founds new colonies in a world that's already there.
 claim never uses Reef.new except [World.new]

@@ -1,3 +1,4 @@
+import random { Rng }
 import shading
 import test_tabs {
   BoundingBox, BrowserTab, TestColor, becomes_true, css, open_blank_tab, open_tab, wait,
@@ -1066,4 +1067,61 @@ test "a tap that just misses the lamp leaves the moon where it is" {
   expect tally_in_october(tab, 2) == ["4,056", "2,819", "5"]
   tab.click("Logbook")
   expect tab.texts(css(".night h3")) == ["August 19"]
+}
+
+// Any place that's well clear of the lamp, and of the track that the moon is somewhere on.
+fn draw_empty_place(edit rng: Rng) -> shading.Vec2 {
+  loop {
+    at = shading.vec2(F32(rng.between(60, 1540)), F32(rng.between(60, 780)))
+    track = List.filled_by(144, k => stage.place_in_sky(F32(k * 10)))
+    if (at - bulb).length() > 80 and track.all(dot => (at - dot).length() > 40) { return at }
+  }
+}
+
+fn look_around(tab: BrowserTab, edit rng: Rng) {
+  (at, slip) = (draw_empty_place(edit rng), shading.direction(F32(rng.float() * 7.0)) * 12)
+  match rng.below(8) {
+    0 => touch(tab, at, no_slip)
+    1 => touch(tab, at, slip)
+    2 => {
+      seen = in_window(tab, at)
+      point_at(tab, at)
+      tab.pointer_down()
+      wait(200ms)
+      tab.point_at(css(canvas), F64(seen.x + slip.x), F64(seen.y + slip.y))
+      tab.pointer_up()
+    }
+    3 => tab.press(["c", "shift+c", "escape"][rng.below(3)])
+    4 => for key in ["b", "escape"] { tab.press(key) }
+    5 => {
+      tab.press("p")
+      wait(200ms)
+      tab.press("f")
+    }
+    6 => if rng.chance(0.5) { tab.resize(390, 800) } else { tab.resize(800, 360) }
+    else => {
+      // The phone is turned with a finger still on it.
+      tab.resize(390, 800)
+      seen = in_window(tab, at)
+      tab.finger_down(css(canvas), F64(seen.x), F64(seen.y))
+      tab.resize(800, 450)
+      tab.finger_move(css(canvas), F64(seen.x), 200.0)
+      tab.finger_up()
+    }
+  }
+}
+
+test "a viewer who only looks, in any way and at any time, gets the same reef as one who doesn't" {
+  set_time_limit(900s)
+  tab = open_reef()
+  var rng = random.new(1)
+  tab.press("f")
+  while not date_shown(tab).starts_with("Year 3") {
+    look_around(tab, edit rng)
+    wait(500ms)
+  }
+
+  tab.click("Logbook")
+  expect tab.texts(css("tbody tr"))[1..].map(row => row.replace(",", ""))
+    == ["2 68 58 4056 2819 5", "1 60 60 3929 2722 10"]
 }

@@ -28,6 +28,8 @@ pub fn Grip.new(at: Vec2, pixel: F32) -> Grip {
 }
 
 pub fn Grip.drag(edit self, to: Vec2, edit sea: World) {
+  claim if not @has_moved { identical(sea.current, old sea.current) }
+
   if (to - @start).length() > @tap_distance { @has_moved = true }
   if @target == :water { sea.stir(to, to - @at) }
   @at = to
@@ -47,6 +49,8 @@ pub fn Grip.hold(self, edit sea: World) {
 
 // A tap switches the lamp, or sends a puff of water upward.
 pub fn Grip.let_go(self, edit sea: World) {
+  claim identical(sea.current, old sea.current)
+
   if @has_moved { return }
   match @target {
     :moon => @hold(edit sea)
