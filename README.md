@@ -18,6 +18,8 @@ To run it:
 ## The rules
 A year has twelve months of thirty days, and the moon rises 48 minutes later each night. The corals watch the sky from 18:30 to 21:30. A colony that has ripened first needs one watch with no darkness at all, and then one with enough. After that it spawns when it smells its own species, or when its patience runs out. If the water cools first, it absorbs its eggs.
 
+- **Looking changes nothing.** A viewer who only uses cards, the logbook, Pause and Faster, or turns the phone, gets the same reef as one who touches nothing.
+- **A press that slips by up to 14 pixels is a tap.** It moves no water, and on empty sky it doesn't move the moon. A press on the moon or its ring holds it, unless they're hidden, and a drag anywhere in the sky takes the moon along. Turning the phone ends a press.
 - **A colony is in the beam if its foot is,** and is then drawn wholly lit. So one at the beam's edge can lose its dark though its middle is outside.
 - **The lamp may affect an unlit colony by way of others.** That colony may lose the scent or the sperm of a lit neighbor, and the fish have fewer other eggs to eat. The lamp also slows the clock, so the fish are elsewhere when the spawning comes, and luck picks other eggs to be eaten, fertilized or settled.
 - **A pink cloud outlasts its sperm.** The sperm lasts 18 seconds, and the dye that shows it for up to 45, so a late egg can drift through pink and not turn gold.

@@ -876,8 +876,9 @@ test "going back ends a drag, so that the moon is as it was" {
   set_time_limit(400s)
   tab = open_reef()
   wait_for_date(tab, "Year 1, August 19, 20:1")
-  tab.point_at(css(canvas), 350.0, 40.0)
+  tab.point_at(css(canvas), 300.0, 40.0)
   tab.pointer_down()
+  tab.point_at(css(canvas), 350.0, 40.0)
   wait(200ms)
   expect tab.texts(css(".cues span"))[1] == "Waxing moon"
   tab.press("r")
@@ -1124,4 +1125,15 @@ test "a viewer who only looks, in any way and at any time, gets the same reef as
   tab.click("Logbook")
   expect tab.texts(css("tbody tr"))[1..].map(row => row.replace(",", ""))
     == ["2 68 58 4056 2819 5", "1 60 60 3929 2722 10"]
+}
+
+test "a press on the moon's ring holds it while the evening goes on" {
+  set_time_limit(400s)
+  tab = open_reef()
+  point_at(tab, stage.place_in_sky(F32(World(1).moon.hour_angle(pace.evening))))
+  tab.pointer_down()
+  wait_for_date(tab, "Year 1, August 19, 19:0")
+
+  // It has fallen 105 minutes further behind the sun, which takes it two nights when left alone.
+  expect phase_shown(tab) == "5 nights past full"
 }

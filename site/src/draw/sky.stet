@@ -3,10 +3,8 @@ import shading {
   Rgb, Vec2, abs, black, cos, exp, floor, fract, gray, random, rgb, saturate, sin, smoothstep, sqrt,
   vec2,
 }
-import ../sea/stage { horizon }
+import ../sea/stage { horizon, moon_radius }
 import ./light { Light, moon_color, rough_noise }
-
-const moon_radius: F32 = 27
 
 pub fn color_at(at: Vec2, light: Light) -> Rgb {
   clear = glow(at, light) + stars(at, light) + sun(at, light)

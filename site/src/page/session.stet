@@ -30,6 +30,7 @@ pub var was_touched = false
 // What the pointer is holding. Any other finger is ignored until this one lifts.
 var grip: Grip? = none
 var grip_pointer = 0
+var grip_viewport: stage.Viewport? = none
 
 // Where the pointer rests or the keys have pointed, both on the stage and in the window. `pixel` is
 // the size of one of the window's pixels on the stage.
@@ -108,8 +109,9 @@ fn is_holding(event: PointerEvent) -> Bool { @grip is not none and event.id == @
 
 pub fn press(event: PointerEvent) {
   if @grip is not none or event.button != 0 { return }
-  @grip = Grip(place_of(event), viewport_of(event).pixel)
+  @grip = Grip(place_of(event), viewport_of(event).pixel, moon: hand.moon_in_view(@sea, @is_paused))
   @grip_pointer = event.id
+  @grip_viewport = viewport_of(event)
   @was_touched = true
   @hover = hover_of(event)
 }
@@ -124,6 +126,8 @@ fn hover_of(event: PointerEvent) -> Hover {
 }
 
 pub fn move(event: PointerEvent) {
+  // Turning a phone slides the stage under a resting finger, which isn't a drag.
+  if @grip_viewport != viewport_of(event) { @grip = none }
   if @grip is none { @hover = hover_of(event) }
   if is_holding(event) and edit @grip is some(held) {
     held.drag(place_of(event), edit @sea)

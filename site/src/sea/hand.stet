@@ -14,32 +14,56 @@ pub fn target_at(at: Vec2) -> Target {
   if at.y < waterline { :moon } else { :water }
 }
 
+// The middle of the moon or its ring, unless they're hidden.
+pub fn moon_in_view(sea: World, is_paused: Bool) -> Vec2? {
+  if not sea.shows_moon(is_paused) { return none }
+  stage.place_in_sky(F32(sea.moon.hour_angle(sea.date.minute)))
+}
+
+// `strokes` has where and how far the press has slid through the water, until it proves to be a
+// drag.
 pub type Grip {
   pub readonly target: Target,
   pub readonly has_moved: Bool = false,
+  is_on_moon: Bool,
   start: Vec2,
   at: Vec2,
+  strokes: List<(Vec2, Vec2)> = [],
   tap_distance: F32,
 }
 
 // `pixel` is the size of one of the window's pixels on the stage.
-pub fn Grip.new(at: Vec2, pixel: F32) -> Grip {
-  Grip { target: target_at(at), start: at, at, tap_distance: tap_pixels * pixel }
+pub fn Grip.new(at: Vec2, pixel: F32, moon: Vec2? = none) -> Grip {
+  is_on_moon = moon is some(middle) and (at - middle).length() <= stage.moon_radius
+  Grip { target: target_at(at), is_on_moon, start: at, at, tap_distance: tap_pixels * pixel }
+}
+
+// Whether it's so far only a tap on the water, a colony or empty sky, which changes nothing.
+pub fn Grip.is_looking(self) -> Bool {
+  not @has_moved and (@target == :water or (@target == :moon and not @is_on_moon))
 }
 
 pub fn Grip.drag(edit self, to: Vec2, edit sea: World) {
   claim if not @has_moved { identical(sea.current, old sea.current) }
+  claim if @is_looking() { identical(sea, old sea) }
 
   if (to - @start).length() > @tap_distance { @has_moved = true }
-  if @target == :water { sea.stir(to, to - @at) }
+  if @target == :water { @strokes.push((to, to - @at)) }
+  if @has_moved {
+    for (at, stroke) in @strokes { sea.stir(at, stroke) }
+    @strokes.clear()
+  }
+
   @at = to
   @hold(edit sea)
 }
 
 // The moon stays where it's held while time goes on, so this is called at every step.
 pub fn Grip.hold(self, edit sea: World) {
+  claim if @is_looking() { identical(sea, old sea) }
+
   match @target {
-    :moon => sea.move_moon(stage.hour_angle_toward(@at))
+    :moon => if @has_moved or @is_on_moon { sea.move_moon(stage.hour_angle_toward(@at)) }
     :lamp => if @has_moved {
       sea.set_lamp(lamp.Lamp { is_lit: true, aim: aim_through(@at) })
     }
@@ -47,15 +71,16 @@ pub fn Grip.hold(self, edit sea: World) {
   }
 }
 
-// A tap switches the lamp, or sends a puff of water upward.
+// A tap switches the lamp. One on the moon holds it, even if no step has come since the press.
 pub fn Grip.let_go(self, edit sea: World) {
   claim identical(sea.current, old sea.current)
+  claim if @is_looking() { identical(sea, old sea) }
 
   if @has_moved { return }
   match @target {
     :moon => @hold(edit sea)
     :lamp => sea.switch_lamp()
-    :water => sea.stir(@at, shading.vec2(0, -80))
+    :water => {}
   }
 }
 

@@ -16,8 +16,8 @@ test "a tap switches the lamp, and a drag lights it and aims it" {
 }
 
 test "the moon stays where it's held" {
-  var sea = World(1)
-  grip = Grip(vec2(700, 40), 1)
+  var sea = World(1), grip = Grip(vec2(700, 70), 1)
+  grip.drag(vec2(700, 40), edit sea)
   for _ in 0..30 {
     sea.step(0.1)
     grip.hold(edit sea)
@@ -31,4 +31,33 @@ test "a drag that starts in the water stirs it, and leaves the moon alone" {
   before = sea.moon
   grip.drag(vec2(700, 100), edit sea)
   expect sea.moon == before and sea.current.swirls.size == 1
+}
+
+test "a drag that starts slowly stirs the water with each of its moves" {
+  var sea = World(1), stirred = World(1), grip = Grip(vec2(700, 400), 4)
+  for k in 1..=20 {
+    grip.drag(vec2(700 + F32(k) * 8, 400), edit sea)
+    stirred.stir(vec2(700 + F32(k) * 8, 400), vec2(8, 0))
+    expect sea.current == (if k <= 7 { World(1).current } else { stirred.current })
+  }
+}
+
+test "a press holds the moon or its ring, and one just beside them doesn't" {
+  (angle, beside) = (each(-600, -200, 0, 500), each(0, 25, 30))
+  var sea = World(1)
+  sea.move_moon(angle)
+  at = stage.place_in_sky(F32(angle)) + vec2(F32(beside), 0)
+  grip = Grip(at, 1, moon: moon_in_view(sea, false))
+  for _ in 0..30 {
+    sea.step(0.1)
+    grip.hold(edit sea)
+  }
+
+  expect (sea.moon.hour_angle(sea.date.minute) == stage.hour_angle_toward(at)) == (beside < 30)
+}
+
+test "a moon that's hidden while the months race by can't be pressed" {
+  var sea = World(1)
+  while not sea.is_skipping { sea.step(0.1) }
+  expect moon_in_view(sea, false) is none and moon_in_view(sea, true) is not none
 }

@@ -18,6 +18,8 @@ pub const sky_center = vec2(700, horizon)
 const sky_radius = vec2(500, 134)
 const hidden_depth: F32 = 30
 
+pub const moon_radius: F32 = 27
+
 pub fn place_of(spot: Spot) -> Vec2 { vec2(F32(spot.x), F32(spot.y)) }
 
 // `aspect` is the window's width over its height. A tall window shows more sky and more rock.
