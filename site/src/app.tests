@@ -1137,3 +1137,24 @@ test "a press on the moon's ring holds it while the evening goes on" {
   // It has fallen 105 minutes further behind the sun, which takes it two nights when left alone.
   expect phase_shown(tab) == "5 nights past full"
 }
+
+// ## A crescent
+
+test "the story calls a moon in the middle of the evening sky too thin, and the corals spawn" {
+  set_time_limit(900s)
+  (tab, is_moved) = (open_reef(), each(true, false))
+  tab.resize(1280, 720)
+  tab.click("Pause")
+  if is_moved { drag(tab, [(1000.0, 200.0), (1280.0, 124.0)]) }
+  tab.click("Pause")
+  wait_for_minute(tab, "Year 1, August 19, 19:30")
+  expect tab.texts(css(".story"))[0]
+    == if is_moved {
+      "The moon is too thin for the corals to notice."
+    } else {
+      "No moon shines. The corals are counting the minutes of darkness."
+    }
+
+  wait_for_date(tab, "Year 1, August 19, 22:")
+  expect tab.texts(css(".cues small"))[2] == "60 spawned"
+}
