@@ -167,3 +167,18 @@ test "the story goes back to eggs if more come after the larvae have gone" {
 
   expect story(sea).starts_with("An egg turns gold")
 }
+
+// The colonies are waiting for the watch, counting the dark, and ready.
+test "wherever the moon is put, the story calls it too thin just if it's up and isn't felt" {
+  (minute, is_ready) = each((17 * 60 + 15, false), (19 * 60, false), (19 * 60 + 55, true))
+  var sea = World(1)
+  while sea.date.minute < minute { sea.step(0.1) }
+  expect (count_at(sea, :ready) > 0) == is_ready
+  for angle in -calendar.noon..calendar.noon {
+    sea.move_moon(angle)
+    (told, is_up, is_felt) = (story(sea), angle.abs() <= 360, sea.moon.shines(sea.date.minute))
+    expect told.contains("too thin") == (is_up and not is_felt)
+    expect not (told.contains("No moon") and is_up)
+    expect is_felt or not told.contains("hold on")
+  }
+}
