@@ -2,7 +2,7 @@
 
 A coral reef in the browser, drawn by WebGPU and written in Stet. Each colony picks its season by the water's warmth, its night by the darkness after sunset, and its minute by the scent of a neighbor. Pink clouds rise and mingle, eggs that meet another colony's cloud turn gold, and a few of those settle as next year's colonies, with their parents' sense of timing. A year takes about two minutes, and the first spawning begins some twelve seconds in.
 
-- **Drag the moon** along its dotted track. While it's below the horizon, a ring marks its place. Hold it in the evening sky, away from the sun so that it's more than a crescent, and the corals wait for another night.
+- **Drag the moon** along its dotted track. While it's below the horizon, a ring marks its place. In the evening, put it low in the sky on the left, far from the sun, and the corals wait for another night. Near the sun it's a crescent, too thin for them to notice.
 - **Tap the harbor lamp** to light it, or drag from it to aim. Colonies in its beam miss the dark, or mistake it for a full moon, and then spawn alone.
 - **Drag through the water** to mix the clouds, or to sweep them off the reef.
 - **Press Again,** or `r`, to go back to 17:15 on the latest spawning night of this year. Watch it once more, or pause first, set the moon and the lamp, and see what they'd have done.
@@ -24,6 +24,7 @@ A year has twelve months of thirty days, and the moon rises 48 minutes later eac
 - **The lamp may affect an unlit colony by way of others.** That colony may lose the scent or the sperm of a lit neighbor, and the fish have fewer other eggs to eat. The lamp also slows the clock, so the fish are elsewhere when the spawning comes, and luck picks other eggs to be eaten, fertilized or settled.
 - **A pink cloud outlasts its sperm.** The sperm lasts 18 seconds, and the dye that shows it for up to 45, so a late egg can drift through pink and not turn gold.
 - **The moon or its ring, its track and its phase always show while the page is paused or the viewer is moving the moon.** They may be hidden while the months race by.
+- **While a crescent is up and the corals are waiting, the story says that it's too thin for them to notice.** News of spawn in the water comes first, and so does a lamp that hides the night from all that wait. It isn't said while the days race by.
 - **A reef isn't kept.** A reload loses it and its logbook, and so does "Found a new reef", which doesn't ask first.
 - **A viewer can kill the reef.** One who hides every dark night does so in twelve years. The page then says so, and offers a new one.
 

@@ -125,7 +125,9 @@ view About(on.close) {
       <b>"scent"</b> " of a neighbor picks its minute."
     </p>
     <ul>
-      <li>"Drag the moon into the evening sky, and the corals will wait for another night."</li>
+      <li>
+        "In the evening, drag the moon low into the sky on the left, far from the sun, and the corals will wait for another night. Near the sun, it’s too thin for them to notice."
+      </li>
       <li>
         "Tap the lamp to light it, or drag from it to aim. Colonies in its beam fall out of step."
       </li>

@@ -66,7 +66,7 @@ fn spawning_story(sea: World) -> Text? {
   }
 
   if count_at(sea, :ready) > 0 {
-    return "It has been dark for long enough. Which will go first?"
+    return crescent_story(sea) else "It has been dark for long enough. Which will go first?"
   }
 
   none
@@ -76,13 +76,15 @@ fn waiting_story(sea: World) -> Text? {
   primed = sea.reef.colonies.filter(coral => coral.stage == :primed)
   if primed.is_empty() {
     if count_at(sea, :ripe) == 0 { return none }
-    return "Warm water has ripened the eggs. Now the corals wait for a bright evening."
+    return crescent_story(sea)
+      else "Warm water has ripened the eggs. Now the corals wait for a bright evening."
   }
 
   if primed.all(coral => sea.lamp.reaches(coral.spot)) {
     return "The lamp hides the night from {primed.size.with_noun("colony", "colonies")}."
   }
 
+  if crescent_story(sea) is some(told) { return told }
   if not calendar.is_watch(sea.date.minute) {
     return "The corals are waiting for a long darkness after sunset."
   }
@@ -92,6 +94,13 @@ fn waiting_story(sea: World) -> Text? {
   }
 
   "No moon shines. The corals are counting the minutes of darkness."
+}
+
+// The viewer can see a moon that the corals can't. While the days race by, this would flicker.
+fn crescent_story(sea: World) -> Text? {
+  is_unnoticed = sea.moon.is_up(sea.date.minute) and not sea.moon.shines(sea.date.minute)
+  if not is_unnoticed or sea.is_racing() { return none }
+  "The moon is too thin for the corals to notice."
 }
 
 fn resting_story(sea: World) -> Text {

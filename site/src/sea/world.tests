@@ -100,6 +100,16 @@ test "a moon that's kept up all evening puts the spawning off" {
   expect world.past_years[0].spawned == 60
 }
 
+// This is what About advises.
+test "an evening moon that's dropped anywhere in the left half of the sky puts the spawning off" {
+  (minute, angle) = (each(pace.evening, 18 * 60, 19 * 60), each(-360, -180, 0))
+  var world = World(1)
+  while world.date.minute < minute { world.step(0.1) }
+  world.move_moon(angle)
+  while world.date.day == opening_day { world.step(0.1) }
+  expect world.reef.colonies.all(coral => coral.stage == :primed)
+}
+
 // The lamp lets each of the colonies on its edge go on a different night, as it swings away.
 test "colonies that spawn apart have far fewer of their eggs fertilized" {
   var together = World(1), apart = World(1)
