@@ -1158,3 +1158,32 @@ test "the story calls a moon in the middle of the evening sky too thin, and the 
   wait_for_date(tab, "Year 1, August 19, 22:")
   expect tab.texts(css(".cues small"))[2] == "60 spawned"
 }
+
+// ## Small windows
+
+fn is_in_window(box: BoundingBox, width: Int, height: Int) -> Bool {
+  0.0 <= box.x <= F64(width) - box.width and 0.0 <= box.y <= F64(height) - box.height
+}
+
+// Where the buttons are in a window of each size.
+fn button_places(tab: BrowserTab, sizes: [(Int, Int)]) -> List<BoundingBox> {
+  sizes.flat_map(((width, height)) => {
+    tab.resize(width, height)
+    buttons = tab.bounding_boxes(css(".buttons > button"))
+    expect buttons.size == 6
+    for box in buttons { expect is_in_window(box, width, height) }
+    buttons
+  })
+}
+
+const small_windows = [(568, 320), (640, 360), (320, 568)]
+
+test "in the smallest windows, the six buttons stay in view and in place during the spawning" {
+  set_time_limit(900s)
+  tab = open_reef()
+  at_first = button_places(tab, small_windows)
+  for date in ["Year 1, August 19, 21:3", "Year 1, October"] {
+    pause_at(tab, date)
+    expect button_places(tab, small_windows) == at_first
+  }
+}
