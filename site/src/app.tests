@@ -1187,3 +1187,31 @@ test "in the smallest windows, the six buttons stay in view and in place during 
     expect button_places(tab, small_windows) == at_first
   }
 }
+
+// These are on both sides of each width and height at which style.css changes the footer.
+const windows = [
+  (320, 568), (390, 800), (480, 600), (560, 600), (561, 600), (568, 320), (640, 360), (660, 360),
+  (661, 360), (667, 375), (740, 360), (741, 360), (800, 360), (800, 450), (800, 500), (800, 501),
+  (844, 390), (1024, 540), (1280, 720),
+]
+
+test "in windows of every shape, the buttons keep their places all year, and the moon's phase shows" {
+  set_time_limit(900s)
+  tab = open_reef()
+  at_first = button_places(tab, windows)
+  for date in [
+    "Year 1, August 19, 20:1",
+    "Year 1, August 19, 22:",
+    "Year 1, October",
+    "Year 2, January",
+    "Year 2, July",
+  ] {
+    pause_at(tab, date)
+    expect button_places(tab, windows) == at_first
+    for (width, height) in windows {
+      tab.resize(width, height)
+      expect phase_shown(tab) != ""
+      expect not tab.overflows_horizontally(css("main > footer, .cues, .cues li, .tally"))
+    }
+  }
+}
