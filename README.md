@@ -26,6 +26,7 @@ A year has twelve months of thirty days, and the moon rises 48 minutes later eac
 - **The moon or its ring, its track and its phase always show while the page is paused or the viewer is moving the moon.** They may be hidden while the months race by.
 - **While a crescent is up and the corals are waiting, the story says that it's too thin for them to notice.** News of spawn in the water comes first, and so does a lamp that hides the night from all that wait. It isn't said while the days race by.
 - **A reef isn't kept.** A reload loses it and its logbook, and so does "Found a new reef", which doesn't ask first.
+- **The smallest windows that work are 568×320 and 320×568.** In those and in larger ones, the six buttons stay in view and in the same places all year. In a short window of up to 660 pixels' width, the gauges leave out their counts.
 - **A viewer can kill the reef.** One who hides every dark night does so in twelve years. The page then says so, and offers a new one.
 
 ### Accounts and families

@@ -29,7 +29,8 @@ main > footer {
   pointer-events: none;
 }
 
-.cues { display: flex; flex: 0 1 36rem; gap: 1.2rem; margin: 0; padding: 0; list-style: none; }
+/* What the gauges say never changes the room that they take, so it can't move the buttons. */
+.cues { contain: inline-size; display: flex; flex: 0 1 36rem; overflow-x: clip; gap: 1.2rem; margin: 0; padding: 0; list-style: none; }
 .cues li { flex: 1; display: grid; grid-template-columns: auto 1fr; gap: 0.15rem 0.5rem; margin: 0; line-height: 1.2; white-space: nowrap; }
 .cues span { text-align: right; font-size: 0.8rem; align-self: end; }
 .cues progress, .cues small { grid-column: 1 / -1; }
@@ -38,7 +39,7 @@ main > footer {
 .tally { display: flex; gap: 1rem; margin: 0; line-height: 1.15; }
 .tally div { display: flex; flex-direction: column-reverse; min-width: 3.6rem; }
 .tally dt { font-size: 0.8rem; font-weight: normal; color: var(--muted-foreground); }
-.tally dd { margin: 0; font-size: 1.3rem; }
+.tally dd { contain: inline-size; margin: 0; font-size: 1.3rem; }
 .tally .eggs dd { color: #ff8fb5; }
 .tally .gold dd { color: #ffd56b; }
 
@@ -156,4 +157,11 @@ dialog h2:focus { outline: none; }
 @media (max-height: 500px) and (min-width: 561px) and (max-width: 740px) {
   main > footer, .cues, .tally { gap: 0.4rem; }
   .buttons > button { width: 28px; }
+}
+
+/* The narrowest has room for a gauge's reading, but not for its count as well. */
+@media (max-height: 500px) and (min-width: 561px) and (max-width: 660px) {
+  .cues li { grid-template-columns: 1fr; }
+  .cues span { order: 1; min-height: 1em; text-align: left; }
+  .cues small { display: none; }
 }

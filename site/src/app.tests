@@ -359,7 +359,7 @@ test "on a phone, and in a short window, the logbook shows all of its columns" {
   set_time_limit(400s)
   tab = open_reef()
   tab.click("Logbook")
-  for (width, height) in [(390, 800), (800, 360)] {
+  for (width, height) in [(390, 800), (800, 360)] + small_windows {
     tab.resize(width, height)
     expect tab.texts(css(".years th"))
       == ["Year", "Colonies", "Spawned", "Eggs", "Fertilized", "Settled"]
@@ -905,7 +905,7 @@ test "on a phone, and in a short window, all six buttons fit" {
   tab = open_reef()
   tab.click("Faster")
   wait_for_date(tab, "Year 1, August 19, 21:3")
-  for (width, height) in [(390, 800), (800, 360), (667, 375)] {
+  for (width, height) in [(390, 800), (800, 360), (667, 375)] + small_windows {
     tab.resize(width, height)
     buttons = tab.bounding_boxes(css(".buttons > button"))
     gauges = tab.bounding_boxes(css(".cues li > *, .tally > div"))
@@ -1176,7 +1176,7 @@ fn button_places(tab: BrowserTab, sizes: [(Int, Int)]) -> List<BoundingBox> {
   })
 }
 
-const small_windows = [(568, 320), (640, 360), (320, 568)]
+const small_windows: List<(Int, Int)> = [(568, 320), (640, 360), (320, 568)]
 
 test "in the smallest windows, the six buttons stay in view and in place during the spawning" {
   set_time_limit(900s)
