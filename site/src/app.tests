@@ -1215,3 +1215,37 @@ test "in windows of every shape, the buttons keep their places all year, and the
     }
   }
 }
+
+// ## A chosen colony
+
+fn ring_is_on(tab: BrowserTab, at: shading.Vec2) -> Bool {
+  ring = tab.bounding_box(css(".chosen"))
+  middle = shading.vec2(F32(ring.x + ring.width / 2.0), F32(ring.y + ring.height / 2.0))
+  (middle - in_window(tab, at)).length() < 1
+}
+
+test "a colony that a key has chosen keeps its card until it dies" {
+  set_time_limit(1800s)
+  tab = open_reef()
+  pause_at(tab, "Year 1, October")
+  for _ in 0..9 { tab.press("c") }
+  tab.click("Faster")
+  for date in ["Year 1, October", "Year 2, November", "Year 9, January", "Year 9, December"] {
+    wait_for_date(tab, date)
+    expect card_title(tab) == "Brain coral 59"
+  }
+
+  wait_for_date(tab, "Year 10")
+  expect tab.count(css(".colony, .chosen")) == 0
+}
+
+test "a tapped colony's ring and card follow it when the phone is turned" {
+  set_time_limit(400s)
+  (tab, heart) = (open_reef(), heart_of(12, World(1)))
+  tab.resize(390, 800)
+  touch(tab, heart, no_slip)
+  tab.resize(800, 360)
+  wait(200ms)
+  expect card_title(tab) == "Staghorn coral 13" and ring_is_on(tab, heart)
+  expect is_in_window(tab.bounding_box(css(".colony")), 800, 360)
+}
