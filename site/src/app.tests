@@ -1249,3 +1249,95 @@ test "a tapped colony's ring and card follow it when the phone is turned" {
   expect card_title(tab) == "Staghorn coral 13" and ring_is_on(tab, heart)
   expect is_in_window(tab.bounding_box(css(".colony")), 800, 360)
 }
+
+// Staghorn coral 13 lives for another year.
+fn choose(tab: BrowserTab, by_finger: Bool) {
+  if by_finger { touch(tab, heart_of(12, World(1)), no_slip) }
+  for _ in 0..70 {
+    if not by_finger and card_title(tab) != "Staghorn coral 13" { tab.press("c") }
+  }
+
+  expect card_title(tab) == "Staghorn coral 13"
+}
+
+fn do_something_else(tab: BrowserTab, kind: Int, edit rng: Rng) {
+  match kind {
+    0 => {
+      (width, height) = windows[rng.below(windows.size)]
+      tab.resize(width, height)
+    }
+    1 => touch(tab, bulb, no_slip)
+    2 => touch(tab, draw_empty_place(edit rng), shading.vec2(-15, 10))
+    3 => point_at(tab, open_water)
+    4 => tab.click("Faster")
+    5 => for key in ["b", "escape"] { tab.press(key) }
+    else => tab.press(["r", "left", "s", "a"][rng.below(4)])
+  }
+}
+
+test "a chosen colony keeps its ring and its card, whatever else the viewer does" {
+  set_time_limit(900s)
+  (tab, by_finger) = (open_reef(), each(false, true))
+  var rng = random.new(if by_finger { 1 } else { 2 })
+  choose(tab, by_finger)
+  heart = heart_of(12, World(1))
+  for turn in 0..56 {
+    do_something_else(tab, turn % 7, edit rng)
+    wait(200ms)
+    window = tab.bounding_box(css(canvas))
+    expect card_title(tab) == "Staghorn coral 13" and ring_is_on(tab, heart)
+    expect is_in_window(
+      tab.bounding_box(css(".colony")),
+      window.width.to_int_clamped(0, 2000),
+      window.height.to_int_clamped(0, 2000),
+    )
+  }
+}
+
+test "a chosen colony's card goes when it's put away, another is pointed at, or a reef is founded" {
+  set_time_limit(900s)
+  tab = open_reef()
+  tab.click("Pause")
+  choose(tab, true)
+  touch(tab, open_water, no_slip)
+  expect card_title(tab) is none
+
+  choose(tab, true)
+  point_at(tab, open_water)
+  tab.pointer_down()
+  tab.pointer_up()
+  expect card_title(tab) is none
+
+  choose(tab, false)
+  point_at(tab, heart_of(56, World(1)))
+  expect card_title(tab) == "Staghorn coral 57"
+  point_at(tab, open_water)
+  expect card_title(tab) is none
+
+  choose(tab, true)
+  tab.click("Logbook")
+  tab.click("Found a new reef")
+  expect card_title(tab) is none
+  tab.click("Logbook")
+  names = tab.texts(css(".statement option"))
+  expect names[1] == "Staghorn coral 1" and names.last() == "Sea fan 60"
+}
+
+test "a new colony's card and lines go when Again undoes it, and the next try's has a new number" {
+  set_time_limit(900s)
+  (tab, twin) = (open_reef(), twin_after(70))
+  pause_at(tab, "Year 1, November")
+  (child, mother) = (heart_of(60, twin), heart_of(12, twin))
+  touch(tab, child, no_slip)
+  look_after(tab, 300ms)
+  expect card_title(tab) == "Staghorn coral 61"
+  expect count_between(tab, child, mother, is_parent_line) > 14
+
+  tab.click("Again")
+  look_after(tab, 300ms)
+  expect card_title(tab) is none and count_between(tab, child, mother, is_parent_line) == 0
+  pause_at(tab, "Year 1, November")
+  expect card_title(tab) is none
+  touch(tab, child, no_slip)
+  expect card_title(tab) == "Staghorn coral 71"
+}
