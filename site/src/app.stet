@@ -85,16 +85,22 @@ task play {
 }
 
 view Page() {
+  fn use_canvas(canvas: HTMLCanvasElement) {
+    @screen = canvas
+    ResizeObserver(_ => session.resize(F64(canvas.client_width), F64(canvas.client_height)))
+      .observe(canvas)
+  }
+
   <main class="dark" on.keydown={controls.press_key(event)}>
     <canvas
       class="over-{session.pointed_target.name}"
       role="img"
       aria-label="A coral reef seen from the side, with the sky above it and a harbor lamp on the right"
-      on.mount={@screen = element}
+      on.mount={use_canvas(element)}
       on.pointerdown={session.press(event)}
       on.pointermove={session.move(event)}
       on.pointerup={session.let_go(event)}
-      on.pointerleave={session.leave(event)}
+      on.pointerleave={session.leave()}
       on.pointercancel={session.cancel(event)}
     ></canvas>
     if @has_gpu == false {

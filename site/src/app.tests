@@ -495,6 +495,7 @@ test "in a window of any size, a short slide is a tap and a long one is a drag" 
         tab.press("d")
         touch(tab, bulb, slide)
         expect tab.attribute("Lamp", "aria-pressed") == "{not is_tap}"
+        tab.press("escape")
         touch(tab, heart, slide)
         expect tab.count(css(".colony")) == (if is_tap { 1 } else { 0 })
       }

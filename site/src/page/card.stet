@@ -1,17 +1,20 @@
 // A card that tells about the colony that the pointer or the keys have chosen.
+import shading { Vec2, vec2 }
 import widgets/floating
 import ../rules/colony { Colony, adult_age }
 import ../sea/family { Tie }
-import ./session { Hover }
+import ./session
 import ./statement
 import ./words
 
 pub view Card() {
-  if session.pointed_colony is some(coral) and session.hover is some(hover) {
-    <div class="chosen" style.left="{hover.x}px" style.top="{hover.y}px"></div>
+  if session.shown_colony is some(coral) and session.ring_place is some(at) {
+    ring = session.viewport.to_window(at)
+    above = session.viewport.to_window(top_of_family(at, session.family_ties))
+    <div class="chosen" style.left="{ring.x}px" style.top="{ring.y}px"></div>
     <floating.Panel
       id="card"
-      anchor={:point(hover.x, top_of_family(hover, session.family_ties))}
+      anchor={:point(F64(above.x), F64(above.y))}
       placement={floating.Placement { side: :top, align: :center, gap: 36 }}
       popup_class="colony"
     >
@@ -40,10 +43,10 @@ pub view Card() {
 }
 
 // The card goes above the colony's highest relative, so that it covers none of the lines.
-fn top_of_family(hover: Hover, ties: [Tie]) -> F64 {
-  var top = hover.at.y
+fn top_of_family(at: Vec2, ties: [Tie]) -> Vec2 {
+  var top = at.y
   for tie in ties { top = min(top, tie.to.y) }
-  hover.y - F64((hover.at.y - top) / hover.pixel)
+  vec2(at.x, top)
 }
 
 fn parent_name(id: Int, child: Colony) -> Text {

@@ -64,9 +64,9 @@ fn run(chosen: Action) {
     :stir => session.stir_anywhere()
     :sweep_left => session.sweep_water(-400)
     :sweep_right => session.sweep_water(400)
-    :next_colony => session.point_at_next_colony(1)
-    :previous_colony => session.point_at_next_colony(-1)
-    :hide_card => session.stop_pointing()
+    :next_colony => session.choose_next_colony(1)
+    :previous_colony => session.choose_next_colony(-1)
+    :hide_card => session.put_card_away()
     :again => session.go_back()
     :pause => session.toggle_speed(:paused)
     :hurry => session.toggle_speed(:fast)

@@ -1,5 +1,5 @@
 // What the page knows, and what the viewer can do to it.
-import shading { Vec2, direction, vec2 }
+import shading { direction, vec2 }
 import ../rules/calendar { minutes_per_day, noon }
 import ../rules/lamp { Lamp, least_aim, most_aim }
 import ../sea/family { Tie }
@@ -30,20 +30,43 @@ pub var was_touched = false
 // What the pointer is holding. Any other finger is ignored until this one lifts.
 var grip: Grip? = none
 var grip_pointer = 0
-var grip_viewport: stage.Viewport? = none
 
-// Where the pointer rests or the keys have pointed, both on the stage and in the window. `pixel` is
-// the size of one of the window's pixels on the stage.
-pub data Hover { at: Vec2, x: F64, y: F64, pixel: F32 }
-pub var hover: Hover? = none
+pub var viewport = stage.Viewport(F64(stage.width), F64(stage.height))
 
-pub live pointed_colony =
-  @hover.map(seen => life.colony_at(seen.at, @sea.reef, @sea.date.day)) else none
+// Where the pointer rests, in the window.
+var hover: (F64, F64)? = none
+live hover_place = @hover.map(((x, y)) => @viewport.to_stage(x, y))
+live pointed_colony = @hover_place.map(at => life.colony_at(at, @sea.reef, @sea.date.day)) else none
 
-pub live family_ties: List<Tie> = @pointed_colony.map(coral => family.ties(coral, @sea)) else []
+// The id of the colony that a key or a finger has chosen. No other colony of this reef ever has
+// that id, so the card goes for good when it dies or is undone.
+var chosen: Int? = none
 
-pub live pointed_target =
-  @grip?.target else (@hover.map(seen => hand.target_at(seen.at)) else :water)
+// The colony whose card shows.
+pub live shown_colony = if @chosen is some(id) {
+  @sea.reef.colonies.first_where(coral => coral.id == id)
+} else {
+  @pointed_colony
+}
+
+// Where its ring is, on the stage.
+pub live ring_place = if @chosen is none {
+  @hover_place
+} else {
+  @shown_colony.map(coral => life.heart(coral, @sea.date.day))
+}
+
+pub live family_ties: List<Tie> = @shown_colony.map(coral => family.ties(coral, @sea)) else []
+
+pub live pointed_target = @grip?.target else (@hover_place.map(hand.target_at) else :water)
+
+// Turning a phone slides the stage under a resting finger, which isn't a drag, so that ends a
+// press.
+pub fn resize(width: F64, height: F64) {
+  if stage.Viewport(width, height) == @viewport { return }
+  @viewport = stage.Viewport(width, height)
+  @grip = none
+}
 
 pub fn step(seconds: F32) {
   for _ in 0..@speed.steps { @sea.step(seconds) }
@@ -55,6 +78,7 @@ pub fn step(seconds: F32) {
 pub fn found_new_reef() {
   @seed += 1
   @sea = World(@seed)
+  @chosen = none
 }
 
 // A drag ends here, or it would carry its moon or its lamp into the new try.
@@ -65,8 +89,8 @@ pub fn go_back() {
   @times_gone_back += 1
 }
 
-pub fn toggle_speed(chosen: Speed) {
-  @speed = if @speed == chosen { :normal } else { chosen }
+pub fn toggle_speed(wanted: Speed) {
+  @speed = if @speed == wanted { :normal } else { wanted }
 }
 
 pub fn switch_lamp() { @sea.switch_lamp() }
@@ -88,60 +112,51 @@ pub fn stir_anywhere() {
 // A stroke across the middle of the water, which is to the left if `by` is negative.
 pub fn sweep_water(by: F32) { @sea.stir(vec2(stage.width, stage.height) / 2, vec2(by, 0)) }
 
-pub fn point_at_next_colony(by: Int) {
-  coral = life.colony_after(@pointed_colony, by, @sea.reef) else return
-  (width, height) = Window.size()
-  at = life.heart(coral, @sea.date.day)
-  viewport = stage.Viewport(F64(width), F64(height))
-  seen = viewport.to_window(at)
-  @hover = Hover { at, x: F64(seen.x), y: F64(seen.y), pixel: viewport.pixel }
+pub fn choose_next_colony(by: Int) {
+  @chosen = life.colony_after(@shown_colony, by, @sea.reef)?.id
 }
 
-pub fn stop_pointing() { @hover = none }
+pub fn put_card_away() { (@chosen, @hover) = (none, none) }
 
 // ## The pointer
-
-fn viewport_of(event: PointerEvent) -> stage.Viewport { stage.Viewport(event.width, event.height) }
-
-fn place_of(event: PointerEvent) -> Vec2 { viewport_of(event).to_stage(event.x, event.y) }
 
 fn is_holding(event: PointerEvent) -> Bool { @grip is not none and event.id == @grip_pointer }
 
 pub fn press(event: PointerEvent) {
+  resize(event.width, event.height)
   if @grip is not none or event.button != 0 { return }
-  @grip = Grip(place_of(event), viewport_of(event).pixel, moon: hand.moon_in_view(@sea, @is_paused))
+  at = @viewport.to_stage(event.x, event.y)
+  @grip = Grip(at, @viewport.pixel, moon: hand.moon_in_view(@sea, @is_paused))
   @grip_pointer = event.id
-  @grip_viewport = viewport_of(event)
   @was_touched = true
-  @hover = hover_of(event)
-}
-
-fn hover_of(event: PointerEvent) -> Hover {
-  Hover {
-    at: place_of(event),
-    x: event.client_x,
-    y: event.client_y,
-    pixel: viewport_of(event).pixel,
-  }
+  @hover = (event.x, event.y)
 }
 
 pub fn move(event: PointerEvent) {
-  // Turning a phone slides the stage under a resting finger, which isn't a drag.
-  if @grip_viewport != viewport_of(event) { @grip = none }
-  if @grip is none { @hover = hover_of(event) }
+  resize(event.width, event.height)
+  if @grip is none {
+    @hover = (event.x, event.y)
+    if @pointed_colony is not none and not event.touch { @chosen = none }
+  }
+
   if is_holding(event) and edit @grip is some(held) {
-    held.drag(place_of(event), edit @sea)
+    held.drag(@viewport.to_stage(event.x, event.y), edit @sea)
     if held.has_moved { @hover = none }
   }
 }
 
+// A finger leaves as soon as it lifts, so it chooses what it has tapped. A mouse goes on pointing.
 pub fn let_go(event: PointerEvent) {
-  if is_holding(event) and @grip.take() is some(held) { held.let_go(edit @sea) }
+  if is_holding(event) and @grip.take() is some(held) {
+    held.let_go(edit @sea)
+    if held.is_looking() {
+      @chosen = if event.touch { @pointed_colony?.id } else { none }
+    }
+  }
 }
 
-// A finger leaves as soon as it lifts, so what it tapped stays chosen.
-pub fn leave(event: PointerEvent) {
-  if not event.touch { @hover = none }
+pub fn leave() {
+  if @grip is none { @hover = none }
 }
 
 pub fn cancel(event: PointerEvent) {
