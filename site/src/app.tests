@@ -764,7 +764,7 @@ test "on a phone, and in a short window, the longest cards still fit above the r
   tab = open_chart_of_two_nights()
   tab.press("escape")
   tab.click("Lamp")
-  for (width, height) in [(390, 800), (800, 360)] {
+  for (width, height) in [(390, 800), (800, 360)] + small_windows {
     tab.resize(width, height)
     for _ in 0..70 {
       tab.press("c")
@@ -1190,7 +1190,7 @@ test "in the smallest windows, the six buttons stay in view and in place during 
 }
 
 // These are on both sides of each width and height at which style.css changes the footer.
-const windows = [
+const windows: List<(Int, Int)> = [
   (320, 568), (390, 800), (480, 600), (560, 600), (561, 600), (568, 320), (640, 360), (660, 360),
   (661, 360), (667, 375), (740, 360), (741, 360), (800, 360), (800, 450), (800, 500), (800, 501),
   (844, 390), (1024, 540), (1280, 720),
@@ -1341,4 +1341,17 @@ test "a new colony's card and lines go when Again undoes it, and the next try's 
   expect card_title(tab) is none
   touch(tab, child, no_slip)
   expect card_title(tab) == "Staghorn coral 71"
+}
+
+test "however the phone is turned, a chosen colony's card stays above it, and off the buttons" {
+  set_time_limit(400s)
+  tab = open_reef()
+  choose(tab, true)
+  for (width, height) in windows + [(568, 320), (320, 568), (568, 320), (390, 800)] {
+    tab.resize(width, height)
+    wait(200ms)
+    card = tab.bounding_box(css(".colony"))
+    expect is_in_window(card, width, height)
+    expect card.y + card.height < tab.bounding_box(css(".chosen")).y
+  }
 }
