@@ -12,7 +12,11 @@ pub view Card() {
     ring = session.viewport.to_window(at)
     above = session.viewport.to_window(top_of_family(at, session.family_ties))
     <div class="chosen" style.left="{ring.x}px" style.top="{ring.y}px"></div>
+
+    // A Panel keeps to the side that it last fitted on, so it starts over in a window of a new
+    // size.
     <floating.Panel
+      key="{session.viewport.pixel} {session.viewport.top_left.y}"
       id="card"
       anchor={:point(F64(above.x), F64(above.y))}
       placement={floating.Placement { side: :top, align: :center, gap: 36 }}
