@@ -36,7 +36,7 @@ A year has twelve months of thirty days, and the moon rises 48 minutes later eac
 - **It spawned in step** if another colony of its species released a first egg within 30 minutes of its own, and stands within a fifth of the reef's width to its left or right, which is 320 of the world's 1600. Both limits are inclusive. Otherwise it spawned **alone**, as the first to go does until a neighbor follows.
 - **The chart** has a panel for each night with a first egg, and hours after midnight belong to the evening before. All of a year's panels have the same times. A mark shows a new colony whether it was the mother or the father, but the lines below count each new colony once, by its mother. The logbook opens at this year, and the chosen year stays chosen at new year.
 - **A year's accounts add up to its logbook row, and never change once the year is over.** So an account doesn't say whether its colony has died since. Keeping and reading them changes no colony's moment and no egg's fate.
-- **A colony that a key or a finger has chosen keeps its card, ring and lines** until the viewer chooses another, or puts it away with Escape or a tap on open water or empty sky. A mouse that moves onto a colony takes over, and shows just what it points at. Drags, the lamp, and a mouse that moves anywhere else leave the card alone. It also goes when the colony dies, when Again undoes it, and when a new reef is founded.
+- **A colony that a key or a finger has chosen keeps its card, ring and lines** until the viewer chooses another, or puts it away with Escape or a tap on open water or empty sky. A mouse that moves onto a colony takes over, and shows just what it points at. Drags, the lamp, and a mouse that moves anywhere else leave the card alone, though it's faint during a drag, so as not to hide the moon. It also goes when the colony dies, when Again undoes it, and when a new reef is founded.
 - **A colony's count of children** includes those that have died. Its lines go only to living parents and children. One that's fading in its last autumn is alive until new year.
 
 ### Trying a night again

@@ -94,6 +94,7 @@ dialog h2:focus { outline: none; }
 
 .chosen { position: fixed; width: 1.6rem; height: 1.6rem; translate: -50% -50%; border: 2px solid white; border-radius: 50%; pointer-events: none; }
 .floating-panel.colony { border-radius: var(--radius); padding: 0.6rem 0.8rem; background: #0a0f24e6; line-height: 1.3; pointer-events: none; }
+.dragging .floating-panel.colony { opacity: 0.25; } /* It may be in front of the moon or the lamp. */
 .colony p { margin: 0.15rem 0; color: #ffc2d8; }
 .colony p.lit { color: #ffd56b; }
 .colony small { display: block; width: 16rem; color: var(--muted-foreground); }

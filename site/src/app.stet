@@ -91,7 +91,7 @@ view Page() {
       .observe(canvas)
   }
 
-  <main class="dark" on.keydown={controls.press_key(event)}>
+  <main class="dark" class.dragging={session.is_dragging} on.keydown={controls.press_key(event)}>
     <canvas
       class="over-{session.pointed_target.name}"
       role="img"

@@ -1355,3 +1355,15 @@ test "however the phone is turned, a chosen colony's card stays above it, and of
     expect card.y + card.height < tab.bounding_box(css(".chosen")).y
   }
 }
+
+test "a chosen colony's card is faint just while a drag lasts" {
+  set_time_limit(400s)
+  tab = open_reef()
+  choose(tab, true)
+  point_at(tab, shading.vec2(700, 80))
+  tab.pointer_down()
+  point_at(tab, stage.place_in_sky(-300))
+  expect tab.count(css(".dragging .colony")) == 1
+  tab.pointer_up()
+  expect tab.count(css(".dragging")) == 0 and card_title(tab) == "Staghorn coral 13"
+}

@@ -58,6 +58,8 @@ pub live ring_place = if @chosen is none {
 
 pub live family_ties: List<Tie> = @shown_colony.map(coral => family.ties(coral, @sea)) else []
 
+pub live is_dragging = @grip?.has_moved == true
+
 pub live pointed_target = @grip?.target else (@hover_place.map(hand.target_at) else :water)
 
 // Turning a phone slides the stage under a resting finger, which isn't a drag, so that ends a
