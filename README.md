@@ -52,7 +52,8 @@ A year has twelve months of thirty days, and the moon rises 48 minutes later eac
 - **Deeper water is cooler,** and each colony feels the water at its own depth.
 - **Scent hurries a colony just if it's ready, and its middle is inside a ring from its own species.** It changes no other.
 - **Each egg is fertilized at most once, by another colony of its species** that has spawned this year, and only while it's in that colony's cloud. It keeps that father.
-- **Once the reef is founded, a new colony comes only from a fertilized egg,** which settles once, in an empty place. It has its mother's species and a number that no colony has had, and it names the egg's own parents for life. Its needs for warmth and darkness, and its patience, are each near one parent's.
+- **Once the reef is founded, a new colony comes only from a fertilized egg,** which settles once, in an empty place. It has its mother's species and the next number, and it names the egg's own parents for life. Its needs for warmth and darkness, and its patience, are each near one parent's.
+- **A number is never given out twice on a reef, in any try.** The next number never goes down, and Again leaves it just where it was.
 - **No two colonies ever share a place,** and none moves. A colony can die only at new year, when the rest grow a year older.
 - **The lamp's light affects only the colonies that it reaches.** They count no darkness, and the rest go by the moon alone. A lamp that's out reaches nothing, and no aim reaches the far end of the reef or anything above the bulb. Its effects by way of other colonies are in the rules above.
 - **Each noon, each minute of the night and each new year comes once,** even on days that the clock skips, unless the viewer goes back. The colonies and their accounts get that moment's date, moon and lamp, and scent spreads once a minute. Nothing else on the page can give a colony food, warmth, darkness or scent.
@@ -60,7 +61,8 @@ A year has twelve months of thirty days, and the moon rises 48 minutes later eac
 - **Each egg and each new colony is credited once to its real mother and, if fertilized, once to its real father.** A year's accounts add up to the Eggs, Fertilized and Settled of its logbook row, for mothers and for fathers.
 - **An account dates the first egg, counts the dark lost to the lamp, and tells in step from alone** by the rules above. Only the passing of time writes these down.
 - **A finished year's accounts never change,** even by Again. That they're the ones that the year really ended with is only tested.
-- **Again puts back a saved evening whole,** with its luck, or changes nothing if there's none. That evening is a 17:15 of this year that has already come. Saving it changes nothing else, moving the moon, the lamp or the water doesn't alter it, and the clock never goes back by itself. That there is one after a spawning, that it's the right one, and that it's still just as it was at 17:15, are only tested.
+- **A tap moves no water, and one that's not on the lamp or the moon changes nothing in the world.** Only a drag and the keys move the water, and only a press, a drag and the keys place the moon. Telling a tap from a drag, and finding what it's on, are only tested.
+- **Again puts back a saved evening whole,** with its luck and all but the next number, or changes nothing if there's none. That evening is a 17:15 of this year that has already come. Saving it changes nothing else, moving the moon, the lamp or the water doesn't alter it, and the clock never goes back by itself. That there is one after a spawning, that it's the right one, and that it's still just as it was at 17:15, are only tested.
 - **The chart's times take in every mark, and two marks on one line are kept some minutes apart.** That the panels are drawn with those times, and that those minutes are as wide as a mark, are only tested.
 
 ### Where the proofs stop
@@ -82,10 +84,14 @@ A claim says nothing about a call that panics, or about what's drawn. That the f
 - That timing pays. Colonies that spawn together have over two thirds of their eggs fertilized, and those that the lamp has scattered have under a third.
 - That three reefs, left alone, each have at least six colonies of every species after twenty years. That isn't so of every reef: one of the first forty has lost a species by then.
 - That the keys reach every colony's card and can sweep the reef, and that a finger's tap may slip a little, in windows of three sizes.
+- That a viewer who taps, reads cards and the logbook, pauses, hurries and turns the phone at random for two years gets the first reef's usual counts. That a press on the moon or its ring holds it.
+- That a chosen colony keeps its card and its ring through the years and through anything else that the viewer does, and loses them in each of the ways above.
+- That a paused page draws the moon and gives its phase in four months between spawnings. That the story calls a crescent too thin wherever it's put, and that a moon on the left puts the spawning off.
+- That after Again, the first reef's first twelve years are the same but for the numbers, and that no number is left out.
 - That Again goes to the latest evening with a first egg, as that minute began, and is enabled just when this year has one. These are tried against notes taken at every step, for a viewer who meddles on four reefs for three years.
 - That a night that's left alone comes out the same both times, and that the first reef's counts are what they were before there was an Again. That going back clears the picture, keeps Pause and Faster, ends a drag, and happens once while `r` is held.
 - The chart's panels, rows and totals, a colony's count of children, and who its lines run to. That no mark hides another, that the keys reach every mark, and that a pointer and a finger can choose one.
-- That the six buttons, the logbook and the cards fit at 390×800 and 800×360, where the logbook can be closed without scrolling, and that in short windows of four sizes the heading keeps off the moon and the gauges off the corals.
+- That the six buttons keep their places all year in nineteen windows, from the smallest up to 1280×720. That the logbook's table and the cards fit in the smallest, and at 390×800 and 800×360, where the logbook can be closed without scrolling, and that in short windows of four sizes the heading keeps off the moon and the gauges off the corals.
 - That the story doesn't flicker between eggs and larvae, in the first four years of three reefs.
 - What the page draws and says. The tests look in the picture for the sun, the moon, the pier, each kind of coral and its blush, the fish, the plankton, the beam's edges and the colonies that it lights, the scent, the clouds, the embryos, a new colony, the unlit lamp and the family lines.
 
