@@ -97,6 +97,9 @@ A claim says nothing about a call that panics, or about what's drawn. That the f
 
 The pink clouds are dye that follows the same current as the eggs. They show about where the sperm is, but fertilization goes by a coarser model on the CPU. The page hasn't been run on a real GPU.
 
+## Known blemishes
+A September night's heading can run into the chart's first time. On a touch screen of 320×568, the Scent gauge's "46 spawned" loses its last letter. In a short window, a card at rest can cover the moon or the lamp.
+
 ## The code
 It's all in site/src, and sea/world.stet is the place to start.
 
