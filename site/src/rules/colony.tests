@@ -1,6 +1,8 @@
-const genes = Genes { warmth: 3000, darkness: 60, patience: 20 }
+import ./helpers { quick_genes }
 
-fn adult(age: Int = 4) -> Colony { Colony(1, 1, :brain, genes, Spot { x: 800, y: 700 }, age) }
+fn adult(age: Int = 4) -> Colony {
+  Colony(1, 1, :brain, quick_genes, Spot { x: 800, y: 700 }, age)
+}
 
 // Thirty days at a degree above the threshold, in which it earns 28 a day.
 fn ripened() -> Colony {

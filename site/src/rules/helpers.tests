@@ -1,3 +1,4 @@
+// Colonies and reefs at each point of their year, for the tests of every folder.
 import random
 import ./calendar { Date, dusk, minutes_per_day, watch_minutes }
 import ./colony { Colony, warm_water }
@@ -8,6 +9,11 @@ import ./reef { Founder, Reef }
 import ./species { Genes, Species }
 
 pub const quick_genes = Genes { warmth: 3000, darkness: 60, patience: 20 }
+pub const new_moon = Moon { age: 0 }
+pub const full_moon = Moon { age: 15 * minutes_per_day }
+
+// This is in mid-August, when the water has ripened the eggs of every adult in these tests.
+pub const ripe_day = 225
 
 // A colony that has had all its cues, and has eight eggs to release.
 pub fn spawning_colony(id: Int, species: Species) -> Colony {
@@ -20,16 +26,48 @@ pub fn spawning_colony(id: Int, species: Species) -> Colony {
   coral
 }
 
-// A reef whose colonies have all just become ready, and will wait four hours for a scent.
+pub fn founder(
+  spot: Spot,
+  species: Species = :brain,
+  genes: Genes = quick_genes,
+  age: Int = 4,
+) -> Founder {
+  Founder { species, genes, spot, age }
+}
+
+// Passes the days from new year to `ripe_day`.
+pub fn ripen(edit corals: Reef) {
+  for day in 0..ripe_day { corals.pass_day(day) }
+}
+
+// Passes the watch, or its first minutes, under a moon that keeps its phase.
+pub fn pass_watch(
+  edit corals: Reef,
+  sky: Moon,
+  light: Lamp = Lamp {},
+  minutes: Int = watch_minutes,
+) {
+  for minute in dusk..dusk + minutes { corals.pass_minute(minute, sky, light) }
+}
+
+pub fn ripe_reef(founders: [Founder]) -> Reef {
+  var corals = Reef(founders)
+  ripen(edit corals)
+  corals
+}
+
+// Its colonies have had their bright evening, and are waiting for a dark one.
+pub fn primed_reef(founders: [Founder]) -> Reef {
+  var corals = ripe_reef(founders)
+  pass_watch(edit corals, full_moon)
+  corals
+}
+
+// Its colonies have all just become ready, and will wait four hours for a scent.
 pub fn ready_reef(places: [(Species, Spot)]) -> Reef {
   genes = Genes { ..quick_genes, patience: 240 }
-  var corals = Reef(places.map(((species, spot)) => Founder { species, genes, spot, age: 4 }))
-  for day in 0..225 { corals.pass_day(day) }
-  for minute in dusk..dusk + watch_minutes {
-    corals.pass_minute(minute, Moon { age: 15 * minutes_per_day }, Lamp {})
-  }
-
-  for minute in dusk..dusk + genes.darkness { corals.pass_minute(minute, Moon { age: 0 }, Lamp {}) }
+  var corals = primed_reef(places.map(((kind, spot)) => founder(spot, species: kind, genes: genes)))
+  pass_watch(edit corals, new_moon, minutes: genes.darkness)
   corals
 }
 
@@ -56,7 +94,7 @@ pub fn accounts_of_pair(first: Date, kind: Species, offset: Int, second: Date) -
   for index, now in [first, second] {
     corals.smell(index, corals.colonies[index].species)
     corals.release(index)
-    book.pass_minute(corals, now, Moon { age: 0 }, Lamp {})
+    book.pass_minute(corals, now, new_moon, Lamp {})
   }
 
   book.this_year(corals)

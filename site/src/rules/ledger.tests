@@ -1,9 +1,9 @@
 import ./calendar { dusk, minutes_per_day }
-import ./helpers { accounts_of_pair, one_recruit_reef, quick_genes }
+import ./helpers {
+  accounts_of_pair, founder, full_moon, new_moon, one_recruit_reef, ripe_day, ripe_reef,
+}
 import ./lamp { Spot }
-import ./reef { Founder }
 
-const new_moon = Moon { age: 0 }
 const late = Date { year: 1, day: 228, minute: 23 * 60 + 50 }
 
 fn after_midnight(minute: Minute) -> Date { Date { year: 1, day: 229, minute } }
@@ -42,15 +42,10 @@ test "a finished year keeps its accounts, and the next begins with none of its n
 // Two adults, of which the lamp reaches the second, and a youngster beside that one.
 test "dark is only lost in the beam, in a moonless watch, by a colony that's ripe and not ready" {
   var book = Ledger()
-  var corals = Reef([(200, 4), (1300, 4), (1310, 1)].map(((x, age)) => Founder {
-    species: :brain,
-    genes: quick_genes,
-    spot: Spot { x, y: 750 },
-    age,
-  }))
-
-  for day in 0..225 { corals.pass_day(day) }
-  (lit, full_moon) = (Lamp { is_lit: true, aim: 1300 }, Moon { age: 15 * minutes_per_day })
+  var corals = ripe_reef(
+    [(200, 4), (1300, 4), (1310, 1)].map(((x, age)) => founder(Spot { x, y: 750 }, age: age))
+  )
+  lit = Lamp { is_lit: true, aim: 1300 }
   for (sky, light, lost) in [
     (new_moon, lit, 180),
     (full_moon, lit, 180),
@@ -60,7 +55,7 @@ test "dark is only lost in the beam, in a moonless watch, by a colony that's rip
   ] {
     for minute in dusk - 30..minutes_per_day {
       corals.pass_minute(minute, sky, light)
-      book.pass_minute(corals, Date { year: 1, day: 225, minute }, sky, light)
+      book.pass_minute(corals, Date { year: 1, day: ripe_day, minute }, sky, light)
     }
 
     expect book.this_year(corals).map(account => account.dark_lost) == [0, lost, 0]

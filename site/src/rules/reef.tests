@@ -1,27 +1,12 @@
-import ./calendar { dusk, minutes_per_day, watch_minutes }
-import ./helpers { quick_genes }
+import ./helpers {
+  founder, full_moon, new_moon, pass_watch, primed_reef, quick_genes, ripe_reef, ripen,
+}
 
-const full_moon = Moon { age: 15 * minutes_per_day }
-const new_moon = Moon { age: 0 }
 const lit = Lamp { is_lit: true, aim: 1300 }
 const bare_rock = Spot { x: 900, y: 750 }
 
 // Two brain corals out of the lamp's reach, and one under it.
-fn ripe_reef() -> Reef {
-  var reef = Reef([200, 300, 1300].map(x => Founder {
-    species: :brain,
-    genes: quick_genes,
-    spot: Spot { x, y: 750 },
-    age: 4,
-  }))
-
-  for day in 0..225 { reef.pass_day(day) }
-  reef
-}
-
-fn pass_evening(edit reef: Reef, moon: Moon, lamp: Lamp) {
-  for minute in dusk..dusk + watch_minutes { reef.pass_minute(minute, moon, lamp) }
-}
+const trio: List<Founder> = [200, 300, 1300].map(x => founder(Spot { x, y: 750 }))
 
 fn stages(reef: Reef) -> List<colony.Stage> { reef.colonies.map(coral => coral.stage) }
 
@@ -30,13 +15,7 @@ test "the water is a hundredth of a degree cooler for each 16 of depth" {
 }
 
 test "of two colonies with the same genes, the deeper one ripens days later" {
-  var reef = Reef([560, 860].map(y => Founder {
-    species: :brain,
-    genes: quick_genes,
-    spot: Spot { x: 800, y },
-    age: 4,
-  }))
-
+  var reef = Reef([560, 860].map(y => founder(Spot { x: 800, y })))
   var days_growing = [0, 0]
   for day in 0..240 {
     reef.pass_day(day)
@@ -49,23 +28,22 @@ test "of two colonies with the same genes, the deeper one ripens days later" {
 }
 
 test "the lamp hides the dark night from the colony under it" {
-  var reef = ripe_reef()
-  pass_evening(edit reef, full_moon, lit)
-  pass_evening(edit reef, new_moon, lit)
+  var reef = ripe_reef(trio)
+  pass_watch(edit reef, full_moon, light: lit)
+  pass_watch(edit reef, new_moon, light: lit)
   expect stages(reef) == [:spawning, :spawning, :primed]
 }
 
 test "the colony under the lamp mistakes it for a full moon, and spawns alone" {
-  var reef = ripe_reef()
-  pass_evening(edit reef, new_moon, lit)
-  pass_evening(edit reef, new_moon, Lamp {})
+  var reef = ripe_reef(trio)
+  pass_watch(edit reef, new_moon, light: lit)
+  pass_watch(edit reef, new_moon)
   expect stages(reef) == [:ripe, :ripe, :spawning]
 }
 
 test "a larva settles on bare rock, and is on next year's reef" {
-  var reef = ripe_reef(), rng = random.new(1)
-  pass_evening(edit reef, full_moon, Lamp {})
-  pass_evening(edit reef, new_moon, Lamp {})
+  var reef = primed_reef(trio), rng = random.new(1)
+  pass_watch(edit reef, new_moon)
   reef.release(0)
   reef.release(1)
   expect reef.fertilize(0, 2)
@@ -80,9 +58,8 @@ test "a larva settles on bare rock, and is on next year's reef" {
 }
 
 test "a new colony names its parents for life, and never takes a dead colony's id" {
-  var reef = ripe_reef(), rng = random.new(1)
-  pass_evening(edit reef, full_moon, Lamp {})
-  pass_evening(edit reef, new_moon, Lamp {})
+  var reef = primed_reef(trio), rng = random.new(1)
+  pass_watch(edit reef, new_moon)
   reef.release(0)
   reef.release(1)
   expect reef.fertilize(2, 0) and reef.settle(2, bare_rock, edit rng)
@@ -91,9 +68,9 @@ test "a new colony names its parents for life, and never takes a dead colony's i
 
   // The newest colony dies, and the next takes its place.
   reef.begin_year([3])
-  for day in 0..225 { reef.pass_day(day) }
-  pass_evening(edit reef, full_moon, Lamp {})
-  pass_evening(edit reef, new_moon, Lamp {})
+  ripen(edit reef)
+  pass_watch(edit reef, full_moon)
+  pass_watch(edit reef, new_moon)
   reef.release(0)
   reef.release(1)
   expect reef.fertilize(0, 2) and reef.settle(0, bare_rock, edit rng)
@@ -102,14 +79,11 @@ test "a new colony names its parents for life, and never takes a dead colony's i
 
 test "a new colony gets each threshold from either parent, with even odds and a small change" {
   slow_genes = Genes { warmth: 4000, darkness: 120, patience: 100 }
-  var reef = Reef([
-    Founder { species: :brain, genes: quick_genes, spot: Spot { x: 200, y: 750 }, age: 4 },
-    Founder { species: :brain, genes: slow_genes, spot: Spot { x: 300, y: 750 }, age: 4 },
+  var reef = primed_reef([
+    founder(Spot { x: 200, y: 750 }),
+    founder(Spot { x: 300, y: 750 }, genes: slow_genes),
   ])
-
-  for day in 0..225 { reef.pass_day(day) }
-  pass_evening(edit reef, full_moon, Lamp {})
-  pass_evening(edit reef, new_moon, Lamp {})
+  pass_watch(edit reef, new_moon)
   reef.smell(1, :brain)
   reef.release(0)
   reef.release(1)

@@ -1,16 +1,14 @@
 import shading { direction, vec2 }
-import ../rules/helpers { ready_reef }
+import ../rules/helpers { ready_reef, ripe_day }
 import ./seabed
-
-const day = 225
 
 // One sea fan, in the middle of the reef.
 const lone_fan = ready_reef([(:fan, seabed.sites[40].spot)])
-const fan_heart = life.heart(lone_fan.colonies[0], day)
+const fan_heart = life.heart(lone_fan.colonies[0], ripe_day)
 
 fn is_answered(traces: [Trace]) -> Bool {
   var corals = lone_fan
-  waft(traces, edit corals, day)
+  waft(traces, edit corals, ripe_day)
   corals.colonies[0].stage == :spawning
 }
 

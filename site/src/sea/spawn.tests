@@ -1,7 +1,6 @@
-import ../rules/helpers { ready_reef }
+import ../rules/helpers { ready_reef, ripe_day }
 import ./seabed
 
-const day = 225
 const open_water = vec2(800, 450)
 
 // Two sea fans at opposite ends of the reef, which are about to release their eggs.
@@ -70,12 +69,12 @@ test "a drifting egg is tried twice a second, and only in a cloud" {
 
 test "a colony gives off one ring, each of its eggs once, and a cloud for every eight" {
   var corals = spawning_pair(), spawn = Spawn(), rng = random.new(1)
-  for _ in 0..60 { spawn.pass_minute(edit corals, day, edit rng) }
+  for _ in 0..60 { spawn.pass_minute(edit corals, ripe_day, edit rng) }
   eggs = corals.brood.eggs
   expect spawn.drifters.map(drifter => drifter.egg) == List.filled_by(eggs.size, egg => egg)
   expect spawn.traces.size == 2
   for index, coral in corals.colonies {
-    heart = life.heart(coral, day)
+    heart = life.heart(coral, ripe_day)
     own_eggs = spawn.drifters.filter(drifter => eggs[drifter.egg].mother.id == coral.id)
     own_clouds = spawn.clouds.filter(cloud => eggs[cloud.donor].mother.id == coral.id)
     expect coral.stage == :spent and own_eggs.size == coral.released
