@@ -1,14 +1,9 @@
 // The light that's drawn is worked out apart from the light that the corals feel. These tests hold
 // the two together.
 import ../rules/lamp { Lamp, Spot }
+import ../sea/world_helpers { august, run_to, run_until }
 import ../sea/seabed
 import ./corals { Look }
-
-fn world_at(minute: calendar.Minute) -> World {
-  var world = World(1)
-  while world.date.minute < minute { world.step(0.1) }
-  world
-}
 
 // Every site, and a grid over the whole stage.
 fn places() -> List<Spot> {
@@ -22,7 +17,8 @@ fn places() -> List<Spot> {
 
 // The beam's soft edge is at a fifth of its strength where the rules' cone ends.
 test "the beam is drawn where the lamp reaches, however it's aimed" {
-  var world = world_at(20 * 60)
+  var world = World(1)
+  run_to(edit world, august(19, 20, 0))
   spots = places()
   for aim in lamp.least_aim..=lamp.most_aim by 50 {
     world.set_lamp(Lamp { is_lit: true, aim })
@@ -37,7 +33,8 @@ test "the beam is drawn where the lamp reaches, however it's aimed" {
 }
 
 test "the beam's soft edge is narrow" {
-  var world = world_at(20 * 60)
+  var world = World(1)
+  run_to(edit world, august(19, 20, 0))
   world.set_lamp(Lamp { is_lit: true, aim: 1000 })
   light = Light.of(world, 1600, 900)
 
@@ -52,20 +49,23 @@ test "no ray goes straight up from the bulb" {
 }
 
 test "a lamp that's out casts no light" {
-  light = Light.of(world_at(20 * 60), 1600, 900)
+  var world = World(1)
+  run_to(edit world, august(19, 20, 0))
+  light = Light.of(world, 1600, 900)
   expect light.lamp == 0 and places().all(spot => light.beam(stage.place_of(spot)) == 0)
 }
 
 test "a colony is drawn lit just if the lamp is hiding the dark from it" {
   var world = World(1)
   world.set_lamp(Lamp { is_lit: true, aim: each(700, 1100, 1500) })
-  while world.date.minute < calendar.dusk + 10 { world.step(0.1) }
+  run_until(edit world, now => now.date.minute >= calendar.dusk + 10)
   expect world.reef.colonies.any(coral => coral.darkness == 0)
   for coral in world.reef.colonies { expect Look.of(coral, world).is_lit == (coral.darkness == 0) }
 }
 
 test "moonlight is drawn when the corals feel it, and is faint at most when they don't" {
-  var world = world_at(each(19 * 60, 20 * 60, 21 * 60))
+  var world = World(1)
+  run_to(edit world, august(19, each(19, 20, 21), 0))
   for angle in -noon..noon {
     world.move_moon(angle)
     light = Light.of(world, 1600, 900)

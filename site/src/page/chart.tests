@@ -3,15 +3,11 @@ import ../rules/helpers { accounts_of_pair, one_recruit_reef }
 import ../rules/lamp { Lamp }
 import ../rules/ledger { Ledger }
 import ../rules/moon { Moon }
+import ../sea/world_helpers { finish_year, hold_moon_until, long_step, run_until }
 import ../sea/world { World }
 
 const august_19 = 228
 const august_20 = 229
-
-// These are the page's own steps, so the eggs have the same luck as they do there.
-fn run_until(edit sea: World, is_done: fn(World) -> Bool) {
-  while not is_done(sea) { sea.step(1.0 / 60.0) }
-}
 
 fn panels(accounts: [Account]) -> List<(Int, Int)> {
   nights(accounts).map(night => (night.evening, night.marks.size))
@@ -21,7 +17,7 @@ fn lines(accounts: [Account]) -> List<Text> { summary(accounts).map(line => line
 
 test "left alone, the whole reef spawns in step on one night" {
   var sea = World(1)
-  run_until(edit sea, now => now.date.year == 2)
+  finish_year(edit sea)
   (accounts, row) = (sea.accounts(1), sea.past_years[0])
   expect panels(accounts) == [(august_19, 60)]
   night = nights(accounts)[0]
@@ -67,7 +63,7 @@ test "a lamp that's lit all year makes 16 colonies miss their night, and the nex
   set_time_limit(120s)
   var sea = World(1)
   sea.switch_lamp()
-  while sea.date.day < 359 { sea.step(1.0 / 60.0) }
+  run_until(edit sea, now => now.date.day >= 359)
   expect sea.date.year == 1
   on_december_30 = sea.accounts(1)
   expect panels(on_december_30) == [(august_19, 44)]
@@ -82,11 +78,7 @@ test "a moon that's kept up all year makes every colony miss its night, with no 
   set_time_limit(120s)
   var sea = World(1)
   sea.set_lamp(Lamp { is_lit: each(false, true) })
-  while sea.date.day < 340 {
-    sea.move_moon(-300)
-    sea.step(0.1)
-  }
-
+  hold_moon_until(edit sea, now => now.date.day >= 340, step: long_step)
   expect panels(sea.accounts(1)).is_empty()
   expect without_eggs(sea.accounts(1)) == "No eggs were released."
   expect lines(sea.accounts(1))[2] == "60 colonies, of which 0 lost dark to the lamp"

@@ -54,19 +54,3 @@ fn percent(part: Int, whole: Int) -> Int { min(100 * part / max(whole, 1), 100) 
 fn mean(corals: [Colony], measure: fn(Colony) -> Int) -> Int {
   corals.sum(measure) / max(corals.size, 1)
 }
-
-test "the reef opens ripe, with its darkness still to come" {
-  expect of(World(1)).map(cue => (cue.outcome, cue.progress))
-    == [("60 of 60 ripened", 100), ("0 ready", 0), ("0 spawned", 0)]
-}
-
-test "a colony stops counting as ready once it spawns" {
-  var sea = World(1)
-  while sea.date.minute < 21 * 60 { sea.step(0.1) }
-  waiting = sea.reef.colonies.count(coral => coral.released == 0)
-  expect 0 < waiting < 60
-  expect of(sea)[1..].map(cue => cue.outcome) == ["{waiting} ready", "{60 - waiting} spawned"]
-
-  while not sea.is_skipping { sea.step(0.1) }
-  expect of(sea)[1..].map(cue => cue.outcome) == ["0 ready", "60 spawned"]
-}

@@ -1,4 +1,6 @@
+import ../rules/calendar { Date }
 import ../rules/colony { Parents }
+import ./world_helpers { colony_with, finish_year, long_step, run_to }
 
 test "for fifteen years, the accounts and the counts of children agree with who was really born" {
   set_time_limit(120s)
@@ -6,7 +8,7 @@ test "for fifteen years, the accounts and the counts of children agree with who 
   var births = List<Parents>()
   var ids = Set.of(sea.reef.colonies.map(coral => coral.id))
   for year in 1..=15 {
-    while sea.date.year < year or sea.date.day < 340 { sea.step(0.1) }
+    run_to(edit sea, Date { year, day: 340, minute: 0 }, step: long_step)
     var this_year = List<Parents>()
     for recruit in sea.reef.colonies.filter(coral => coral.age == 0) {
       expect not ids.has(recruit.id)
@@ -27,13 +29,9 @@ test "for fifteen years, the accounts and the counts of children agree with who 
   }
 }
 
-fn colony_with(id: Int, sea: World) -> Colony {
-  sea.reef.colonies.first_where(coral => coral.id == id) else panic("it's alive")
-}
-
 test "a line runs each way between a recruit and each parent, until that parent dies" {
   var sea = World(1)
-  while sea.date.year < 2 { sea.step(0.1) }
+  finish_year(edit sea)
   var orphans = 0
   for child in sea.reef.colonies.filter(coral => coral.age == 1) {
     parents = child.parents else panic("a recruit has parents")

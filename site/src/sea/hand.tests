@@ -1,4 +1,5 @@
 import shading { vec2 }
+import ./world_helpers { finish_night, page_step }
 
 const bulb = stage.place_of(lamp.bulb)
 
@@ -15,14 +16,17 @@ test "a tap switches the lamp, and a drag lights it and aims it" {
   expect sea.lamp == lamp.Lamp { is_lit: true, aim: 1030 } and sea.current.swirls.is_empty()
 }
 
+fn hold_for(edit sea: World, grip: Grip, seconds: Int) {
+  for _ in 0..seconds * 60 {
+    sea.step(page_step)
+    grip.hold(edit sea)
+  }
+}
+
 test "the moon stays where it's held" {
   var sea = World(1), grip = Grip(vec2(700, 70), 1)
   grip.drag(vec2(700, 40), edit sea)
-  for _ in 0..30 {
-    sea.step(0.1)
-    grip.hold(edit sea)
-  }
-
+  hold_for(edit sea, grip, 3)
   expect sea.moon.hour_angle(sea.date.minute) == 0 and not sea.lamp.is_lit
 }
 
@@ -48,16 +52,12 @@ test "a press holds the moon or its ring, and one just beside them doesn't" {
   sea.move_moon(angle)
   at = stage.place_in_sky(F32(angle)) + vec2(F32(beside), 0)
   grip = Grip(at, 1, moon: moon_in_view(sea, false))
-  for _ in 0..30 {
-    sea.step(0.1)
-    grip.hold(edit sea)
-  }
-
+  hold_for(edit sea, grip, 3)
   expect (sea.moon.hour_angle(sea.date.minute) == stage.hour_angle_toward(at)) == (beside < 30)
 }
 
 test "a moon that's hidden while the months race by can't be pressed" {
   var sea = World(1)
-  while not sea.is_skipping { sea.step(0.1) }
+  finish_night(edit sea)
   expect moon_in_view(sea, false) is none and moon_in_view(sea, true) is not none
 }

@@ -3,21 +3,11 @@ import ../rules/colony { Colony }
 import ../rules/lamp { Aim }
 import ../rules/ledger { Timing }
 import ../rules/species
+import ./world_helpers {
+  august, finish_night, finish_year, first_year, hold_moon_until, long_step, page_step, run_for,
+  run_to, run_until, second_year,
+}
 import ./seabed
-
-fn run_for(edit world: World, seconds: Int) {
-  for _ in 0..seconds * 10 { world.step(0.1) }
-}
-
-// Stops once the days begin to be skipped, when the first spawning is over.
-fn finish_night(edit world: World) {
-  while not world.is_skipping { world.step(0.1) }
-}
-
-fn finish_year(edit world: World) {
-  year = world.date.year
-  while world.date.year == year { world.step(0.1) }
-}
 
 fn recruits(world: World) -> Int { world.reef.colonies.count(coral => coral.age == 0) }
 
@@ -46,7 +36,7 @@ fn spawning_minutes(stroke: F32) -> List<Int> {
   var world = World(1), minutes = List.filled(60, 0)
   while minutes.has(0) {
     world.stir(shading.vec2(-900, 300), shading.vec2(stroke, 0))
-    world.step(0.1)
+    world.step(long_step)
     for index in 0..60 {
       if minutes[index] == 0 and world.reef.colonies[index].released > 0 {
         minutes[index] = world.date.minute
@@ -90,11 +80,7 @@ test "colonies under the lamp miss their night, and all the others spawn" {
 
 test "a moon that's kept up all evening puts the spawning off" {
   var world = World(1)
-  while world.date.minute < pace.end_of_watch {
-    world.move_moon(-300)
-    world.step(0.1)
-  }
-
+  hold_moon_until(edit world, now => now.date.minute >= pace.end_of_watch)
   expect world.reef.brood.eggs.is_empty()
   finish_year(edit world)
   expect world.past_years[0].spawned == 60
@@ -104,9 +90,9 @@ test "a moon that's kept up all evening puts the spawning off" {
 test "an evening moon that's dropped anywhere in the left half of the sky puts the spawning off" {
   (minute, angle) = (each(pace.evening, 18 * 60, 19 * 60), each(-360, -180, 0))
   var world = World(1)
-  while world.date.minute < minute { world.step(0.1) }
+  run_until(edit world, now => now.date.minute >= minute)
   world.move_moon(angle)
-  while world.date.day == opening_day { world.step(0.1) }
+  run_until(edit world, now => now.date.day != opening_day)
   expect world.reef.colonies.all(coral => coral.stage == :primed)
 }
 
@@ -119,7 +105,7 @@ test "colonies that spawn apart have far fewer of their eggs fertilized" {
   before = apart.this_year()
   for aim in 760..=1500 by 60 {
     apart.set_lamp(Lamp { is_lit: true, aim })
-    apart.step(0.1)
+    apart.step(page_step)
     finish_night(edit apart)
   }
 
@@ -151,7 +137,7 @@ test "left alone, all four species last for twenty years, and none spawns on a d
   var world = World(each(1..=3))
   while world.date.year <= 20 {
     (was_skipping, eggs) = (world.is_skipping, world.reef.brood.eggs.size)
-    world.step(0.1)
+    world.step(long_step)
     expect not was_skipping or world.reef.brood.eggs.size <= eggs
   }
 
@@ -164,7 +150,7 @@ test "in its second year, a colony has only what it has earned and felt since ne
   var world = World(1)
   finish_year(edit world)
   world.set_lamp(Lamp { is_lit: each(false, true) })
-  while world.date.day < 100 { world.step(0.1) }
+  run_until(edit world, now => now.date.day >= 100)
   noons = world.date.day + (if world.date.minute >= calendar.noon { 1 } else { 0 })
   for coral in world.reef.colonies {
     expect coral.earned == noons * coral.daily_income() and coral.released == 0
@@ -184,7 +170,7 @@ fn spawning_dates(
   var dates = Map<Int, Date>(), steps = 0
   while dates.size < count {
     for _ in 0..switches.count(step => step == steps) { world.switch_lamp() }
-    world.step(0.1)
+    world.step(long_step)
     steps += 1
     for coral in world.reef.colonies {
       if coral.released == 0 or dates.has(coral.id) or not is_watched(coral) { continue }
@@ -206,10 +192,10 @@ test "a lamp that's flicked on and off on new year's day doesn't change the summ
 
 test "a ring is drawn widening at every step, and at each minute is the one that's smelled" {
   var world = World(1)
-  while world.spawn.traces.is_empty() { world.step(1.0 / 60.0) }
+  run_until(edit world, now => not now.spawn.traces.is_empty())
   for _ in 0..120 {
     (before, minute) = (world.rings()[0], world.date.minute)
-    world.step(1.0 / 60.0)
+    world.step(page_step)
     ring = world.rings()[0]
     expect 1 < ring.radius() - before.radius() < 2 and (ring.at - before.at).length() < 1
     if world.date.minute != minute { expect ring.radius() - world.spawn.traces[0].radius() < 2 }
@@ -263,7 +249,7 @@ fn step_and_check(edit world: World) {
   (before, was_skipping) = (copy world.reef, world.is_skipping)
   (year, time, had_eggs) =
     (world.date.year, world.time_of_day(), not world.spawn.drifters.is_empty())
-  world.step(0.1)
+  world.step(long_step)
   if world.date.year != year { return }
 
   // An egg lives for as many of the reef's minutes, whatever the other colonies are doing.
@@ -393,12 +379,13 @@ test "the accounts agree with notes taken minute by minute, as the lamp and the 
   expect notes.any(own => own.dark_lost > 0) and notes.any(own => own.first_egg is not none)
 }
 
-// These rows are from before there were any accounts.
+// These rows were taken at the long step, before there were any accounts. That's other luck than
+// the page's, so year 1 has 2,739 fertilized and not 2,722.
 test "keeping accounts, and reading them at every step, changes nothing on the first reef" {
   set_time_limit(120s)
   var world = World(1)
   while world.date.year <= 3 {
-    world.step(0.1)
+    world.step(long_step)
     _ = world.accounts(world.date.year)
   }
 
@@ -408,20 +395,10 @@ test "keeping accounts, and reading them at every step, changes nothing on the f
 
 // ## Trying a night again
 
-fn august(day: Int, hour: Int, minute: Int, year: Int = 1) -> Date {
-  Date { year, day: 209 + day, minute: hour * 60 + minute }
-}
-
-// These are the page's own steps, so the eggs have the same luck as they do there.
-fn run_to(edit world: World, date: Date) {
-  while world.date.minutes_after(date) < 0 { world.step(1.0 / 60.0) }
-}
-
 // This year's row, once the spawning is over.
-fn final_counts(take world: World) -> (Int, Int, Int, Int) {
+fn final_row(take world: World) -> Record {
   run_to(edit world, Date { year: world.date.year, day: 340, minute: 0 })
-  row = world.this_year()
-  (row.spawned, row.eggs, row.fertilized, row.settled)
+  world.this_year()
 }
 
 // What the viewer can see of a world. A World itself can't be compared, since its dice can't.
@@ -467,7 +444,7 @@ test "a night that's left alone both times comes out the same" {
 
   run_to(edit world, august(19, 22, 0))
   expect scene(world) == first_try
-  expect final_counts(world) == (60, 3929, 2722, 10)
+  expect final_row(world) == first_year
 }
 
 test "a lamp that's lit for the second try makes 16 colonies miss their night" {
@@ -490,17 +467,14 @@ test "going back undoes the first try's lamp and stirring" {
   expect world.accounts(1).any(account => account.dark_lost > 0)
   world.go_back()
   expect not world.lamp.is_lit and world.accounts(1).all(account => account.dark_lost == 0)
-  expect final_counts(world) == (60, 3929, 2722, 10)
+  expect final_row(world) == first_year
 }
 
 test "an evening can still be gone back to after a try in which none spawned" {
   var world = World(1)
   run_to(edit world, august(19, 21, 0))
   world.go_back()
-  while world.date.minute < 22 * 60 {
-    world.move_moon(-300)
-    world.step(1.0 / 60.0)
-  }
+  hold_moon_until(edit world, now => now.date.minute >= 22 * 60)
 
   // The next evening doesn't take its place just by beginning.
   run_to(edit world, each(august(19, 22, 0), august(20, 18, 0)))
@@ -522,8 +496,8 @@ test "a first egg on a later evening makes that the one to go back to" {
     expect (world.this_year().spawned, world.this_year().eggs) == (44, 2862)
   }
 
-  (spawned, eggs, _, _) = final_counts(world)
-  expect (spawned, eggs) == (60, 3929)
+  row = final_row(world)
+  expect (row.spawned, row.eggs) == (60, first_year.eggs)
 }
 
 test "the second year's night can be tried again, and the first year stays as it was" {
@@ -534,7 +508,7 @@ test "the second year's night can be tried again, and the first year stays as it
   world.go_back()
   expect world.date == august(19, 17, 15, year: 2)
   expect world.past_years == rows and world.accounts(1) == accounts
-  expect final_counts(world) == (58, 4056, 2819, 5)
+  expect final_row(world) == second_year
 }
 
 test "a night can be tried again until the last minute of its year, and then no longer" {
@@ -553,7 +527,7 @@ test "a first egg after midnight belongs to the evening before" {
   genes = species.Genes { warmth: 3000, darkness: 115, patience: 240 }
   founder = reef.Founder { species: :fan, genes, spot: seabed.sites[0].spot, age: 4 }
   var world = World { reef: Reef([founder]), rng: random.new(1) }
-  while world.this_year().eggs == 0 { world.step(0.1) }
+  run_until(edit world, now => now.this_year().eggs > 0)
   first_egg = world.date
   expect first_egg.minute < 60
   world.go_back()
@@ -565,11 +539,11 @@ test "a night comes out the same both times, whatever the length of a step" {
   set_time_limit(120s)
   seconds: F32 = each(0.05, 0.1, 0.25)
   var world = World(1)
-  while world.date.year == 1 or world.this_year().settled == 0 { world.step(seconds) }
+  run_until(edit world, now => now.date.year > 1 and now.this_year().settled > 0, step: seconds)
   (first_try, settled) = (scene(world), world.this_year().settled)
   world.go_back()
   expect world.date == august(19, 17, 15, year: 2)
-  while world.seconds < first_try.seconds { world.step(seconds) }
+  run_until(edit world, now => now.seconds >= first_try.seconds, step: seconds)
   colonies = first_try.colonies.map(coral => renumbered_if_new(coral, settled))
   expect scene(world) == Scene { ..first_try, colonies }
 }
@@ -593,7 +567,7 @@ data Album { latest: Scene, wanted: Scene? = none }
 
 fn watch_step(edit world: World, edit album: Album) {
   (before, idle) = (world.date, world.reef.colonies.map(coral => coral.released == 0))
-  world.step(1.0 / 60.0)
+  world.step(page_step)
   if world.date.minute == 17 * 60 + 15 and world.date != before { album.latest = scene(world) }
   if world.date.year != before.year {
     album.wanted = none
@@ -706,7 +680,7 @@ test "whatever is tried and undone, each number names one colony, and none is le
   while world.date.year <= 3 {
     act(edit world, meddle(edit rng))
     for _ in 0..rng.between(1, 400) {
-      world.step(0.1)
+      world.step(long_step)
       for coral in world.reef.colonies {
         if coral.id == named.size { named.push(likeness(coral)) }
         expect named.get(coral.id) == likeness(coral) and not undone.has(coral.id)
