@@ -1,10 +1,12 @@
 import random { Rng }
-import shading
-import test_tabs {
-  BoundingBox, BrowserTab, TestColor, becomes_true, css, open_blank_tab, open_tab, wait,
+import shading { Vec2, direction, vec2 }
+import test_tabs { BoundingBox, BrowserTab, TestColor, becomes_true, css, open_tab, wait }
+import ./page_tests/page_helpers {
+  brightness, bulb, canvas, card_title, color, count_along, date_shown, drag, draw_empty_place,
+  finger_down, heart_of, in_window, is_in_window, is_pink, look_after, open_chart_of_two_nights,
+  open_reef, open_water, opening, pause_at, phase_shown, point_at, shown_account, small_windows,
+  touch, twin_after, wait_for_date, wait_for_minute, windows,
 }
-
-import ./rules/lamp
 import ./rules/species { Species }
 import ./sea/life
 import ./sea/pace
@@ -14,59 +16,31 @@ import ./sea/world { World }
 
 with test_tabs
 
-const canvas = "canvas"
-
-// The window is half the size of the stage.
-fn open_reef() -> BrowserTab {
-  tab = open_blank_tab()
-  tab.add_gpu()
-  tab.resize(800, 450)
-  tab.set_frame_rate(10)
-  tab.visit("/")
-  tab.set_gpu_drawing(false)
-  tab
-}
-
-// A GPU in software is slow, so only the last two frames are drawn.
-fn look_after(tab: BrowserTab, time: Duration) {
-  wait(time - 200ms)
-  tab.set_gpu_drawing(true)
-  wait(200ms)
-  tab.set_gpu_drawing(false)
-}
-
-// The color of a place on the stage.
-fn color(tab: BrowserTab, x: F64, y: F64) -> TestColor {
-  tab.color_at(css(canvas), x / 2.0, y / 2.0)
-}
-
-fn brightness(seen: TestColor) -> Int { seen.r + seen.g + seen.b }
-
 test "the sun sets over blue water, and night falls" {
   set_time_limit(400s)
   tab = open_reef()
   look_after(tab, 300ms)
-  (west, blue) = (color(tab, 1100.0, 200.0), color(tab, 600.0, 400.0))
+  (west, blue) = (color(tab, vec2(1100, 200)), color(tab, vec2(600, 400)))
   expect west.r > west.b + 30 and blue.b > blue.r + 30
-  expect brightness(color(tab, 1192.0, 187.0)) > 700
+  expect brightness(color(tab, vec2(1192, 187))) > 700
 
   // The pier stands out against the sea, and so does the ring that marks the hidden moon.
-  expect brightness(color(tab, 1440.0, 226.0)) < brightness(color(tab, 1440.0, 245.0)) - 100
+  expect brightness(color(tab, vec2(1440, 226))) < brightness(color(tab, vec2(1440, 245))) - 100
   marker = stage.place_in_sky(F32(World(1).moon.hour_angle(pace.evening)))
-  expect is_near(tab, marker + shading.vec2(0, 15), seen => brightness(seen) > 560)
-  expect not is_near(tab, marker + shading.vec2(60, 15), seen => brightness(seen) > 560)
+  expect is_near(tab, marker + vec2(0, 15), seen => brightness(seen) > 560)
+  expect not is_near(tab, marker + vec2(60, 15), seen => brightness(seen) > 560)
 
   look_after(tab, 9s)
-  expect brightness(color(tab, 1100.0, 200.0)) < brightness(west) / 2
-  expect brightness(color(tab, 600.0, 400.0)) < brightness(blue) * 2 / 3
+  expect brightness(color(tab, vec2(1100, 200))) < brightness(west) / 2
+  expect brightness(color(tab, vec2(600, 400))) < brightness(blue) * 2 / 3
 }
 
 // Whether any pixel near a place passes a test, since corals and eggs don't fill the space they
 // take.
-fn is_near(tab: BrowserTab, at: shading.Vec2, matches: fn(TestColor) -> Bool) -> Bool {
+fn is_near(tab: BrowserTab, at: Vec2, matches: fn(TestColor) -> Bool) -> Bool {
   for dx in -2..=2 {
     for dy in -2..=2 {
-      if matches(color(tab, F64(at.x) + F64(dx) * 4.0, F64(at.y) + F64(dy) * 4.0)) { return true }
+      if matches(color(tab, at + vec2(F32(dx), F32(dy)) * 4)) { return true }
     }
   }
 
@@ -91,27 +65,8 @@ test "each kind of coral stands in its place, in its own color" {
     nearest = kin.max_by(coral => coral.spot.y) else panic("every kind is there")
     heart = life.heart(nearest, twin.date.day)
     expect is_near(tab, heart, seen => has_color_of(kind, seen))
-    expect not is_near(tab, heart + shading.vec2(0, 110), seen => has_color_of(kind, seen))
+    expect not is_near(tab, heart + vec2(0, 110), seen => has_color_of(kind, seen))
   }
-}
-
-fn drag(tab: BrowserTab, path: [(F64, F64)]) {
-  for k, (x, y) in path {
-    tab.point_at(css(canvas), x / 2.0, y / 2.0)
-    if k == 0 { tab.pointer_down() }
-  }
-
-  tab.pointer_up()
-}
-
-// How many of the pixels along a level line pass a test.
-fn count_along(tab: BrowserTab, y: F64, from: Int, to: Int, matches: fn(TestColor) -> Bool) -> Int {
-  var count = 0
-  for x in from..to by 4 {
-    if matches(color(tab, F64(x), y)) { count += 1 }
-  }
-
-  count
 }
 
 fn is_spark(seen: TestColor) -> Bool { seen.g > 140 and seen.g > seen.r + 40 }
@@ -120,28 +75,17 @@ test "plankton light up where the water is stirred at night" {
   set_time_limit(400s)
   tab = open_reef()
   wait(7s)
-  drag(tab, [(300.0, 400.0), (400.0, 400.0), (500.0, 400.0), (600.0, 400.0)])
+  drag(tab, [vec2(300, 400), vec2(400, 400), vec2(500, 400), vec2(600, 400)])
   look_after(tab, 300ms)
-  expect count_along(tab, 400.0, 350, 650, is_spark) >= 2
-  expect count_along(tab, 400.0, 950, 1250, is_spark) == 0
-}
-
-fn is_pink(seen: TestColor) -> Bool {
-  seen.r > 120 and seen.r > seen.g + 40 and seen.b > seen.g - 20
+  expect count_along(tab, 400, 350, 650, is_spark) >= 2
+  expect count_along(tab, 400, 950, 1250, is_spark) == 0
 }
 
 fn is_gold(seen: TestColor) -> Bool { seen.r > 150 and seen.g > 120 and seen.r > seen.b + 50 }
 
-// The same world as the page's, at the same time.
-fn twin_after(seconds: Int) -> World {
-  var twin = World(1)
-  for _ in 0..seconds * 60 { twin.step(1.0 / 60.0) }
-  twin
-}
-
 // On how many of its four sides a halo around this place is gold.
-fn gold_sides(tab: BrowserTab, heart: shading.Vec2) -> Int {
-  [shading.vec2(0, 19), shading.vec2(0, -19), shading.vec2(19, 0), shading.vec2(-19, 0)].count(
+fn gold_sides(tab: BrowserTab, heart: Vec2) -> Int {
+  [vec2(0, 19), vec2(0, -19), vec2(19, 0), vec2(-19, 0)].count(
     side => is_near(tab, heart + side, is_gold)
   )
 }
@@ -150,17 +94,17 @@ test "pink clouds rise from the reef, and golden embryos gather under the surfac
   set_time_limit(900s)
   tab = open_reef()
   look_after(tab, 8s)
-  expect count_along(tab, 420.0, 400, 1200, is_pink) == 0
+  expect count_along(tab, 420, 400, 1200, is_pink) == 0
 
   look_after(tab, 18s)
-  expect count_along(tab, 420.0, 400, 1200, is_pink) > 40
+  expect count_along(tab, 420, 400, 1200, is_pink) > 40
 
   // Each of these embryos is drawn where the simulation has it.
   look_after(tab, 10s)
   embryos = twin_after(36).spawn.drifters
     .filter(drifter => drifter.fertilized_at is not none and 50 < drifter.at.x < 1550)
   expect embryos[..20].count(embryo => is_near(tab, embryo.at, is_gold)) >= 12
-  expect count_along(tab, 240.0, 400, 1200, is_gold) == 0
+  expect count_along(tab, 240, 400, 1200, is_gold) == 0
 
   // A new colony has a golden halo, where there was bare rock. Over a blue neighbor, it's white.
   twin = twin_after(56)
@@ -182,34 +126,34 @@ test "ready colonies blush, and the first to spawn sends out a ring of scent" {
 
   // The top of the ring is in open water, which has almost no red in it.
   first = twin.rings()[0]
-  top = first.at - shading.vec2(0, first.radius() - 20)
+  top = first.at - vec2(0, first.radius() - 20)
   expect is_near(tab, top, seen => seen.r > 25)
-  expect not is_near(tab, top - shading.vec2(0, 50), seen => seen.r > 25)
+  expect not is_near(tab, top - vec2(0, 50), seen => seen.r > 25)
 }
 
 test "the lamp lights the water along its beam, wherever it's aimed" {
   set_time_limit(900s)
   tab = open_reef()
   wait(7s)
-  drag(tab, [(1330.0, 150.0)])
+  drag(tab, [bulb])
   look_after(tab, 300ms)
-  expect is_lamplit(color(tab, 1255.0, 400.0)) and not is_lamplit(color(tab, 1080.0, 400.0))
-  expect brightness(color(tab, 1330.0, 151.0)) > 700
+  expect is_lamplit(color(tab, vec2(1255, 400))) and not is_lamplit(color(tab, vec2(1080, 400)))
+  expect brightness(color(tab, vec2(1330, 151))) > 700
 
   // At this depth, the rules' cone runs from 1168 to 1342.
-  expect [1156.0, 1180.0, 1330.0, 1354.0].map(x => is_lamplit(color(tab, x, 400.0)))
+  expect [1156, 1180, 1330, 1354].map(x => is_lamplit(color(tab, vec2(F32(x), 400))))
     == [false, true, true, false]
 
-  drag(tab, [(1330.0, 150.0), (1080.0, 400.0)])
+  drag(tab, [bulb, vec2(1080, 400)])
   look_after(tab, 300ms)
-  expect is_lamplit(color(tab, 1080.0, 400.0)) and not is_lamplit(color(tab, 1255.0, 400.0))
+  expect is_lamplit(color(tab, vec2(1080, 400))) and not is_lamplit(color(tab, vec2(1255, 400)))
 }
 
 test "at night, a lamp that's out is dark glass, which can still be found" {
   set_time_limit(400s)
   tab = open_reef()
   look_after(tab, 8s)
-  (glass, sky) = (color(tab, 1330.0, 152.0), color(tab, 1300.0, 152.0))
+  (glass, sky) = (color(tab, vec2(1330, 152)), color(tab, vec2(1300, 152)))
   expect glass.b > glass.r and brightness(sky) + 20 < brightness(glass) < 250
 }
 
@@ -217,10 +161,7 @@ fn is_lamplit(seen: TestColor) -> Bool { seen.r > 80 and seen.r > seen.b }
 
 // The brightness of the middle of each colony.
 fn coral_brightness(tab: BrowserTab, twin: World) -> List<Int> {
-  twin.reef.colonies.map(coral => {
-    heart = life.heart(coral, twin.date.day)
-    brightness(color(tab, F64(heart.x), F64(heart.y)))
-  })
+  twin.reef.colonies.map(coral => brightness(color(tab, life.heart(coral, twin.date.day))))
 }
 
 test "the lamp brightens the colonies in its beam, and no others" {
@@ -245,11 +186,11 @@ test "the moon goes where it's dragged, and lights the water" {
   set_time_limit(900s)
   tab = open_reef()
   look_after(tab, 8s)
-  (empty_sky, dark_water) = (color(tab, 354.0, 124.0), color(tab, 400.0, 330.0))
-  drag(tab, [(220.0, 220.0), (346.0, 117.0)])
+  (empty_sky, dark_water) = (color(tab, vec2(354, 124)), color(tab, vec2(400, 330)))
+  drag(tab, [vec2(220, 220), vec2(346, 117)])
   look_after(tab, 300ms)
-  expect brightness(color(tab, 354.0, 124.0)) > 550 and brightness(empty_sky) < 250
-  expect brightness(color(tab, 400.0, 330.0)) > brightness(dark_water) + 40
+  expect brightness(color(tab, vec2(354, 124))) > 550 and brightness(empty_sky) < 250
+  expect brightness(color(tab, vec2(400, 330))) > brightness(dark_water) + 40
 }
 
 test "the page tells the date, the cues and the count of eggs" {
@@ -284,10 +225,8 @@ test "the yellow fish swim where the simulation has them" {
   look_after(tab, 1s)
   yellow = twin_after(1).fish.filter(swimmer => swimmer.school() == 0)
   expect yellow[..4].all(swimmer => is_near(tab, swimmer.at, is_gold))
-  expect not is_near(tab, yellow[0].at + shading.vec2(0, -150), is_gold)
+  expect not is_near(tab, yellow[0].at + vec2(0, -150), is_gold)
 }
-
-fn date_shown(tab: BrowserTab) -> Text { tab.texts(css(".date"))[0] }
 
 test "the buttons pause the world, hurry it and light the lamp" {
   set_time_limit(400s)
@@ -331,9 +270,9 @@ test "in a short window, each dialog opens at its heading" {
 }
 
 // The part of the window that shows a square of the stage.
-fn box_around(at: shading.Vec2, radius: F32, seen: stage.Viewport) -> BoundingBox {
-  (corner, side) = (seen.to_window(at - radius), F64(2 * radius / seen.pixel))
-  BoundingBox { x: F64(corner.x), y: F64(corner.y), width: side, height: side }
+fn box_around(tab: BrowserTab, at: Vec2, radius: F32) -> BoundingBox {
+  ((x, y), (right, bottom)) = (in_window(tab, at - radius), in_window(tab, at + radius))
+  BoundingBox { x, y, width: right - x, height: bottom - y }
 }
 
 test "in a short window, the heading keeps clear of the moon, and the gauges of the corals" {
@@ -344,9 +283,8 @@ test "in a short window, the heading keeps clear of the moon, and the gauges of 
   wait(7s)
   for (width, height) in [(800, 360), (667, 375), (844, 390), (800, 450)] {
     tab.resize(width, height)
-    seen = stage.Viewport(F64(width), F64(height))
-    moons = List.filled_by(144, k => box_around(stage.place_in_sky(F32(k * 10)), 27, seen))
-    feet = seabed.sites.map(site => box_around(stage.place_of(site.spot), 4, seen))
+    moons = List.filled_by(144, k => box_around(tab, stage.place_in_sky(F32(k * 10)), 27))
+    feet = seabed.sites.map(site => box_around(tab, stage.place_of(site.spot), 4))
     for box in tab.bounding_boxes(css("main > header > *, main > footer")) {
       expect not (moons + feet).any(thing => thing.overlaps(box))
     }
@@ -404,9 +342,7 @@ test "the keys reach every colony's card in turn, in either direction" {
     expect tab.texts(css(".colony b"))
       == ["{coral.species.title} {coral.id + 1}, {coral.age} years old"]
     expect tab.has_text(css(".colony"), "will then wait {coral.genes.patience} minutes for")
-    ring = tab.bounding_box(css(".chosen"))
-    middle = shading.vec2(F32(ring.x + ring.width / 2.0), F32(ring.y + ring.height / 2.0))
-    expect (middle * 2 - life.heart(coral, 228)).length() < 2
+    expect ring_is_on(tab, life.heart(coral, 228))
   }
 }
 
@@ -428,8 +364,7 @@ test "pointing at a colony shows its card" {
   set_time_limit(400s)
   (tab, twin) = (open_reef(), World(1))
   coral = twin.reef.colonies.min_by(coral => coral.spot.y) else panic("the reef isn't empty")
-  heart = life.heart(coral, twin.date.day)
-  tab.point_at(css(canvas), F64(heart.x) / 2.0, F64(heart.y) / 2.0)
+  point_at(tab, life.heart(coral, twin.date.day))
   expect tab.texts(css(".colony b"))
     == ["{coral.species.title} {coral.id + 1}, {coral.age} years old"]
   expect tab.texts(css(".colony p")) == ["Waiting for a dark evening."]
@@ -441,24 +376,12 @@ test "pointing at a colony shows its card" {
   expect tab.texts(css(".colony .brief")) == ["First egg this year: none, still waiting."]
   expect tab.texts(css(".family li")) == ["Founder", "0 children in its life"]
 
-  tab.point_at(css(canvas), 400.0, 170.0)
+  point_at(tab, open_water)
   expect tab.count(css(".colony")) == 0
 }
 
-// Puts a finger on a place on the stage, slides it by some pixels, and lifts it.
-fn touch(tab: BrowserTab, at: shading.Vec2, slide: shading.Vec2) {
-  window = tab.bounding_box(css(canvas))
-  seen = stage.camera(F32(window.width / window.height))
-  from = (at - seen.top_left) * (F32(window.width) / seen.size.x)
-  tab.finger_down(css(canvas), F64(from.x), F64(from.y))
-  tab.finger_move(css(canvas), F64(from.x + slide.x), F64(from.y + slide.y))
-  tab.finger_up()
-}
-
-const bulb = stage.place_of(lamp.bulb)
-
 // The middle of a colony that's well clear of the buttons and of the window's edges.
-fn central_heart() -> shading.Vec2 {
+fn central_heart() -> Vec2 {
   twin = World(1)
   coral = twin.reef.colonies.min_by(coral => (coral.spot.x - 800).abs() + coral.spot.y)
     else panic("the reef isn't empty")
@@ -470,14 +393,14 @@ test "on a phone, a finger that slips a little still puts the lamp out" {
   tab = open_reef()
   tab.resize(390, 800)
   tab.click("Lamp")
-  touch(tab, bulb, shading.vec2(4, 0))
+  touch(tab, bulb, slide: vec2(4, 0))
   expect tab.attribute("Lamp", "aria-pressed") == "false"
 }
 
 test "a finger that slips a little still shows a colony's card" {
   set_time_limit(400s)
   tab = open_reef()
-  touch(tab, central_heart(), shading.vec2(2, 0))
+  touch(tab, central_heart(), slide: vec2(2, 0))
   expect tab.count(css(".colony")) == 1
 }
 
@@ -489,14 +412,14 @@ test "in a window of any size, a short slide is a tap and a long one is a drag" 
     tab.resize(width, height)
     for (pixels, is_tap) in [(9, true), (16, false)] {
       for angle in 0..3 {
-        slide = shading.direction(F32(angle) * 2.1) * F32(pixels)
+        slide = direction(F32(angle) * 2.1) * F32(pixels)
 
         // The key lights the lamp, and only a tap puts it out.
         tab.press("d")
-        touch(tab, bulb, slide)
+        touch(tab, bulb, slide: slide)
         expect tab.attribute("Lamp", "aria-pressed") == "{not is_tap}"
         tab.press("escape")
-        touch(tab, heart, slide)
+        touch(tab, heart, slide: slide)
         expect tab.count(css(".colony")) == (if is_tap { 1 } else { 0 })
       }
     }
@@ -510,7 +433,7 @@ test "the reef is still there after the browser takes the GPU away" {
   tab.lose_gpu(missing_for: 1s)
   look_after(tab, 4s)
   expect tab.attribute("Lamp", "aria-pressed") == "true"
-  expect brightness(color(tab, 1330.0, 151.0)) > 650
+  expect brightness(color(tab, vec2(1330, 151))) > 650
 }
 
 test "a browser without WebGPU is told so" {
@@ -518,23 +441,6 @@ test "a browser without WebGPU is told so" {
 }
 
 // ## The chart
-
-fn wait_for_date(tab: BrowserTab, start: Str) {
-  expect becomes_true(400s, () => date_shown(tab).starts_with(start))
-}
-
-// The lamp is lit at the opening, and put out at 23:00. Two nights' spawning is then over.
-fn open_chart_of_two_nights() -> BrowserTab {
-  tab = open_reef()
-  tab.click("Lamp")
-  tab.click("Faster")
-  wait_for_date(tab, "Year 1, August 19, 23:")
-  tab.click("Lamp")
-  wait_for_date(tab, "Year 1, October")
-  tab.click("Pause")
-  tab.click("Logbook")
-  tab
-}
 
 fn check_marks_fit(tab: BrowserTab) {
   (marks, frame) = (tab.bounding_boxes(css(".mark")), tab.bounding_box(css("dialog")))
@@ -590,8 +496,6 @@ test "the chart has a panel for each night, and marks that tell how each colony 
     expect (mark - left - (right - left) * 4.0 / 30.0).abs() < 0.5
   }
 }
-
-fn shown_account(tab: BrowserTab) -> List<Text> { tab.texts(css(".statement dd")) }
 
 test "the pointer, a finger and the keys can each choose any mark, whose account and time stay in view" {
   set_time_limit(900s)
@@ -671,10 +575,10 @@ test "the chosen year stays chosen at new year, and a new reef clears the chart"
   tab.click("Logbook")
   expect tab.value("Year to chart") == "3" and tab.count(css(".mark")) == 0
   tab.type("Year to chart", "Year 1")
-  first_year = tab.texts(css(".chart"))
+  at_first = tab.texts(css(".chart"))
   expect tab.texts(css(".summary dd"))[0].starts_with("60 colonies, 3,929 eggs")
   wait_for_date(tab, "Year 4")
-  expect tab.value("Year to chart") == "1" and tab.texts(css(".chart")) == first_year
+  expect tab.value("Year to chart") == "1" and tab.texts(css(".chart")) == at_first
 
   // The keys choose a year too.
   tab.press_in("Year to chart", "up")
@@ -688,31 +592,20 @@ test "the chosen year stays chosen at new year, and a new reef clears the chart"
 
 // ## Families
 
-fn heart_of(id: Int, twin: World) -> shading.Vec2 {
-  coral = twin.reef.colonies.first_where(coral => coral.id == id) else panic("it's alive")
-  life.heart(coral, twin.date.day)
-}
-
 // Points at a place on the stage, and returns what the card there says of the family.
-fn family_at(tab: BrowserTab, at: shading.Vec2) -> List<Text> {
-  tab.point_at(css(canvas), F64(at.x) / 2.0, F64(at.y) / 2.0)
+fn family_at(tab: BrowserTab, at: Vec2) -> List<Text> {
+  point_at(tab, at)
   look_after(tab, 300ms)
   tab.texts(css(".family li"))
 }
 
 // How many of 40 places along the middle of a line pass a test.
-fn count_between(
-  tab: BrowserTab,
-  from: shading.Vec2,
-  to: shading.Vec2,
-  matches: fn(TestColor) -> Bool,
-) -> Int {
-  List
-    .filled_by(40, k => from.mix(to, F32(k + 5) / 50))
-    .count(at => matches(color(tab, F64(at.x), F64(at.y))))
+fn count_between(tab: BrowserTab, from: Vec2, to: Vec2, matches: fn(TestColor) -> Bool) -> Int {
+  List.filled_by(40, k => from.mix(to, F32(k + 5) / 50)).count(at => matches(color(tab, at)))
 }
 
 fn is_parent_line(seen: TestColor) -> Bool { seen.b > 225 and seen.b > seen.r + 80 }
+
 fn is_child_line(seen: TestColor) -> Bool { min(seen.r, min(seen.g, seen.b)) > 215 }
 
 test "a recruit's card names its parents, and a line runs to each that's alive" {
@@ -730,14 +623,14 @@ test "a recruit's card names its parents, and a line runs to each that's alive" 
   card = tab.bounding_box(css(".colony"))
   for parent in [mother, father] {
     expect 14 < count_between(tab, child, parent, is_parent_line) < 30
-    expect card.y + card.height < F64(parent.y) / 2.0
+    expect card.y + card.height < in_window(tab, parent).1
   }
 
   // Its mother's line to it is solid, and there's none to its father.
   expect family_at(tab, mother) == ["Founder", "1 child in its life"]
   expect count_between(tab, mother, child, is_child_line) == 40
   expect count_between(tab, child, father, is_parent_line) == 0
-  expect family_at(tab, shading.vec2(800, 340)).is_empty()
+  expect family_at(tab, open_water).is_empty()
   expect count_between(tab, mother, child, is_child_line) < 4
 
   // This one's mother died at new year.
@@ -778,15 +671,6 @@ test "on a phone, and in a short window, the longest cards still fit above the r
 
 // ## Trying a night again
 
-// At this rate, no frame passes more than one minute of an evening.
-fn wait_for_minute(tab: BrowserTab, date: Str) {
-  tab.set_frame_rate(60)
-  expect becomes_true(30s, () => date_shown(tab) == date)
-  tab.set_frame_rate(10)
-}
-
-const opening = "Year 1, August 19, 17:15"
-
 test "Again is disabled, and its key does nothing, until a colony of this reef has spawned" {
   set_time_limit(400s)
   tab = open_reef()
@@ -808,7 +692,7 @@ test "Again is disabled, and its key does nothing, until a colony of this reef h
 fn sample_picture(tab: BrowserTab) -> List<(Int, Int, Int)> {
   look_after(tab, 500ms)
   List.filled_by(200, k => {
-    seen = color(tab, F64(k % 20 * 70 + 150), F64(k / 20 * 65 + 140))
+    seen = color(tab, vec2(F32(k % 20 * 70 + 150), F32(k / 20 * 65 + 140)))
     (seen.r, seen.g, seen.b)
   })
 }
@@ -823,7 +707,7 @@ test "Again leaves the page paused at 17:15, in clear water, and the night then 
   tab.click("Pause")
   look_after(tab, 300ms)
   expect tab.texts(css(".cues small"))[2] == "60 spawned"
-  expect count_along(tab, 300.0, 400, 1200, is_pink) > 40
+  expect count_along(tab, 300, 400, 1200, is_pink) > 40
 
   tab.click("Again")
   expect sample_picture(tab) == at_first
@@ -877,9 +761,9 @@ test "going back ends a drag, so that the moon is as it was" {
   set_time_limit(400s)
   tab = open_reef()
   wait_for_date(tab, "Year 1, August 19, 20:1")
-  tab.point_at(css(canvas), 300.0, 40.0)
+  point_at(tab, vec2(600, 80))
   tab.pointer_down()
-  tab.point_at(css(canvas), 350.0, 40.0)
+  point_at(tab, vec2(700, 80))
   wait(200ms)
   expect tab.texts(css(".cues span"))[1] == "Waxing moon"
   tab.press("r")
@@ -951,17 +835,8 @@ test "a second night can be tried again, and its panel then has the same times a
 
 // ## The moon between seasons
 
-fn phase_shown(tab: BrowserTab) -> Text { tab.texts(css(".cues span"))[1] }
-
-// Hurries on to a date, and pauses there.
-fn pause_at(tab: BrowserTab, start: Str) {
-  tab.click("Faster")
-  wait_for_date(tab, start)
-  tab.click("Pause")
-}
-
 // The sun lights this side of a moon that's held at (300, 130) in the afternoon.
-fn is_moon_in_the_east(tab: BrowserTab) -> Bool { color(tab, 318.0, 130.0).r > 175 }
+fn is_moon_in_the_east(tab: BrowserTab) -> Bool { color(tab, vec2(318, 130)).r > 175 }
 
 test "paused in October, the page shows the moon's phase, and the moon where it's dragged" {
   set_time_limit(900s)
@@ -969,7 +844,7 @@ test "paused in October, the page shows the moon's phase, and the moon where it'
   pause_at(tab, "Year 1, October")
   look_after(tab, 300ms)
   expect phase_shown(tab) != "" and not is_moon_in_the_east(tab)
-  drag(tab, [(700.0, 80.0), (300.0, 130.0)])
+  drag(tab, [vec2(700, 80), vec2(300, 130)])
   look_after(tab, 300ms)
   expect is_moon_in_the_east(tab) and phase_shown(tab) == "Waxing moon"
   expect date_shown(tab) == "Year 1, October"
@@ -979,8 +854,7 @@ test "paused in October, the page shows the moon's phase, and the moon where it'
 fn sample_track(tab: BrowserTab) -> List<(Int, Int, Int)> {
   look_after(tab, 300ms)
   List.filled_by(120, k => {
-    at = stage.place_in_sky(F32(k * 12))
-    seen = color(tab, F64(at.x), F64(at.y))
+    seen = color(tab, stage.place_in_sky(F32(k * 12)))
     (seen.r, seen.g, seen.b)
   })
 }
@@ -1015,37 +889,19 @@ fn tally_in_october(tab: BrowserTab, year: Int) -> List<Text> {
   tab.texts(css(".tally dd"))
 }
 
-fn card_title(tab: BrowserTab) -> Text? { tab.texts(css(".colony b")).first()?.cut(',').0 }
-
-// Where a place on the stage is in the window.
-fn in_window(tab: BrowserTab, at: shading.Vec2) -> shading.Vec2 {
-  window = tab.bounding_box(css(canvas))
-  stage.Viewport(window.width, window.height).to_window(at)
-}
-
-fn point_at(tab: BrowserTab, at: shading.Vec2) {
-  seen = in_window(tab, at)
-  tab.point_at(css(canvas), F64(seen.x), F64(seen.y))
-}
-
-const no_slip = shading.vec2(0, 0)
-const open_water = shading.vec2(800, 340)
-
 test "tapping a colony to read its card, or tapping the water, doesn't change the night" {
   set_time_limit(900s)
   (tab, twin) = (open_reef(), World(1))
   tab.resize(390, 800)
   wait_for_minute(tab, "Year 1, August 19, 20:05")
   tab.click("Pause")
-  for slip in [no_slip, shading.vec2(5, 0)] {
-    touch(tab, heart_of(12, twin), slip)
+  for slip in [Vec2.zero(), vec2(5, 0)] {
+    touch(tab, heart_of(12, twin), slide: slip)
     expect card_title(tab) == "Staghorn coral 13"
   }
 
-  touch(tab, open_water, no_slip)
-  point_at(tab, heart_of(56, twin))
-  tab.pointer_down()
-  tab.pointer_up()
+  touch(tab, open_water)
+  drag(tab, [heart_of(56, twin)])
   expect card_title(tab) == "Staghorn coral 57"
 
   expect tally_in_october(tab, 1) == ["3,929", "2,722", "10"]
@@ -1059,7 +915,9 @@ test "a tap that just misses the lamp leaves the moon where it is" {
   tab = open_reef()
   tab.resize(390, 800)
   tab.click("Pause")
-  touch(tab, bulb + shading.vec2(0, 20 * stage.Viewport(390.0, 800.0).pixel), no_slip)
+
+  // At this width, that's 20 pixels below it.
+  touch(tab, bulb + vec2(0, 82))
   expect tab.attribute("Lamp", "aria-pressed") == "false"
   expect phase_shown(tab) == "3 nights past full"
 
@@ -1071,26 +929,16 @@ test "a tap that just misses the lamp leaves the moon where it is" {
   expect tab.texts(css(".night h3")) == ["August 19"]
 }
 
-// Any place that's well clear of the lamp, and of the track that the moon is somewhere on.
-fn draw_empty_place(edit rng: Rng) -> shading.Vec2 {
-  loop {
-    at = shading.vec2(F32(rng.between(60, 1540)), F32(rng.between(60, 780)))
-    track = List.filled_by(144, k => stage.place_in_sky(F32(k * 10)))
-    if (at - bulb).length() > 80 and track.all(dot => (at - dot).length() > 40) { return at }
-  }
-}
-
 fn look_around(tab: BrowserTab, edit rng: Rng) {
-  (at, slip) = (draw_empty_place(edit rng), shading.direction(F32(rng.float() * 7.0)) * 12)
+  (at, slip) = (draw_empty_place(edit rng), direction(F32(rng.float() * 7.0)) * 12)
   match rng.below(8) {
-    0 => touch(tab, at, no_slip)
-    1 => touch(tab, at, slip)
+    0 => touch(tab, at)
+    1 => touch(tab, at, slide: slip)
     2 => {
-      seen = in_window(tab, at)
       point_at(tab, at)
       tab.pointer_down()
       wait(200ms)
-      tab.point_at(css(canvas), F64(seen.x + slip.x), F64(seen.y + slip.y))
+      point_at(tab, at, slide: slip)
       tab.pointer_up()
     }
     3 => tab.press(["c", "shift+c", "escape"][rng.below(3)])
@@ -1104,10 +952,10 @@ fn look_around(tab: BrowserTab, edit rng: Rng) {
     else => {
       // The phone is turned with a finger still on it.
       tab.resize(390, 800)
-      seen = in_window(tab, at)
-      tab.finger_down(css(canvas), F64(seen.x), F64(seen.y))
+      (x, _) = in_window(tab, at)
+      finger_down(tab, at)
       tab.resize(800, 450)
-      tab.finger_move(css(canvas), F64(seen.x), 200.0)
+      tab.finger_move(css(canvas), x, 200.0)
       tab.finger_up()
     }
   }
@@ -1146,7 +994,7 @@ test "the story calls a moon in the middle of the evening sky too thin, and the 
   (tab, is_moved) = (open_reef(), each(true, false))
   tab.resize(1280, 720)
   tab.click("Pause")
-  if is_moved { drag(tab, [(1000.0, 200.0), (1280.0, 124.0)]) }
+  if is_moved { drag(tab, [vec2(625, 125), vec2(800, 77.5)]) }
   tab.click("Pause")
   wait_for_minute(tab, "Year 1, August 19, 19:30")
   expect tab.texts(css(".story"))[0]
@@ -1162,10 +1010,6 @@ test "the story calls a moon in the middle of the evening sky too thin, and the 
 
 // ## Small windows
 
-fn is_in_window(box: BoundingBox, width: Int, height: Int) -> Bool {
-  0.0 <= box.x <= F64(width) - box.width and 0.0 <= box.y <= F64(height) - box.height
-}
-
 // Where the buttons are in a window of each size.
 fn button_places(tab: BrowserTab, sizes: [(Int, Int)]) -> List<BoundingBox> {
   sizes.flat_map(((width, height)) => {
@@ -1177,8 +1021,6 @@ fn button_places(tab: BrowserTab, sizes: [(Int, Int)]) -> List<BoundingBox> {
   })
 }
 
-const small_windows: List<(Int, Int)> = [(568, 320), (640, 360), (320, 568)]
-
 test "in the smallest windows, the six buttons stay in view and in place during the spawning" {
   set_time_limit(900s)
   tab = open_reef()
@@ -1188,13 +1030,6 @@ test "in the smallest windows, the six buttons stay in view and in place during 
     expect button_places(tab, small_windows) == at_first
   }
 }
-
-// These are on both sides of each width and height at which style.css changes the footer.
-const windows: List<(Int, Int)> = [
-  (320, 568), (390, 800), (480, 600), (560, 600), (561, 600), (568, 320), (640, 360), (660, 360),
-  (661, 360), (667, 375), (740, 360), (741, 360), (800, 360), (800, 450), (800, 500), (800, 501),
-  (844, 390), (1024, 540), (1280, 720),
-]
 
 test "in windows of every shape, the buttons keep their places all year, and the moon's phase shows" {
   set_time_limit(900s)
@@ -1219,10 +1054,10 @@ test "in windows of every shape, the buttons keep their places all year, and the
 
 // ## A chosen colony
 
-fn ring_is_on(tab: BrowserTab, at: shading.Vec2) -> Bool {
+fn ring_is_on(tab: BrowserTab, at: Vec2) -> Bool {
   ring = tab.bounding_box(css(".chosen"))
-  middle = shading.vec2(F32(ring.x + ring.width / 2.0), F32(ring.y + ring.height / 2.0))
-  (middle - in_window(tab, at)).length() < 1
+  (x, y) = in_window(tab, at)
+  vec2(F32(ring.x + ring.width / 2.0 - x), F32(ring.y + ring.height / 2.0 - y)).length() < 1
 }
 
 test "a colony that a key has chosen keeps its card until it dies" {
@@ -1244,7 +1079,7 @@ test "a tapped colony's ring and card follow it when the phone is turned" {
   set_time_limit(400s)
   (tab, heart) = (open_reef(), heart_of(12, World(1)))
   tab.resize(390, 800)
-  touch(tab, heart, no_slip)
+  touch(tab, heart)
   tab.resize(800, 360)
   wait(200ms)
   expect card_title(tab) == "Staghorn coral 13" and ring_is_on(tab, heart)
@@ -1253,7 +1088,7 @@ test "a tapped colony's ring and card follow it when the phone is turned" {
 
 // Staghorn coral 13 lives for another year.
 fn choose(tab: BrowserTab, by_finger: Bool) {
-  if by_finger { touch(tab, heart_of(12, World(1)), no_slip) }
+  if by_finger { touch(tab, heart_of(12, World(1))) }
   for _ in 0..70 {
     if not by_finger and card_title(tab) != "Staghorn coral 13" { tab.press("c") }
   }
@@ -1267,8 +1102,8 @@ fn do_something_else(tab: BrowserTab, kind: Int, edit rng: Rng) {
       (width, height) = windows[rng.below(windows.size)]
       tab.resize(width, height)
     }
-    1 => touch(tab, bulb, no_slip)
-    2 => touch(tab, draw_empty_place(edit rng), shading.vec2(-15, 10))
+    1 => touch(tab, bulb)
+    2 => touch(tab, draw_empty_place(edit rng), slide: vec2(-15, 10))
     3 => point_at(tab, open_water)
     4 => tab.click("Faster")
     5 => for key in ["b", "escape"] { tab.press(key) }
@@ -1300,13 +1135,11 @@ test "a chosen colony's card goes when it's put away, another is pointed at, or 
   tab = open_reef()
   tab.click("Pause")
   choose(tab, true)
-  touch(tab, open_water, no_slip)
+  touch(tab, open_water)
   expect card_title(tab) is none
 
   choose(tab, true)
-  point_at(tab, open_water)
-  tab.pointer_down()
-  tab.pointer_up()
+  drag(tab, [open_water])
   expect card_title(tab) is none
 
   choose(tab, false)
@@ -1329,7 +1162,7 @@ test "a new colony's card and lines go when Again undoes it, and the next try's 
   (tab, twin) = (open_reef(), twin_after(70))
   pause_at(tab, "Year 1, November")
   (child, mother) = (heart_of(60, twin), heart_of(12, twin))
-  touch(tab, child, no_slip)
+  touch(tab, child)
   look_after(tab, 300ms)
   expect card_title(tab) == "Staghorn coral 61"
   expect count_between(tab, child, mother, is_parent_line) > 14
@@ -1339,7 +1172,7 @@ test "a new colony's card and lines go when Again undoes it, and the next try's 
   expect card_title(tab) is none and count_between(tab, child, mother, is_parent_line) == 0
   pause_at(tab, "Year 1, November")
   expect card_title(tab) is none
-  touch(tab, child, no_slip)
+  touch(tab, child)
   expect card_title(tab) == "Staghorn coral 71"
 }
 
@@ -1360,7 +1193,7 @@ test "a chosen colony's card is faint just while a drag lasts" {
   set_time_limit(400s)
   tab = open_reef()
   choose(tab, true)
-  point_at(tab, shading.vec2(700, 80))
+  point_at(tab, vec2(700, 80))
   tab.pointer_down()
   point_at(tab, stage.place_in_sky(-300))
   expect tab.count(css(".dragging .colony")) == 1

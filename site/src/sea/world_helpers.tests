@@ -12,11 +12,23 @@ pub const page_step: F32 = 1.0 / 60.0
 pub const long_step: F32 = 0.1
 
 // The first reef's rows, when it's left alone at the page's step.
-pub const first_year =
-  Record { year: 1, colonies: 60, spawned: 60, eggs: 3929, fertilized: 2722, settled: 10 }
+pub const first_year = Record {
+  year: 1,
+  colonies: 60,
+  spawned: 60,
+  eggs: 3929,
+  fertilized: 2722,
+  settled: 10,
+}
 
-pub const second_year =
-  Record { year: 2, colonies: 68, spawned: 58, eggs: 4056, fertilized: 2819, settled: 5 }
+pub const second_year = Record {
+  year: 2,
+  colonies: 68,
+  spawned: 58,
+  eggs: 4056,
+  fertilized: 2819,
+  settled: 5,
+}
 
 pub fn august(day: Int, hour: Int, minute: Int, year: Int = 1) -> Date {
   Date { year, day: 209 + day, minute: hour * 60 + minute }
