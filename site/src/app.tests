@@ -3,9 +3,10 @@ import shading { Vec2, direction, vec2 }
 import test_tabs { BoundingBox, BrowserTab, TestColor, becomes_true, css, open_tab, wait }
 import ./page_tests/page_helpers {
   brightness, bulb, canvas, card_title, color, count_along, date_shown, drag, draw_empty_place,
-  finger_down, heart_of, in_window, is_in_window, is_pink, look_after, open_chart_of_two_nights,
-  open_reef, open_water, opening, pause_at, phase_shown, point_at, shown_account, small_windows,
-  touch, twin_after, wait_for_date, wait_for_minute, windows,
+  finger_down, heart_of, hurry_to, in_window, is_in_window, is_pink, look_after,
+  open_chart_of_two_nights, open_reef, open_water, opening, pause_at, phase_shown, point_at, row_of,
+  rows_shown, shown_account, small_windows, tally_of, tally_shown, touch, twin_after, wait_for_date,
+  wait_for_minute, windows,
 }
 import ./rules/species { Species }
 import ./sea/life
@@ -13,6 +14,7 @@ import ./sea/pace
 import ./sea/seabed
 import ./sea/stage
 import ./sea/world { World }
+import ./sea/world_helpers { first_year, second_year }
 
 with test_tabs
 
@@ -196,27 +198,26 @@ test "the moon goes where it's dragged, and lights the water" {
 test "the page tells the date, the cues and the count of eggs" {
   set_time_limit(900s)
   tab = open_reef()
-  expect tab.texts(css(".date")) == ["Year 1, August 19, 17:15"]
+  expect date_shown(tab) == opening
   expect tab.texts(css(".cues b")) == ["Warmth", "Darkness", "Scent"]
   expect tab.texts(css(".cues span"))[..2] == ["29.0 °C", "3 nights past full"]
   expect tab.texts(css(".cues small")) == ["60 of 60 ripened", "0 ready", "0 spawned"]
-  expect tab.texts(css(".tally dd")) == ["0", "0", "0"]
+  expect tally_shown(tab) == ["0", "0", "0"]
 
   expect becomes_true(90s, () => tab.texts(css(".date")) == ["Year 1, October"])
-  year = twin_after(90).past_years[0]
   expect tab.texts(css(".cues small")) == ["60 of 60 ripened", "0 ready", "60 spawned"]
-  expect tab.texts(css(".tally dd")) == ["3,929", year.fertilized.with_commas(), "{year.settled}"]
-  expect tab.texts(css(".story")) == ["This year’s 3,929 eggs left {year.settled} new colonies."]
+  expect tally_shown(tab) == ["3,929", "2,722", "10"]
+  expect tab.texts(css(".story")) == ["This year’s 3,929 eggs left 10 new colonies."]
 
   // The logbook has the latest year first.
   expect becomes_true(10s, () => tab.texts(css(".date")) == ["Year 2, January"])
   tab.click("Logbook")
-  rows = tab.texts(css("tbody tr", showing: "0"))
+  rows = rows_shown(tab)
   expect rows.size == 2 and rows[0].starts_with("2 ")
-  expect rows[1].replace(",", "") == "1 60 60 3929 {year.fertilized} {year.settled}"
+  expect rows[1] == row_of(first_year)
 
   tab.click("Found a new reef")
-  expect tab.texts(css(".date")) == ["Year 1, August 19, 17:15"]
+  expect date_shown(tab) == opening
 }
 
 test "the yellow fish swim where the simulation has them" {
@@ -233,7 +234,7 @@ test "the buttons pause the world, hurry it and light the lamp" {
   tab = open_reef()
   tab.click("Pause")
   wait(2s)
-  expect date_shown(tab) == "Year 1, August 19, 17:15"
+  expect date_shown(tab) == opening
 
   // At its usual speed, the clock would only have reached six.
   tab.click("Faster")
@@ -250,7 +251,7 @@ test "the keys move the moon and light the lamp, and the help lists them" {
   tab = open_reef()
   tab.press("right")
   tab.press("right")
-  expect tab.texts(css(".cues span"))[1] == "Full moon"
+  expect phase_shown(tab) == "Full moon"
   tab.press("a")
   expect tab.attribute("Lamp", "aria-pressed") == "true"
   tab.press("?")
@@ -319,7 +320,7 @@ test "a switch's key that's held down only switches it once" {
   // Other keys do repeat.
   tab.key_down("right")
   tab.key_repeat("right")
-  expect tab.texts(css(".cues span"))[1] == "Full moon"
+  expect phase_shown(tab) == "Full moon"
 }
 
 test "a key shows a colony's card, and Escape puts it away" {
@@ -356,8 +357,8 @@ test "the keys can sweep the spawn off the reef" {
   }
 
   // Left alone, it has at least eight new colonies.
-  counts = tab.texts(css(".tally dd"))
-  expect counts[0] == "3,929" and (counts[2].to_int() else 99) < 5
+  counts = tally_shown(tab)
+  expect counts[0] == first_year.eggs.with_commas() and (counts[2].to_int() else 99) < 5
 }
 
 test "pointing at a colony shows its card" {
@@ -471,7 +472,7 @@ test "the chart has a panel for each night, and marks that tell how each colony 
   expect tab.texts(css(".legend li"))[1..]
     == ["In step", "Alone", "Lost dark to the lamp", "Left a new colony"]
 
-  (lines, settled) = (tab.texts(css(".summary div")), tab.texts(css(".tally dd"))[2])
+  (lines, settled) = (tab.texts(css(".summary div")), tally_shown(tab)[2])
   expect lines[0].starts_with("In step: 58 colonies, 3,798 eggs, ")
   expect lines[0].ends_with("% fertilized, {settled} new colonies")
   expect lines[1..] == [
@@ -526,7 +527,7 @@ test "the pointer, a finger and the keys can each choose any mark, whose account
         (tab.bounding_box(css(".mark:has(:checked)")), tab.bounding_box(css(".statement")))
       axis = tab.bounding_box(css(".night:has(:checked) .heading"))
       expect not mark.overlaps(box) and not mark.overlaps(axis)
-      for part in [mark, box, axis] { expect part.y >= 0.0 and part.y + part.height <= F64(height) }
+      for part in [mark, box, axis] { expect is_in_window(part, width, height) }
     }
 
     expect seen.size == 60
@@ -570,8 +571,7 @@ test "the chart fills in while it's open" {
 test "the chosen year stays chosen at new year, and a new reef clears the chart" {
   set_time_limit(900s)
   tab = open_reef()
-  tab.click("Faster")
-  wait_for_date(tab, "Year 3")
+  hurry_to(tab, "Year 3")
   tab.click("Logbook")
   expect tab.value("Year to chart") == "3" and tab.count(css(".mark")) == 0
   tab.type("Year to chart", "Year 1")
@@ -662,7 +662,8 @@ test "on a phone, and in a short window, the longest cards still fit above the r
     for _ in 0..70 {
       tab.press("c")
       card = tab.bounding_box(css(".colony"))
-      expect card.y >= 0.0 and card.y + card.height < tab.bounding_box(css(".chosen")).y
+      expect is_in_window(card, width, height)
+      expect card.y + card.height < tab.bounding_box(css(".chosen")).y
     }
 
     tab.press("escape")
@@ -713,17 +714,16 @@ test "Again leaves the page paused at 17:15, in clear water, and the night then 
   expect sample_picture(tab) == at_first
   expect date_shown(tab) == opening and tab.attribute("Pause", "aria-pressed") == "true"
   expect tab.texts(css(".cues small")) == ["60 of 60 ripened", "0 ready", "0 spawned"]
-  expect tab.texts(css(".tally dd")) == ["0", "0", "0"]
+  expect tally_shown(tab) == ["0", "0", "0"]
   tab.press("c")
   expect tab.texts(css(".colony .brief")) == ["First egg this year: none, still waiting."]
   tab.click("Logbook")
   expect tab.count(css(".mark")) == 0
   tab.press("escape")
 
-  tab.click("Faster")
-  wait_for_date(tab, "Year 1, October")
+  hurry_to(tab, "Year 1, October")
   expect tab.texts(css(".cues small"))[2] == "60 spawned"
-  expect tab.texts(css(".tally dd")) == ["3,929", "2,722", "10"]
+  expect tally_shown(tab) == tally_of(first_year)
   tab.click("Logbook")
   expect tab.attribute(css(".night > div:nth-child(2) .mark:first-child input"), "aria-label")
       ?.ends_with(", 20:05")
@@ -734,15 +734,14 @@ test "the key undoes the lamp and the stirring, and Faster stays on" {
   set_time_limit(900s)
   tab = open_reef()
   tab.click("Lamp")
-  tab.click("Faster")
-  wait_for_date(tab, "Year 1, August 19, 21:0")
+  hurry_to(tab, "Year 1, August 19, 21:0")
   tab.press("e")
   wait_for_date(tab, "Year 1, August 19, 22:0")
   tab.press("r")
   expect date_shown(tab) == opening and tab.attribute("Lamp", "aria-pressed") == "false"
   expect tab.attribute("Faster", "aria-pressed") == "true"
   wait_for_date(tab, "Year 1, October")
-  expect tab.texts(css(".tally dd")) == ["3,929", "2,722", "10"]
+  expect tally_shown(tab) == tally_of(first_year)
 }
 
 test "a key that's held down goes back once" {
@@ -765,18 +764,17 @@ test "going back ends a drag, so that the moon is as it was" {
   tab.pointer_down()
   point_at(tab, vec2(700, 80))
   wait(200ms)
-  expect tab.texts(css(".cues span"))[1] == "Waxing moon"
+  expect phase_shown(tab) == "Waxing moon"
   tab.press("r")
   wait(500ms)
   tab.pointer_up()
-  expect tab.texts(css(".cues span"))[1] == "3 nights past full"
+  expect phase_shown(tab) == "3 nights past full"
 }
 
 test "Again is disabled at new year, and the other keys still work if it had the focus" {
   set_time_limit(900s)
   tab = open_reef()
-  tab.click("Faster")
-  wait_for_date(tab, "Year 1, October")
+  hurry_to(tab, "Year 1, October")
   tab.focus("Again")
   wait_for_date(tab, "Year 2")
   tab.press("r")
@@ -785,30 +783,11 @@ test "Again is disabled at new year, and the other keys still work if it had the
   expect tab.attribute("Pause", "aria-pressed") == "true"
 }
 
-test "on a phone, and in a short window, all six buttons fit" {
-  set_time_limit(400s)
-  tab = open_reef()
-  tab.click("Faster")
-  wait_for_date(tab, "Year 1, August 19, 21:3")
-  for (width, height) in [(390, 800), (800, 360), (667, 375)] + small_windows {
-    tab.resize(width, height)
-    buttons = tab.bounding_boxes(css(".buttons > button"))
-    gauges = tab.bounding_boxes(css(".cues li > *, .tally > div"))
-    expect buttons.size == 6 and not tab.overflows_horizontally(css("main > footer, .cues li"))
-    for i, box in buttons {
-      expect 0.0 <= box.x <= F64(width) - box.width and box.y + box.height <= F64(height)
-      expect min(box.width, box.height) >= 28.0
-      expect not (buttons[..i] + gauges).any(other => other.overlaps(box))
-    }
-  }
-}
-
 test "a second night can be tried again, and its panel then has the same times as the first's" {
   set_time_limit(900s)
   tab = open_reef()
   tab.click("Lamp")
-  tab.click("Faster")
-  wait_for_date(tab, "Year 1, August 19, 23:")
+  hurry_to(tab, "Year 1, August 19, 23:")
   tab.click("Lamp")
   wait_for_date(tab, "Year 1, August 20, 20:")
   tab.click("Faster")
@@ -817,13 +796,13 @@ test "a second night can be tried again, and its panel then has the same times a
   for _ in 0..2 { tab.click("Again") }
   expect date_shown(tab) == "Year 1, August 20, 17:15"
   expect tab.texts(css(".cues small"))[2] == "44 spawned"
-  expect tab.texts(css(".tally dd"))[0] == "2,862"
+  expect tally_shown(tab)[0] == "2,862"
 
   tab.click("Faster")
   tab.click("Logbook")
   expect tab.texts(css(".night h3")) == ["August 19"]
   wait_for_date(tab, "Year 1, October")
-  expect tab.count(css(".mark")) == 60 and tab.texts(css(".tally dd"))[0] == "3,929"
+  expect tab.count(css(".mark")) == 60 and tally_shown(tab)[0] == first_year.eggs.with_commas()
   times: List<Text> = ["20:00", "20:30", "21:00", "21:30", "22:00", "22:30"]
   expect tab.texts(css(".axis span")) == times + times
   for (width, height) in [(390, 800), (800, 360)] {
@@ -886,7 +865,7 @@ test "while the months race by, the moon's phase is hidden until the viewer move
 
 fn tally_in_october(tab: BrowserTab, year: Int) -> List<Text> {
   pause_at(tab, "Year {year}, October")
-  tab.texts(css(".tally dd"))
+  tally_shown(tab)
 }
 
 test "tapping a colony to read its card, or tapping the water, doesn't change the night" {
@@ -904,7 +883,7 @@ test "tapping a colony to read its card, or tapping the water, doesn't change th
   drag(tab, [heart_of(56, twin)])
   expect card_title(tab) == "Staghorn coral 57"
 
-  expect tally_in_october(tab, 1) == ["3,929", "2,722", "10"]
+  expect tally_in_october(tab, 1) == tally_of(first_year)
   expect tab.texts(css(".cues small"))[2] == "60 spawned"
   tab.click("Logbook")
   expect tab.count(css(".mark [aria-label='Staghorn coral 57, 20:15']")) == 1
@@ -924,7 +903,7 @@ test "a tap that just misses the lamp leaves the moon where it is" {
   // Nor does a pause between seasons change anything.
   _ = tally_in_october(tab, 1)
   wait(1s)
-  expect tally_in_october(tab, 2) == ["4,056", "2,819", "5"]
+  expect tally_in_october(tab, 2) == tally_of(second_year)
   tab.click("Logbook")
   expect tab.texts(css(".night h3")) == ["August 19"]
 }
@@ -972,8 +951,7 @@ test "a viewer who only looks, in any way and at any time, gets the same reef as
   }
 
   tab.click("Logbook")
-  expect tab.texts(css("tbody tr"))[1..].map(row => row.replace(",", ""))
-    == ["2 68 58 4056 2819 5", "1 60 60 3929 2722 10"]
+  expect rows_shown(tab)[1..] == [row_of(second_year), row_of(first_year)]
 }
 
 test "a press on the moon's ring holds it while the evening goes on" {
@@ -1010,45 +988,38 @@ test "the story calls a moon in the middle of the evening sky too thin, and the 
 
 // ## Small windows
 
-// Where the buttons are in a window of each size.
-fn button_places(tab: BrowserTab, sizes: [(Int, Int)]) -> List<BoundingBox> {
-  sizes.flat_map(((width, height)) => {
+// Where the six buttons are in each of the windows. They have to be in view, large enough for a
+// finger, and clear of each other and of the gauges.
+fn button_places(tab: BrowserTab) -> List<BoundingBox> {
+  windows.flat_map(((width, height)) => {
     tab.resize(width, height)
     buttons = tab.bounding_boxes(css(".buttons > button"))
+    gauges = tab.bounding_boxes(css(".cues li > *, .tally > div"))
     expect buttons.size == 6
-    for box in buttons { expect is_in_window(box, width, height) }
+    expect not tab.overflows_horizontally(css("main > footer, .cues, .cues li, .tally"))
+    for i, box in buttons {
+      expect is_in_window(box, width, height) and min(box.width, box.height) >= 28.0
+      expect not (buttons[..i] + gauges).any(other => other.overlaps(box))
+    }
+
+    expect phase_shown(tab) != ""
     buttons
   })
-}
-
-test "in the smallest windows, the six buttons stay in view and in place during the spawning" {
-  set_time_limit(900s)
-  tab = open_reef()
-  at_first = button_places(tab, small_windows)
-  for date in ["Year 1, August 19, 21:3", "Year 1, October"] {
-    pause_at(tab, date)
-    expect button_places(tab, small_windows) == at_first
-  }
 }
 
 test "in windows of every shape, the buttons keep their places all year, and the moon's phase shows" {
   set_time_limit(900s)
   tab = open_reef()
-  at_first = button_places(tab, windows)
-  for date in [
-    "Year 1, August 19, 20:1",
-    "Year 1, August 19, 22:",
-    "Year 1, October",
-    "Year 2, January",
-    "Year 2, July",
-  ] {
+  at_first = button_places(tab)
+  pause_at(tab, "Year 1, August 19, 20:1")
+  expect button_places(tab) == at_first
+  hurry_to(tab, "Year 1, August 19, 21:3")
+  expect button_places(tab) == at_first
+  tab.click("Pause")
+  expect button_places(tab) == at_first
+  for date in ["Year 1, August 19, 22:", "Year 1, October", "Year 2, January", "Year 2, July"] {
     pause_at(tab, date)
-    expect button_places(tab, windows) == at_first
-    for (width, height) in windows {
-      tab.resize(width, height)
-      expect phase_shown(tab) != ""
-      expect not tab.overflows_horizontally(css("main > footer, .cues, .cues li, .tally"))
-    }
+    expect button_places(tab) == at_first
   }
 }
 

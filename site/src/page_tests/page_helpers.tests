@@ -5,6 +5,7 @@ import shading { Vec2, vec2 }
 import test_tabs { BoundingBox, BrowserTab, TestColor, becomes_true, css, open_blank_tab, wait }
 import ../rules/lamp
 import ../sea/life
+import ../sea/record { Record }
 import ../sea/stage
 import ../sea/world { World }
 import ../sea/world_helpers { colony_with, run_for }
@@ -142,6 +143,20 @@ pub fn date_shown(tab: BrowserTab) -> Text { tab.texts(css(".date"))[0] }
 pub fn phase_shown(tab: BrowserTab) -> Text { tab.texts(css(".cues span"))[1] }
 pub fn card_title(tab: BrowserTab) -> Text? { tab.texts(css(".colony b")).first()?.cut(',').0 }
 pub fn shown_account(tab: BrowserTab) -> List<Text> { tab.texts(css(".statement dd")) }
+pub fn tally_shown(tab: BrowserTab) -> List<Text> { tab.texts(css(".tally dd")) }
+
+pub fn tally_of(row: Record) -> List<Text> {
+  [row.eggs.with_commas(), row.fertilized.with_commas(), "{row.settled}"]
+}
+
+// The rows of the logbook's table, without the commas in their numbers.
+pub fn rows_shown(tab: BrowserTab) -> List<Text> {
+  tab.texts(css("tbody tr")).map(row => row.replace(",", ""))
+}
+
+pub fn row_of(row: Record) -> Text {
+  "{row.year} {row.colonies} {row.spawned} {row.eggs} {row.fertilized} {row.settled}"
+}
 
 // ## Time
 
@@ -158,10 +173,13 @@ pub fn wait_for_minute(tab: BrowserTab, date: Str) {
   tab.set_frame_rate(10)
 }
 
-// Hurries on to a date, and pauses there.
-pub fn pause_at(tab: BrowserTab, start: Str) {
+pub fn hurry_to(tab: BrowserTab, start: Str) {
   tab.click("Faster")
   wait_for_date(tab, start)
+}
+
+pub fn pause_at(tab: BrowserTab, start: Str) {
+  hurry_to(tab, start)
   tab.click("Pause")
 }
 
@@ -169,8 +187,7 @@ pub fn pause_at(tab: BrowserTab, start: Str) {
 pub fn open_chart_of_two_nights() -> BrowserTab {
   tab = open_reef()
   tab.click("Lamp")
-  tab.click("Faster")
-  wait_for_date(tab, "Year 1, August 19, 23:")
+  hurry_to(tab, "Year 1, August 19, 23:")
   tab.click("Lamp")
   wait_for_date(tab, "Year 1, October")
   tab.click("Pause")
