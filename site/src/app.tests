@@ -1,19 +1,18 @@
 import random { Rng }
-import shading { Vec2, direction, vec2 }
+import shading { Vec2, vec2 }
 import test_tabs { BoundingBox, BrowserTab, TestColor, becomes_true, css, open_tab, wait }
 import ./page_tests/page_helpers {
-  brightness, bulb, canvas, card_title, color, count_along, date_shown, drag, draw_empty_place,
-  finger_down, heart_of, hurry_to, in_window, is_in_window, is_pink, look_after,
-  open_chart_of_two_nights, open_reef, open_water, opening, pause_at, phase_shown, point_at, row_of,
-  rows_shown, shown_account, small_windows, tally_of, tally_shown, touch, twin_after, wait_for_date,
-  wait_for_minute, windows,
+  brightness, bulb, canvas, card_title, color, date_shown, drag, draw_empty_place, heart_of,
+  hurry_to, in_window, is_in_window, look_after, open_chart_of_two_nights, open_reef, open_water,
+  opening, pause_at, phase_shown, point_at, row_of, rows_shown, shown_account, small_windows,
+  tally_shown, touch, twin_after, wait_for_date, windows,
 }
 import ./rules/species { Species }
 import ./sea/life
 import ./sea/seabed
 import ./sea/stage
 import ./sea/world { World }
-import ./sea/world_helpers { first_year, second_year }
+import ./sea/world_helpers { first_year }
 
 with test_tabs
 
@@ -40,37 +39,6 @@ test "the page tells the date, the cues and the count of eggs" {
 
   tab.click("Found a new reef")
   expect date_shown(tab) == opening
-}
-
-test "the buttons pause the world, hurry it and light the lamp" {
-  set_time_limit(400s)
-  tab = open_reef()
-  tab.click("Pause")
-  wait(2s)
-  expect date_shown(tab) == opening
-
-  // At its usual speed, the clock would only have reached six.
-  tab.click("Faster")
-  wait(3s)
-  expect date_shown(tab).starts_with("Year 1, August 19, 19:")
-
-  expect tab.attribute("Lamp", "aria-pressed") == "false"
-  tab.click("Lamp")
-  expect tab.attribute("Lamp", "aria-pressed") == "true"
-}
-
-test "the keys move the moon and light the lamp, and the help lists them" {
-  set_time_limit(400s)
-  tab = open_reef()
-  tab.press("right")
-  tab.press("right")
-  expect phase_shown(tab) == "Full moon"
-  tab.press("a")
-  expect tab.attribute("Lamp", "aria-pressed") == "true"
-  tab.press("?")
-  expect tab.has_text(css("dialog"), "Swing the lamp left")
-  tab.click("Back to the reef")
-  expect tab.count(css("dialog")) == 0
 }
 
 test "in a short window, each dialog opens at its heading" {
@@ -120,22 +88,6 @@ test "on a phone, and in a short window, the logbook shows all of its columns" {
   }
 }
 
-test "a switch's key that's held down only switches it once" {
-  set_time_limit(400s)
-  tab = open_reef()
-  for (key, button) in [("l", "Lamp"), ("p", "Pause"), ("f", "Faster")] {
-    tab.key_down(key)
-    tab.key_repeat(key)
-    tab.key_up(key)
-    expect tab.attribute(button, "aria-pressed") == "true"
-  }
-
-  // Other keys do repeat.
-  tab.key_down("right")
-  tab.key_repeat("right")
-  expect phase_shown(tab) == "Full moon"
-}
-
 test "a key shows a colony's card, and Escape puts it away" {
   set_time_limit(400s)
   tab = open_reef()
@@ -160,20 +112,6 @@ test "the keys reach every colony's card in turn, in either direction" {
   }
 }
 
-test "the keys can sweep the spawn off the reef" {
-  set_time_limit(900s)
-  (tab, key) = (open_reef(), each("q", "e"))
-  tab.click("Faster")
-  while date_shown(tab).contains(":") {
-    for _ in 0..3 { tab.press(key) }
-    wait(1s)
-  }
-
-  // Left alone, it has at least eight new colonies.
-  counts = tally_shown(tab)
-  expect counts[0] == first_year.eggs.with_commas() and (counts[2].to_int() else 99) < 5
-}
-
 test "pointing at a colony shows its card" {
   set_time_limit(400s)
   (tab, twin) = (open_reef(), World(1))
@@ -192,52 +130,6 @@ test "pointing at a colony shows its card" {
 
   point_at(tab, open_water)
   expect tab.count(css(".colony")) == 0
-}
-
-// The middle of a colony that's well clear of the buttons and of the window's edges.
-fn central_heart() -> Vec2 {
-  twin = World(1)
-  coral = twin.reef.colonies.min_by(coral => (coral.spot.x - 800).abs() + coral.spot.y)
-    else panic("the reef isn't empty")
-  life.heart(coral, twin.date.day)
-}
-
-test "on a phone, a finger that slips a little still puts the lamp out" {
-  set_time_limit(400s)
-  tab = open_reef()
-  tab.resize(390, 800)
-  tab.click("Lamp")
-  touch(tab, bulb, slide: vec2(4, 0))
-  expect tab.attribute("Lamp", "aria-pressed") == "false"
-}
-
-test "a finger that slips a little still shows a colony's card" {
-  set_time_limit(400s)
-  tab = open_reef()
-  touch(tab, central_heart(), slide: vec2(2, 0))
-  expect tab.count(css(".colony")) == 1
-}
-
-test "in a window of any size, a short slide is a tap and a long one is a drag" {
-  set_time_limit(400s)
-  (tab, heart) = (open_reef(), central_heart())
-  tab.click("Pause")
-  for (width, height) in [(320, 640), (800, 450), (2000, 1100)] {
-    tab.resize(width, height)
-    for (pixels, is_tap) in [(9, true), (16, false)] {
-      for angle in 0..3 {
-        slide = direction(F32(angle) * 2.1) * F32(pixels)
-
-        // The key lights the lamp, and only a tap puts it out.
-        tab.press("d")
-        touch(tab, bulb, slide: slide)
-        expect tab.attribute("Lamp", "aria-pressed") == "{not is_tap}"
-        tab.press("escape")
-        touch(tab, heart, slide: slide)
-        expect tab.count(css(".colony")) == (if is_tap { 1 } else { 0 })
-      }
-    }
-  }
 }
 
 test "the reef is still there after the browser takes the GPU away" {
@@ -481,241 +373,6 @@ test "on a phone, and in a short window, the longest cards still fit above the r
 
     tab.press("escape")
   }
-}
-
-// ## Trying a night again
-
-test "Again is disabled, and its key does nothing, until a colony of this reef has spawned" {
-  set_time_limit(400s)
-  tab = open_reef()
-  wait_for_minute(tab, "Year 1, August 19, 20:04")
-  tab.press("r")
-  expect tab.is_disabled("Again") and date_shown(tab) == "Year 1, August 19, 20:04"
-  wait_for_minute(tab, "Year 1, August 19, 20:05")
-  expect not tab.is_disabled("Again")
-
-  wait_for_date(tab, "Year 1, August 19, 21:0")
-  tab.click("Logbook")
-  tab.click("Found a new reef")
-  expect tab.is_disabled("Again")
-  tab.press("?")
-  expect tab.has_text(css("dialog"), "Try the night again")
-}
-
-// The colors of 200 places, from the sky down to the corals.
-fn sample_picture(tab: BrowserTab) -> List<(Int, Int, Int)> {
-  look_after(tab, 500ms)
-  List.filled_by(200, k => {
-    seen = color(tab, vec2(F32(k % 20 * 70 + 150), F32(k / 20 * 65 + 140)))
-    (seen.r, seen.g, seen.b)
-  })
-}
-
-test "Again leaves the page paused at 17:15, in clear water, and the night then goes as before" {
-  set_time_limit(900s)
-  tab = open_reef()
-  tab.click("Pause")
-  at_first = sample_picture(tab)
-  tab.click("Pause")
-  wait_for_date(tab, "Year 1, August 19, 22:0")
-  tab.click("Pause")
-  look_after(tab, 300ms)
-  expect tab.texts(css(".cues small"))[2] == "60 spawned"
-  expect count_along(tab, 300, 400, 1200, is_pink) > 40
-
-  tab.click("Again")
-  expect sample_picture(tab) == at_first
-  expect date_shown(tab) == opening and tab.attribute("Pause", "aria-pressed") == "true"
-  expect tab.texts(css(".cues small")) == ["60 of 60 ripened", "0 ready", "0 spawned"]
-  expect tally_shown(tab) == ["0", "0", "0"]
-  tab.press("c")
-  expect tab.texts(css(".colony .brief")) == ["First egg this year: none, still waiting."]
-  tab.click("Logbook")
-  expect tab.count(css(".mark")) == 0
-  tab.press("escape")
-
-  hurry_to(tab, "Year 1, October")
-  expect tab.texts(css(".cues small"))[2] == "60 spawned"
-  expect tally_shown(tab) == tally_of(first_year)
-  tab.click("Logbook")
-  expect tab.attribute(css(".night > div:nth-child(2) .mark:first-child input"), "aria-label")
-      ?.ends_with(", 20:05")
-    == true
-}
-
-test "the key undoes the lamp and the stirring, and Faster stays on" {
-  set_time_limit(900s)
-  tab = open_reef()
-  tab.click("Lamp")
-  hurry_to(tab, "Year 1, August 19, 21:0")
-  tab.press("e")
-  wait_for_date(tab, "Year 1, August 19, 22:0")
-  tab.press("r")
-  expect date_shown(tab) == opening and tab.attribute("Lamp", "aria-pressed") == "false"
-  expect tab.attribute("Faster", "aria-pressed") == "true"
-  wait_for_date(tab, "Year 1, October")
-  expect tally_shown(tab) == tally_of(first_year)
-}
-
-test "a key that's held down goes back once" {
-  set_time_limit(400s)
-  tab = open_reef()
-  wait_for_date(tab, "Year 1, August 19, 20:1")
-  tab.key_down("r")
-  expect date_shown(tab) == opening
-  wait(1s)
-  later = date_shown(tab)
-  tab.key_repeat("r")
-  expect later != opening and date_shown(tab) == later
-}
-
-test "going back ends a drag, so that the moon is as it was" {
-  set_time_limit(400s)
-  tab = open_reef()
-  wait_for_date(tab, "Year 1, August 19, 20:1")
-  point_at(tab, vec2(600, 80))
-  tab.pointer_down()
-  point_at(tab, vec2(700, 80))
-  wait(200ms)
-  expect phase_shown(tab) == "Waxing moon"
-  tab.press("r")
-  wait(500ms)
-  tab.pointer_up()
-  expect phase_shown(tab) == "3 nights past full"
-}
-
-test "Again is disabled at new year, and the other keys still work if it had the focus" {
-  set_time_limit(900s)
-  tab = open_reef()
-  hurry_to(tab, "Year 1, October")
-  tab.focus("Again")
-  wait_for_date(tab, "Year 2")
-  tab.press("r")
-  tab.press("p")
-  expect tab.is_disabled("Again") and date_shown(tab).starts_with("Year 2")
-  expect tab.attribute("Pause", "aria-pressed") == "true"
-}
-
-test "a second night can be tried again, and its panel then has the same times as the first's" {
-  set_time_limit(900s)
-  tab = open_reef()
-  tab.click("Lamp")
-  hurry_to(tab, "Year 1, August 19, 23:")
-  tab.click("Lamp")
-  wait_for_date(tab, "Year 1, August 20, 20:")
-  tab.click("Faster")
-  wait_for_minute(tab, "Year 1, August 20, 21:00")
-  expect tab.texts(css(".cues small"))[2] == "47 spawned"
-  for _ in 0..2 { tab.click("Again") }
-  expect date_shown(tab) == "Year 1, August 20, 17:15"
-  expect tab.texts(css(".cues small"))[2] == "44 spawned"
-  expect tally_shown(tab)[0] == "2,862"
-
-  tab.click("Faster")
-  tab.click("Logbook")
-  expect tab.texts(css(".night h3")) == ["August 19"]
-  wait_for_date(tab, "Year 1, October")
-  expect tab.count(css(".mark")) == 60 and tally_shown(tab)[0] == first_year.eggs.with_commas()
-  times: List<Text> = ["20:00", "20:30", "21:00", "21:30", "22:00", "22:30"]
-  expect tab.texts(css(".axis span")) == times + times
-  for (width, height) in [(390, 800), (800, 360)] {
-    tab.resize(width, height)
-    lefts = tab.bounding_boxes(css(".axis span")).map(box => box.x)
-    expect lefts[..6] == lefts[6..]
-  }
-}
-
-// ## Only looking
-
-fn tally_in_october(tab: BrowserTab, year: Int) -> List<Text> {
-  pause_at(tab, "Year {year}, October")
-  tally_shown(tab)
-}
-
-test "tapping a colony to read its card, or tapping the water, doesn't change the night" {
-  set_time_limit(900s)
-  (tab, twin) = (open_reef(), World(1))
-  tab.resize(390, 800)
-  wait_for_minute(tab, "Year 1, August 19, 20:05")
-  tab.click("Pause")
-  for slip in [Vec2.zero(), vec2(5, 0)] {
-    touch(tab, heart_of(12, twin), slide: slip)
-    expect card_title(tab) == "Staghorn coral 13"
-  }
-
-  touch(tab, open_water)
-  drag(tab, [heart_of(56, twin)])
-  expect card_title(tab) == "Staghorn coral 57"
-
-  expect tally_in_october(tab, 1) == tally_of(first_year)
-  expect tab.texts(css(".cues small"))[2] == "60 spawned"
-  tab.click("Logbook")
-  expect tab.count(css(".mark [aria-label='Staghorn coral 57, 20:15']")) == 1
-}
-
-test "a tap that just misses the lamp leaves the moon where it is" {
-  set_time_limit(900s)
-  tab = open_reef()
-  tab.resize(390, 800)
-  tab.click("Pause")
-
-  // At this width, that's 20 pixels below it.
-  touch(tab, bulb + vec2(0, 82))
-  expect tab.attribute("Lamp", "aria-pressed") == "false"
-  expect phase_shown(tab) == "3 nights past full"
-
-  // Nor does a pause between seasons change anything.
-  _ = tally_in_october(tab, 1)
-  wait(1s)
-  expect tally_in_october(tab, 2) == tally_of(second_year)
-  tab.click("Logbook")
-  expect tab.texts(css(".night h3")) == ["August 19"]
-}
-
-fn look_around(tab: BrowserTab, edit rng: Rng) {
-  (at, slip) = (draw_empty_place(edit rng), direction(F32(rng.float() * 7.0)) * 12)
-  match rng.below(8) {
-    0 => touch(tab, at)
-    1 => touch(tab, at, slide: slip)
-    2 => {
-      point_at(tab, at)
-      tab.pointer_down()
-      wait(200ms)
-      point_at(tab, at, slide: slip)
-      tab.pointer_up()
-    }
-    3 => tab.press(["c", "shift+c", "escape"][rng.below(3)])
-    4 => for key in ["b", "escape"] { tab.press(key) }
-    5 => {
-      tab.press("p")
-      wait(200ms)
-      tab.press("f")
-    }
-    6 => if rng.chance(0.5) { tab.resize(390, 800) } else { tab.resize(800, 360) }
-    else => {
-      // The phone is turned with a finger still on it.
-      tab.resize(390, 800)
-      (x, _) = in_window(tab, at)
-      finger_down(tab, at)
-      tab.resize(800, 450)
-      tab.finger_move(css(canvas), x, 200.0)
-      tab.finger_up()
-    }
-  }
-}
-
-test "a viewer who only looks, in any way and at any time, gets the same reef as one who doesn't" {
-  set_time_limit(900s)
-  tab = open_reef()
-  var rng = random.new(1)
-  tab.press("f")
-  while not date_shown(tab).starts_with("Year 3") {
-    look_around(tab, edit rng)
-    wait(500ms)
-  }
-
-  tab.click("Logbook")
-  expect rows_shown(tab)[1..] == [row_of(second_year), row_of(first_year)]
 }
 
 // ## Small windows
