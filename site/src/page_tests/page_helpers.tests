@@ -158,6 +158,18 @@ pub fn row_of(row: Record) -> Text {
   "{row.year} {row.colonies} {row.spawned} {row.eggs} {row.fertilized} {row.settled}"
 }
 
+// ## Cards
+
+// Chooses Staghorn coral 13, which lives for another year, by a tap or else by the keys.
+pub fn choose(tab: BrowserTab, by_finger: Bool) {
+  if by_finger { touch(tab, heart_of(12, World(1))) }
+  for _ in 0..70 {
+    if not by_finger and card_title(tab) != "Staghorn coral 13" { tab.press("c") }
+  }
+
+  expect card_title(tab) == "Staghorn coral 13"
+}
+
 // ## Time
 
 pub const opening = "Year 1, August 19, 17:15"
