@@ -1,9 +1,9 @@
+import random
 import ../rules/calendar { Date }
-import ../rules/helpers { accounts_of_pair, one_recruit_reef }
-import ../rules/lamp { Lamp }
+import ../rules/helpers { accounts_of_pair, new_moon, one_recruit_reef, ready_reef }
+import ../rules/lamp { Lamp, Spot }
 import ../rules/ledger { Ledger }
-import ../rules/moon { Moon }
-import ../sea/world_helpers { finish_year, hold_moon_until, long_step, run_until }
+import ../sea/world_helpers { august, finish_year, hold_moon_until, long_step, run_until }
 import ../sea/world { World }
 
 const august_19 = 228
@@ -111,10 +111,27 @@ expect axis([]) is none
 test "the lines count a new colony once, and round the share down" {
   var book = Ledger()
   corals = one_recruit_reef()
-  book.pass_minute(corals, Date { year: 1, day: august_19, minute: 1200 }, Moon { age: 0 }, Lamp {})
+  book.pass_minute(corals, august(19, 20, 0), new_moon, Lamp {})
 
   // 20 of 52 is 38.5%.
   expect lines(book.this_year(corals))[0] == "2 colonies, 52 eggs, 38% fertilized, 1 new colony"
+}
+
+test "a new colony counts on its mother's line, though its father spawned alone" {
+  var corals = ready_reef([700, 800, 1300].map(x => (Species.plate, Spot { x, y: 750 })))
+  for index in 0..3 {
+    corals.smell(index, :plate)
+    corals.release(index)
+  }
+
+  // Egg 0 is the first colony's, and egg 4 is the third's.
+  var book = Ledger(), rng = random.new(1)
+  book.pass_minute(corals, august(19, 20, 0), new_moon, Lamp {})
+  expect corals.fertilize(0, 4) and corals.settle(0, Spot { x: 900, y: 750 }, edit rng)
+  expect summary(book.this_year(corals))[..2].map(((title, counts)) => "{title}: {counts}") == [
+    "In step: 2 colonies, 4 eggs, 25% fertilized, 1 new colony",
+    "Alone: 1 colony, 2 eggs, 0% fertilized, 0 new colonies",
+  ]
 }
 
 test "a mark takes the first lane that has room" {

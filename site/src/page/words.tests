@@ -1,4 +1,4 @@
-import ../sea/world_helpers { long_step, page_step, run_until }
+import ../sea/world_helpers { hold_moon_until, long_step, page_step, run_until }
 
 expect date(Date { year: 3, day: 228, minute: 1085 }, false) == "Year 3, August 19, 18:05"
 expect date(Date { year: 3, day: 359, minute: 900 }, true) == "Year 3, December"
@@ -33,6 +33,19 @@ test "a reef that's kept from spawning is told to have missed its night, and not
 
   expect count_at(sea, :missed) == 60
   expect story(sea) == "The water has cooled. 60 colonies missed the night, and absorbed the eggs."
+}
+
+test "a reef that never has a dark night dies in twelve years, and the years go on" {
+  set_time_limit(300s)
+  var sea = World(1)
+  hold_moon_until(edit sea, now => now.reef.colonies.is_empty(), step: long_step)
+  expect (sea.date.year, sea.date.day) == (13, 0)
+  expect sea.past_years.map(row => row.colonies) == [60, 58, 52, 48, 42, 36, 32, 18, 14, 9, 4, 1]
+  expect story(sea) == "The last colony has died. You can found a new reef in the logbook."
+  expect sea.past_years.all(row => row.spawned == 0) and not sea.can_go_back()
+
+  hold_moon_until(edit sea, now => now.date.year == 14, step: long_step)
+  expect sea.past_years[12].colonies == 0 and not sea.can_go_back()
 }
 
 // These are the page's own steps, since a flicker may last for just one of them.
