@@ -1,7 +1,9 @@
+// The page as a whole. Its parts are tested in page_tests/, which has a file for each.
 import shading { vec2 }
-import test_tabs { becomes_true, css, open_tab }
+import test_tabs { becomes_true, css, open_tab, wait }
 import ./page_tests/page_helpers {
-  brightness, color, date_shown, look_after, open_reef, opening, row_of, rows_shown, tally_shown,
+  brightness, color, date_shown, look_after, open_reef, open_water, opening, point_at, row_of,
+  rows_shown, story_shown, tally_shown,
 }
 import ./sea/world_helpers { first_year }
 
@@ -16,13 +18,13 @@ test "the page tells the date, the cues and the count of eggs" {
   expect tab.texts(css(".cues small")) == ["60 of 60 ripened", "0 ready", "0 spawned"]
   expect tally_shown(tab) == ["0", "0", "0"]
 
-  expect becomes_true(90s, () => tab.texts(css(".date")) == ["Year 1, October"])
+  expect becomes_true(90s, () => date_shown(tab) == "Year 1, October")
   expect tab.texts(css(".cues small")) == ["60 of 60 ripened", "0 ready", "60 spawned"]
   expect tally_shown(tab) == ["3,929", "2,722", "10"]
-  expect tab.texts(css(".story")) == ["This year’s 3,929 eggs left 10 new colonies."]
+  expect story_shown(tab) == "This year’s 3,929 eggs left 10 new colonies."
 
   // The logbook has the latest year first.
-  expect becomes_true(10s, () => tab.texts(css(".date")) == ["Year 2, January"])
+  expect becomes_true(10s, () => date_shown(tab) == "Year 2, January")
   tab.click("Logbook")
   rows = rows_shown(tab)
   expect rows.size == 2 and rows[0].starts_with("2 ")
@@ -30,6 +32,28 @@ test "the page tells the date, the cues and the count of eggs" {
 
   tab.click("Found a new reef")
   expect date_shown(tab) == opening
+}
+
+const hint = "Drag the moon · Tap the lamp · Stir the water"
+
+test "the hint goes at a press on the picture, but not at a key" {
+  set_time_limit(400s)
+  tab = open_reef()
+  expect tab.is_visible(hint)
+  tab.press("l")
+  expect tab.is_visible(hint)
+  point_at(tab, open_water)
+  tab.pointer_down()
+  expect not tab.is_visible(hint)
+}
+
+test "left alone, the hint goes after some forty seconds" {
+  set_time_limit(400s)
+  tab = open_reef()
+  wait(38s)
+  expect tab.is_visible(hint)
+  wait(4s)
+  expect not tab.is_visible(hint)
 }
 
 test "the reef is still there after the browser takes the GPU away" {

@@ -5,10 +5,11 @@ import test_tabs { BrowserTab, TestColor, css, wait }
 import ../sea/life
 import ../sea/stage
 import ../sea/world { World }
+import ../sea/world_helpers { run_until }
 import ./page_helpers {
-  bulb, canvas, card_title, choose, color, date_shown, drag, draw_empty_place, heart_of, in_window,
-  is_in_window, look_after, open_reef, open_water, pause_at, point_at, shown_account, touch,
-  twin_after, wait_for_date, windows,
+  bulb, canvas, card_title, choose, color, date_shown, drag, draw_empty_place, heart_of, hurry_to,
+  in_window, is_in_window, look_after, open_reef, open_water, pause_at, point_at, shown_account,
+  story_shown, touch, twin_after, wait_for_date, windows,
 }
 
 with test_tabs
@@ -63,6 +64,35 @@ test "the keys reach every colony's card in turn, in either direction" {
     expect tab.has_text(css(".colony"), "will then wait {coral.genes.patience} minutes for")
     expect ring_is_on(tab, life.heart(coral, 228))
   }
+}
+
+test "the cards tell what a lamp that's lit all year does to a sea fan, and of that year's first child" {
+  set_time_limit(900s)
+  tab = open_reef()
+  tab.click("Pause")
+  tab.click("Lamp")
+  touch(tab, heart_of(51, World(1)))
+  expect card_title(tab) == "Sea fan 52"
+  expect tab.texts(css(".colony p")) == ["Waiting for a dark evening.", "The lamp reaches it."]
+  tab.click("Lamp")
+  expect tab.texts(css(".colony p")) == ["Waiting for a dark evening."]
+
+  tab.click("Lamp")
+  hurry_to(tab, "Year 1, October")
+  expect story_shown(tab) == "The lamp hides the night from 16 colonies."
+  wait_for_date(tab, "Year 1, December")
+  tab.click("Pause")
+  expect tab.texts(css(".colony p"))[0] == "It missed its night, and absorbed its eggs."
+  expect tab.texts(css(".colony .brief"))
+    == ["First egg this year: none, missed its night. Lost 10,214 minutes of dark to the lamp."]
+
+  var twin = World(1)
+  twin.switch_lamp()
+  run_until(edit twin, now => now.date.day >= 330)
+  touch(tab, heart_of(60, twin))
+  expect tab.texts(css(".colony b")) == ["Plate coral 61, new this year"]
+  expect tab.texts(css(".colony p"))[0] == "Too young to spawn."
+  expect tab.texts(css(".family .parent")) == ["Mother: Plate coral 2", "Father: Plate coral 6"]
 }
 
 // ## Families

@@ -2,8 +2,8 @@
 import test_tabs { BoundingBox, BrowserTab, css, wait }
 import ../rules/species { Species }
 import ./page_helpers {
-  hurry_to, is_in_window, open_chart_of_two_nights, open_reef, shown_account, tally_shown,
-  wait_for_date,
+  hurry_to, is_in_window, open_chart_of_two_nights, open_reef, pause_at, rows_shown, shown_account,
+  tally_shown, wait_for_date,
 }
 
 with test_tabs
@@ -137,4 +137,20 @@ test "the chosen year stays chosen at new year, and a new reef clears the chart"
   tab.click("Logbook")
   expect tab.count(css("[aria-label='Year to chart'] option")) == 1
   expect tab.value("Year to chart") == "1" and tab.count(css(".mark")) == 0
+}
+
+fn years_and_settled(tab: BrowserTab) -> List<Text> {
+  rows_shown(tab).map(row => "{row.cut(' ').0}: {row.cut_last(' ').1 else ""}")
+}
+
+test "the table has the latest year first, until a heading sorts it one way and then the other" {
+  set_time_limit(900s)
+  tab = open_reef()
+  pause_at(tab, "Year 3, October")
+  tab.click("Logbook")
+  expect years_and_settled(tab) == ["3: 7", "2: 5", "1: 10"]
+  tab.click("Settled")
+  expect years_and_settled(tab) == ["2: 5", "3: 7", "1: 10"]
+  tab.click("Settled")
+  expect years_and_settled(tab) == ["1: 10", "3: 7", "2: 5"]
 }

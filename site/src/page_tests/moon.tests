@@ -6,7 +6,7 @@ import ../sea/stage
 import ../sea/world { World }
 import ./page_helpers {
   brightness, color, date_shown, drag, look_after, open_reef, pause_at, phase_shown, point_at,
-  wait_for_date, wait_for_minute,
+  story_shown, tally_shown, wait_for_date, wait_for_minute,
 }
 
 with test_tabs
@@ -35,6 +35,20 @@ test "a press on the moon's ring holds it while the evening goes on" {
   expect phase_shown(tab) == "5 nights past full"
 }
 
+test "a moon that the keys move five hours on puts the spawning off until August 25" {
+  set_time_limit(900s)
+  tab = open_reef()
+  tab.click("Pause")
+  for _ in 0..5 { tab.press("right") }
+  tab.click("Pause")
+  wait_for_minute(tab, "Year 1, August 19, 19:00")
+  expect story_shown(tab) == "The moon is up, and the corals hold on to their eggs."
+  pause_at(tab, "Year 1, November")
+  expect tally_shown(tab) == ["3,929", "2,716", "13"]
+  tab.click("Logbook")
+  expect tab.texts(css(".night h3")) == ["August 25"]
+}
+
 test "the story calls a moon in the middle of the evening sky too thin, and the corals spawn" {
   set_time_limit(900s)
   (tab, is_moved) = (open_reef(), each(true, false))
@@ -43,7 +57,7 @@ test "the story calls a moon in the middle of the evening sky too thin, and the 
   if is_moved { drag(tab, [vec2(625, 125), vec2(800, 77.5)]) }
   tab.click("Pause")
   wait_for_minute(tab, "Year 1, August 19, 19:30")
-  expect tab.texts(css(".story"))[0]
+  expect story_shown(tab)
     == if is_moved {
       "The moon is too thin for the corals to notice."
     } else {

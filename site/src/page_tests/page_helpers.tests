@@ -140,6 +140,7 @@ pub fn count_along(
 // ## The words
 
 pub fn date_shown(tab: BrowserTab) -> Text { tab.texts(css(".date"))[0] }
+pub fn story_shown(tab: BrowserTab) -> Text { tab.texts(css(".story"))[0] }
 pub fn phase_shown(tab: BrowserTab) -> Text { tab.texts(css(".cues span"))[1] }
 pub fn card_title(tab: BrowserTab) -> Text? { tab.texts(css(".colony b")).first()?.cut(',').0 }
 pub fn shown_account(tab: BrowserTab) -> List<Text> { tab.texts(css(".statement dd")) }

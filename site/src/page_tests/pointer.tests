@@ -61,6 +61,22 @@ test "in a window of any size, a short slide is a tap and a long one is a drag" 
   }
 }
 
+test "neither a second finger nor a touch that's canceled lights the lamp" {
+  set_time_limit(400s)
+  tab = open_reef()
+  finger_down(tab, open_water)
+  finger_down(tab, bulb, finger: 2)
+  tab.finger_up(finger: 2)
+  expect tab.attribute("Lamp", "aria-pressed") == "false"
+  tab.finger_up()
+
+  finger_down(tab, bulb)
+  tab.cancel_touch()
+  expect tab.attribute("Lamp", "aria-pressed") == "false"
+  touch(tab, bulb)
+  expect tab.attribute("Lamp", "aria-pressed") == "true"
+}
+
 // ## Only looking
 
 fn tally_in_october(tab: BrowserTab, year: Int) -> List<Text> {
