@@ -80,7 +80,7 @@ task play {
 
     graphics.resize_to_display(canvas, most_pixels: 2_500_000)
     painter.follow(session.sea)
-    painter.draw(session.sea, session.family_ties, session.is_paused, canvas)
+    painter.draw(session.sea, session.family_ties, session.shown_moon.place is not none, canvas)
   }
 }
 

@@ -26,7 +26,7 @@ pub data Light {
   lamp_aim: F32,
 }
 
-pub fn Light.of(world: World, width: Int, height: Int, is_paused: Bool = false) -> Light {
+pub fn Light.of(world: World, width: Int, height: Int, shows_moon: Bool) -> Light {
   view = stage.camera(F32(width) / F32(height))
   sun_angle = world.time_of_day() - F32(noon)
   lag = F32(world.moon.age) / F32(calendar.days_per_month)
@@ -44,7 +44,7 @@ pub fn Light.of(world: World, width: Int, height: Int, is_paused: Bool = false) 
     moon_at: stage.place_in_sky(sun_angle - lag),
     moon_phase: to_radians(lag),
     moonlight: smoothstep(-0.03, 0.15, moon_height) * smoothstep(0.2, 0.9, fullness) * (1 - day),
-    shows_moon: world.shows_moon(is_paused),
+    shows_moon,
     lamp: if world.lamp.is_lit { 1 - day * 0.7 } else { 0 },
     lamp_aim: F32(world.lamp.aim),
   }

@@ -5,6 +5,8 @@ import ../sea/world_helpers { august, run_to, run_until }
 import ../sea/seabed
 import ./corals { Look }
 
+fn light_of(world: World) -> Light { Light.of(world, 1600, 900, true) }
+
 // Every site, and a grid over the whole stage.
 fn places() -> List<Spot> {
   var spots = seabed.sites.map(site => site.spot)
@@ -22,7 +24,7 @@ test "the beam is drawn where the lamp reaches, however it's aimed" {
   spots = places()
   for aim in lamp.least_aim..=lamp.most_aim by 50 {
     world.set_lamp(Lamp { is_lit: true, aim })
-    light = Light.of(world, 1600, 900)
+    light = light_of(world)
     for spot in spots {
       // The cone has no width at the bulb.
       if spot == lamp.bulb { continue }
@@ -36,7 +38,7 @@ test "the beam's soft edge is narrow" {
   var world = World(1)
   run_to(edit world, august(19, 20, 0))
   world.set_lamp(Lamp { is_lit: true, aim: 1000 })
-  light = Light.of(world, 1600, 900)
+  light = light_of(world)
 
   // At this depth, the lamp reaches from 790 to 1210.
   expect [780, 815, 1185, 1220].map(x => light.beam(vec2(F32(x), 750))) == [0, 1, 1, 0]
@@ -45,13 +47,13 @@ test "the beam's soft edge is narrow" {
 test "no ray goes straight up from the bulb" {
   var world = World(1)
   world.switch_lamp()
-  expect Light.of(world, 1200, 700).beam(stage.place_of(lamp.bulb) - vec2(0, 60)) == 0
+  expect Light.of(world, 1200, 700, true).beam(stage.place_of(lamp.bulb) - vec2(0, 60)) == 0
 }
 
 test "a lamp that's out casts no light" {
   var world = World(1)
   run_to(edit world, august(19, 20, 0))
-  light = Light.of(world, 1600, 900)
+  light = light_of(world)
   expect light.lamp == 0 and places().all(spot => light.beam(stage.place_of(spot)) == 0)
 }
 
@@ -68,7 +70,7 @@ test "moonlight is drawn when the corals feel it, and is faint at most when they
   run_to(edit world, august(19, each(19, 20, 21), 0))
   for angle in -noon..noon {
     world.move_moon(angle)
-    light = Light.of(world, 1600, 900)
+    light = light_of(world)
     if not world.moon.shines(world.date.minute) {
       expect light.moonlight < 0.2
     } else if angle.abs() < 330 {

@@ -52,11 +52,11 @@ pub fn Picture.draw(
   self,
   world: World,
   ties: List<Tie>,
-  is_paused: Bool,
+  shows_moon: Bool,
   canvas: HTMLCanvasElement,
 ) {
   var frame = Frame.new(canvas)
-  lighting = Light.of(world, frame.width, frame.height, is_paused: is_paused)
+  lighting = Light.of(world, frame.width, frame.height, shows_moon)
   scene = frame.render_to_texture(frame.width, frame.height, transparent, (edit pass) => {
     pass.camera = lighting.view
     draw_backdrop(edit pass, lighting)

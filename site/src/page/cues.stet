@@ -12,7 +12,7 @@ pub data Cue { key name: Text, reading: Text, outcome: Text, progress: Int }
 
 const middle_of_reef = Spot { x: 800, y: 700 }
 
-pub fn of(sea: World, is_paused: Bool = false) -> List<Cue> {
+pub fn of(sea: World, shows_phase: Bool) -> List<Cue> {
   adults = sea.reef.colonies.filter(coral => coral.age >= adult_age)
   degrees = F64(reef.temperature_at(middle_of_reef, sea.date.day)) / 100.0
   ripened = adults.count(coral => coral.stage != :growing)
@@ -27,7 +27,7 @@ pub fn of(sea: World, is_paused: Bool = false) -> List<Cue> {
     },
     Cue {
       name: "Darkness",
-      reading: if sea.shows_phase(is_paused) { words.phase(sea.moon) } else { "" },
+      reading: if shows_phase { words.phase(sea.moon) } else { "" },
       outcome: "{ready} ready",
       progress: mean(adults, coral => darkness_percent(coral, sea.date.minute)),
     },

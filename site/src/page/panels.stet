@@ -16,7 +16,7 @@ pub view Heading() {
 
 pub view Cues() {
   <ul class="cues" aria-label="The corals’ cues">
-    for cue in cues.of(session.sea, is_paused: session.is_paused) {
+    for cue in cues.of(session.sea, session.shown_moon.shows_phase) {
       <li>
         <b>{cue.name}</b>
         <span class="muted">{cue.reading}</span>

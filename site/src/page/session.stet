@@ -7,6 +7,7 @@ import ../sea/hand { Grip }
 import ../sea/life
 import ../sea/stage
 import ../sea/world { World }
+import ./moon_display { MoonDisplay }
 
 // How many steps the world takes in each sixtieth of a second.
 pub table Speed | steps: Int {
@@ -20,6 +21,7 @@ pub var seed = 1
 pub var sea = World(1)
 pub var speed = Speed.normal
 pub live is_paused = @speed == :paused
+pub live shown_moon = MoonDisplay.of(@sea, @is_paused)
 
 // The picture starts afresh whenever this changes, since it keeps the pink clouds itself.
 pub var times_gone_back = 0
@@ -128,7 +130,7 @@ pub fn press(event: PointerEvent) {
   resize(event.width, event.height)
   if @grip is not none or event.button != 0 { return }
   at = @viewport.to_stage(event.x, event.y)
-  @grip = Grip(at, @viewport.pixel, moon: hand.moon_in_view(@sea, @is_paused))
+  @grip = Grip(at, @viewport.pixel, moon: @shown_moon.place)
   @grip_pointer = event.id
   @was_touched = true
   @hover = (event.x, event.y)

@@ -4,6 +4,7 @@ import ../rules/colony { Stage }
 import ../rules/moon { Moon }
 import ../rules/species { Species }
 import ../sea/world { World }
+import ./moon_display
 
 const months: List<Text> =
   "January February March April May June July August September October November December".words()
@@ -99,7 +100,7 @@ fn waiting_story(sea: World) -> Text? {
 // The viewer can see a moon that the corals can't. While the days race by, this would flicker.
 fn crescent_story(sea: World) -> Text? {
   is_unnoticed = sea.moon.is_up(sea.date.minute) and not sea.moon.shines(sea.date.minute)
-  if not is_unnoticed or sea.is_racing() { return none }
+  if not is_unnoticed or moon_display.would_flicker(sea) { return none }
   "The moon is too thin for the corals to notice."
 }
 

@@ -14,12 +14,6 @@ pub fn target_at(at: Vec2) -> Target {
   if at.y < waterline { :moon } else { :water }
 }
 
-// The middle of the moon or its ring, unless they're hidden.
-pub fn moon_in_view(sea: World, is_paused: Bool) -> Vec2? {
-  if not sea.shows_moon(is_paused) { return none }
-  stage.place_in_sky(F32(sea.moon.hour_angle(sea.date.minute)))
-}
-
 // `strokes` has where and how far the press has slid through the water, until it proves to be a
 // drag.
 pub type Grip {
@@ -32,7 +26,8 @@ pub type Grip {
   tap_distance: F32,
 }
 
-// `pixel` is the size of one of the window's pixels on the stage.
+// `pixel` is the size of one of the window's pixels on the stage, and `moon` is the middle of the
+// moon or its ring, unless they're hidden.
 pub fn Grip.new(at: Vec2, pixel: F32, moon: Vec2? = none) -> Grip {
   is_on_moon = moon is some(middle) and (at - middle).length() <= stage.moon_radius
   Grip { target: target_at(at), is_on_moon, start: at, at, tap_distance: tap_pixels * pixel }

@@ -1,5 +1,6 @@
 import shading { vec2 }
-import ./world_helpers { finish_night, page_step }
+import ../page/moon_display { MoonDisplay }
+import ./world_helpers { page_step }
 
 const bulb = stage.place_of(lamp.bulb)
 
@@ -51,13 +52,7 @@ test "a press holds the moon or its ring, and one just beside them doesn't" {
   var sea = World(1)
   sea.move_moon(angle)
   at = stage.place_in_sky(F32(angle)) + vec2(F32(beside), 0)
-  grip = Grip(at, 1, moon: moon_in_view(sea, false))
+  grip = Grip(at, 1, moon: MoonDisplay.of(sea, false).place)
   hold_for(edit sea, grip, 3)
   expect (sea.moon.hour_angle(sea.date.minute) == stage.hour_angle_toward(at)) == (beside < 30)
-}
-
-test "a moon that's hidden while the months race by can't be pressed" {
-  var sea = World(1)
-  finish_night(edit sea)
-  expect moon_in_view(sea, false) is none and moon_in_view(sea, true) is not none
 }

@@ -19,8 +19,9 @@ const opening_day = 228
 
 // `seconds` is how long the water has been moving. `speed` is the clock's, in minutes a second, and
 // `spare` is the part of a minute that it has yet to count, or of a day while it's skipping days.
-// `this_evening` is the world as it was at the last 17:15. If a colony then releases its first egg,
-// that becomes `spawning_evening`, which the viewer can go back to.
+// `is_tonight_wanted` says that the viewer has moved the moon or the lamp since the last watch
+// ended. `this_evening` is the world as it was at the last 17:15. If a colony then releases its
+// first egg, that becomes `spawning_evening`, which the viewer can go back to.
 pub type World {
   pub readonly reef: Reef,
   pub readonly date: Date = Date { year: 1, day: 0, minute: calendar.sunset },
@@ -33,7 +34,7 @@ pub type World {
   pub readonly ledger: Ledger = Ledger(),
   pub readonly seconds: F64 = 0.0,
   pub readonly is_skipping: Bool = false,
-  is_tonight_wanted: Bool = false,
+  pub readonly is_tonight_wanted: Bool = false,
   speed: F32 = 0,
   spare: F32 = 0,
   rng: Rng,
@@ -131,19 +132,6 @@ pub fn World.rings(self) -> List<Trace> {
 // An F32 would make the waves judder after some hours, so their clock goes round.
 pub fn World.wave_time(self) -> F32 { F32(@seconds % 7200.0) }
 
-// Whether the days are racing by. They stop for a viewer who has just moved the moon or the lamp.
-pub fn World.is_racing(self) -> Bool { @is_skipping and not @is_tonight_wanted }
-
-// While the days race by, the moon's phase would only be a flicker.
-pub fn World.shows_phase(self, is_paused: Bool) -> Bool { is_paused or not @is_racing() }
-
-// So would the moon, but for the slower days when the eggs are ripe.
-pub fn World.shows_moon(self, is_paused: Bool) -> Bool {
-  claim if is_paused { result }
-
-  @shows_phase(is_paused) or pace.has_ripe_eggs(@reef)
-}
-
 pub fn World.this_year(self) -> Record { Record.of(@date.year, @reef) }
 
 // The accounts of a finished year, or of this one so far.
@@ -163,9 +151,6 @@ pub fn World.accounts(self, year: Int) -> List<Account> {
 pub fn World.stir(edit self, at: Vec2, stroke: Vec2) { @current.stir(at, stroke) }
 
 pub fn World.move_moon(edit self, hour_angle: HourAngle) {
-  // The viewer sees where it has gone, even on a page that isn't paused.
-  claim @shows_moon(false) and @shows_phase(false)
-
   @moon = Moon.placed(hour_angle, @date.minute)
   @attend()
 }
