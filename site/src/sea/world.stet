@@ -80,7 +80,8 @@ pub type World {
     skip_days,
     pass_minute,
     end_year,
-    remember_evening,
+    save_evening,
+    pick_evening,
   ] {
     identical(@spawning_evening, old @spawning_evening)
       and (@this_evening is none or identical(@this_evening, old @this_evening))
@@ -113,7 +114,7 @@ pub fn World.new(seed: Int) -> World {
   founded = life.found_reef(edit rng)
   var world = World { reef: founded, rng }
   while (world.date.day, world.date.minute) != (opening_day, pace.evening) { world.pass_minute() }
-  world.remember_evening()
+  world.save_evening()
   world
 }
 
@@ -193,17 +194,24 @@ pub fn World.go_back(edit self) {
   self = World { ..copy evening.value, reef: corals, spawning_evening: evening }
 }
 
-// This follows each minute that the clock counts. No colony spawns on a day that it skips.
-fn World.remember_evening(edit self) {
-  claim identical(present(self), present(old self))
+// Saves the world if it's 17:15, in case this turns out to be a spawning night.
+fn World.save_evening(edit self) {
+  claim identical(self, World { ..old self, this_evening: @this_evening })
   claim if @date.minute == 17 * 60 + 15 {
     @this_evening is some(evening) and identical(evening.value, present(self))
   }
 
-  if @date.minute == pace.evening {
-    // It leaves out the earlier evenings, or they'd pile up inside each other.
-    @this_evening = Frozen.of(World { ..self, this_evening: none, spawning_evening: none })
-  } else if @this_evening is some(evening) and @count_spawned() > evening.count_spawned() {
+  if @date.minute != pace.evening { return }
+
+  // It leaves out the earlier evenings, or they'd pile up inside each other.
+  @this_evening = Frozen.of(World { ..self, this_evening: none, spawning_evening: none })
+}
+
+// Makes the saved evening the one to go back to, once a colony has released its first egg in it.
+fn World.pick_evening(edit self) {
+  claim identical(present(self), present(old self))
+
+  if @this_evening is some(evening) and @count_spawned() > evening.count_spawned() {
     @spawning_evening = @this_evening.take()
   }
 }
@@ -241,13 +249,15 @@ fn World.run_clock(edit self, seconds: F32) {
   @count_minutes()
 }
 
+// No colony spawns on a day that's skipped, so only these minutes have evenings worth saving.
 fn World.count_minutes(edit self) {
   claim minutes_so_far(@date) == minutes_so_far(old @date) + World.pass_minute.calls.size
 
   while @spare >= 1 {
     @spare -= 1
     @pass_minute()
-    @remember_evening()
+    @save_evening()
+    @pick_evening()
     if @date.minute == pace.afternoon and @can_skip_today() { (@is_skipping, @spare) = (true, 0) }
   }
 }
