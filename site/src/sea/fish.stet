@@ -46,6 +46,7 @@ pub fn step(
   time: F32,
   seconds: F32,
 ) {
+  // The fish edit the reef, so this is their part of World's claim that no id is given out twice.
   claim corals.next_id == old corals.next_id
 
   for edit fish in all {

@@ -94,6 +94,8 @@ fn Spawn.release(edit self, index: Size, edit corals: Reef, day: Day, edit rng: 
 }
 
 pub fn Spawn.step(edit self, edit corals: Reef, water: Current, seconds: F32, edit rng: Rng) {
+  // A larva that settles takes an id, and World claims that none is given out twice. Without this,
+  // proving that of World.step takes a long search.
   claim corals.next_id >= old corals.next_id
 
   for edit cloud in @clouds {

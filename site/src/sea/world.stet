@@ -230,14 +230,14 @@ pub fn World.step(edit self, seconds: F32) {
   // Nor does it go back by itself.
   claim World.go_back never called
 
-  // A world that has gone back may be partway through a step, which it has to finish as before.
+  // An evening is saved partway through a step, which may have had more minutes to count. After
+  // going back, those have to pass before the water moves, as they did the first time.
   if not @is_skipping { @count_minutes() }
 
   @seconds += seconds
   @current.step(seconds)
   fish.step(edit @fish, @spawn.drifters, edit @reef, @current, @wave_time(), seconds)
   @spawn.step(edit @reef, @current, seconds, edit @rng)
-  prove @reef.next_id >= old @reef.next_id
   if @is_skipping { @skip_days(seconds) } else { @run_clock(seconds) }
 }
 

@@ -534,6 +534,22 @@ test "a first egg after midnight belongs to the evening before" {
   expect world.date == Date { year: 1, day: first_egg.day - 1, minute: 17 * 60 + 15 }
 }
 
+// The fish swim in the swell of the minute, so they show if the water moves before those minutes
+// have passed. They soon rejoin their schools, so the end of the night wouldn't show it.
+test "going back finishes the minutes of the step in which 17:15 began, before it takes another" {
+  var world = World(1)
+  evening = august(19, 17, 15, year: 2)
+  run_to(edit world, evening, step: 0.25)
+  expect world.date.minutes_after(evening) > 1
+  world.step(0.25)
+  first_try = scene(world)
+
+  run_until(edit world, now => now.can_go_back(), step: 0.25)
+  world.go_back()
+  world.step(0.25)
+  expect scene(world) == first_try
+}
+
 // A step this long passes several minutes, so 17:15 begins partway through one.
 test "a night comes out the same both times, whatever the length of a step" {
   set_time_limit(120s)
