@@ -5,7 +5,7 @@
 :root { --font-heading: "Iowan Old Style", "Palatino Linotype", Palatino, Georgia, serif; --font-size: 14px; }
 html, body { margin: 0; height: 100%; overflow: hidden; background: #030612; }
 canvas { position: fixed; inset: 0; width: 100%; height: 100%; touch-action: none; }
-canvas.over-moon { cursor: grab; }
+canvas.over-moon, canvas.over-sky { cursor: grab; }
 canvas.over-lamp { cursor: pointer; }
 .no-gpu { position: fixed; inset: 40% 1rem auto; text-align: center; font-size: 1.2rem; }
 

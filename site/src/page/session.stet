@@ -62,7 +62,8 @@ pub live family_ties: List<Tie> = @shown_colony.map(coral => family.ties(coral, 
 
 pub live is_dragging = @grip?.has_moved == true
 
-pub live pointed_target = @grip?.target else (@hover_place.map(hand.target_at) else :water)
+pub live pointed_target =
+  @grip?.target else (@hover_place.map(at => hand.target_at(at, @shown_moon.place)) else :water)
 
 // Turning a phone slides the stage under a resting finger, which isn't a drag, so that ends a
 // press.

@@ -4,14 +4,17 @@ import ../rules/lamp
 import ./stage { waterline }
 import ./world { World }
 
-pub type Target = moon | lamp | water
+// `moon` is the moon itself or its ring, and `sky` is the rest of what's above the water.
+pub type Target = moon | sky | lamp | water
 
 // A press that moves less than this is a tap.
 const tap_pixels: F32 = 14
 
-pub fn target_at(at: Vec2) -> Target {
+// `moon` is the middle of the moon or its ring, unless they're hidden.
+pub fn target_at(at: Vec2, moon: Vec2?) -> Target {
   if (at - stage.place_of(lamp.bulb)).length() < 70 { return :lamp }
-  if at.y < waterline { :moon } else { :water }
+  if at.y >= waterline { return :water }
+  if moon is some(middle) and (at - middle).length() <= stage.moon_radius { :moon } else { :sky }
 }
 
 // `strokes` has where and how far the press has slid through the water, until it proves to be a
@@ -19,24 +22,19 @@ pub fn target_at(at: Vec2) -> Target {
 pub type Grip {
   pub readonly target: Target,
   pub readonly has_moved: Bool = false,
-  is_on_moon: Bool,
   start: Vec2,
   at: Vec2,
   strokes: List<(Vec2, Vec2)> = [],
   tap_distance: F32,
 }
 
-// `pixel` is the size of one of the window's pixels on the stage, and `moon` is the middle of the
-// moon or its ring, unless they're hidden.
+// `pixel` is the size of one of the window's pixels on the stage.
 pub fn Grip.new(at: Vec2, pixel: F32, moon: Vec2? = none) -> Grip {
-  is_on_moon = moon is some(middle) and (at - middle).length() <= stage.moon_radius
-  Grip { target: target_at(at), is_on_moon, start: at, at, tap_distance: tap_pixels * pixel }
+  Grip { target: target_at(at, moon), start: at, at, tap_distance: tap_pixels * pixel }
 }
 
 // Whether it's so far only a tap on the water, a colony or empty sky, which changes nothing.
-pub fn Grip.is_looking(self) -> Bool {
-  not @has_moved and (@target == :water or (@target == :moon and not @is_on_moon))
-}
+pub fn Grip.is_looking(self) -> Bool { not @has_moved and @target is :water | :sky }
 
 pub fn Grip.drag(edit self, to: Vec2, edit sea: World) {
   claim if not @has_moved { identical(sea.current, old sea.current) }
@@ -58,7 +56,8 @@ pub fn Grip.hold(self, edit sea: World) {
   claim if @is_looking() { identical(sea, old sea) }
 
   match @target {
-    :moon => if @has_moved or @is_on_moon { sea.move_moon(stage.hour_angle_toward(@at)) }
+    :sky if not @has_moved => {}
+    :moon | :sky => sea.move_moon(stage.hour_angle_toward(@at))
     :lamp => if @has_moved {
       sea.set_lamp(lamp.Lamp { is_lit: true, aim: aim_through(@at) })
     }
@@ -75,7 +74,7 @@ pub fn Grip.let_go(self, edit sea: World) {
   match @target {
     :moon => @hold(edit sea)
     :lamp => sea.switch_lamp()
-    :water => {}
+    :sky | :water => {}
   }
 }
 
