@@ -4,9 +4,9 @@ import ../rules/calendar { minutes_per_day, noon }
 import ../rules/lamp { Lamp, least_aim, most_aim }
 import ../sea/family { Tie }
 import ../sea/hand { Grip }
-import ../sea/life
 import ../sea/stage
 import ../sea/world { World }
+import ./attention { Attention, Gesture }
 import ./moon_display { MoonDisplay }
 
 // How many steps the world takes in each sixtieth of a second.
@@ -35,35 +35,25 @@ var grip_pointer = 0
 
 pub var viewport = stage.Viewport(F64(stage.width), F64(stage.height))
 
-// Where the pointer rests, in the window.
-var hover: (F64, F64)? = none
-live hover_place = @hover.map(((x, y)) => @viewport.to_stage(x, y))
-live pointed_colony = @hover_place.map(at => life.colony_at(at, @sea.reef, @sea.date.day)) else none
+// Only `notice` changes this.
+var card_attention = Attention()
 
-// The id of the colony that a key or a finger has chosen. No other colony of this reef ever has
-// that id, so the card goes for good when it dies or is undone.
-var chosen: Int? = none
+pub live shown_colony = @card_attention.shown_colony(@viewport, @sea)
 
-// The colony whose card shows.
-pub live shown_colony = if @chosen is some(id) {
-  @sea.reef.colonies.first_where(coral => coral.id == id)
-} else {
-  @pointed_colony
-}
-
-// Where its ring is, on the stage.
-pub live ring_place = if @chosen is none {
-  @hover_place
-} else {
-  @shown_colony.map(coral => life.heart(coral, @sea.date.day))
-}
+pub live ring_place =
+  @shown_colony.map(coral => @card_attention.ring_place(coral, @viewport, @sea)) else none
 
 pub live family_ties: List<Tie> = @shown_colony.map(coral => family.ties(coral, @sea)) else []
 
 pub live is_dragging = @grip?.has_moved == true
 
+live pointer_place = @card_attention.pointer_place(@viewport)
+
+// This picks the mouse's cursor.
 pub live pointed_target =
-  @grip?.target else (@hover_place.map(at => hand.target_at(at, @shown_moon.place)) else :water)
+  @grip?.target else (@pointer_place.map(at => hand.target_at(at, @shown_moon.place)) else :water)
+
+fn notice(gesture: Gesture) { @card_attention.follow(gesture, @viewport, @sea) }
 
 // Turning a phone slides the stage under a resting finger, which isn't a drag, so that ends a
 // press.
@@ -83,7 +73,7 @@ pub fn step(seconds: F32) {
 pub fn found_new_reef() {
   @seed += 1
   @sea = World(@seed)
-  @chosen = none
+  notice(:new_reef)
 }
 
 // A drag ends here, or it would carry its moon or its lamp into the new try.
@@ -117,51 +107,50 @@ pub fn stir_anywhere() {
 // A stroke across the middle of the water, which is to the left if `by` is negative.
 pub fn sweep_water(by: F32) { @sea.stir(vec2(stage.width, stage.height) / 2, vec2(by, 0)) }
 
-pub fn choose_next_colony(by: Int) {
-  @chosen = life.colony_after(@shown_colony, by, @sea.reef)?.id
-}
+pub fn choose_next_colony(by: Int) { notice(:next_colony(by)) }
 
-pub fn put_card_away() { (@chosen, @hover) = (none, none) }
+pub fn put_card_away() { notice(:escape) }
 
 // ## The pointer
 
 fn is_holding(event: PointerEvent) -> Bool { @grip is not none and event.id == @grip_pointer }
 
+// The canvas only reports a new size at the next frame, and the pointer's event may come first. It
+// would then be put in the wrong place on the stage, or make a drag of a resting finger.
+fn catch_up_with_window(event: PointerEvent) { resize(event.width, event.height) }
+
 pub fn press(event: PointerEvent) {
-  resize(event.width, event.height)
+  catch_up_with_window(event)
   if @grip is not none or event.button != 0 { return }
-  at = @viewport.to_stage(event.x, event.y)
-  @grip = Grip(at, @viewport.pixel, moon: @shown_moon.place)
+  @grip = Grip(@viewport.to_stage(event.x, event.y), @viewport.pixel, moon: @shown_moon.place)
   @grip_pointer = event.id
   @was_touched = true
-  @hover = (event.x, event.y)
+  notice(:press(event.x, event.y))
 }
 
 pub fn move(event: PointerEvent) {
-  resize(event.width, event.height)
+  catch_up_with_window(event)
   if @grip is none {
-    @hover = (event.x, event.y)
-    if @pointed_colony is not none and not event.touch { @chosen = none }
+    notice(if event.touch { :finger_move(event.x, event.y) } else { :mouse_move(event.x, event.y) })
   }
 
   if is_holding(event) and edit @grip is some(held) {
     held.drag(@viewport.to_stage(event.x, event.y), edit @sea)
-    if held.has_moved { @hover = none }
+    if held.has_moved { notice(:drag) }
   }
 }
 
-// A finger leaves as soon as it lifts, so it chooses what it has tapped. A mouse goes on pointing.
 pub fn let_go(event: PointerEvent) {
   if is_holding(event) and @grip.take() is some(held) {
     held.let_go(edit @sea)
     if held.is_looking() {
-      @chosen = if event.touch { @pointed_colony?.id } else { none }
+      notice(if event.touch { :finger_tap } else { :mouse_tap })
     }
   }
 }
 
 pub fn leave() {
-  if @grip is none { @hover = none }
+  if @grip is none { notice(:leave) }
 }
 
 pub fn cancel(event: PointerEvent) {
