@@ -16,7 +16,7 @@ pub view Card() {
     // A Panel keeps to the side that it last fitted on, so it starts over in a window of a new
     // size.
     <floating.Panel
-      key="{session.viewport.pixel} {session.viewport.top_left.y}"
+      key="{session.viewport.size.x} by {session.viewport.size.y}"
       id="card"
       anchor={:point(F64(above.x), F64(above.y))}
       placement={floating.Placement { side: :top, align: :center, gap: 36 }}

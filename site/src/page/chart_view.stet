@@ -8,15 +8,15 @@ import ./words
 // The side of the square that each mark has to itself, as in style.css.
 const mark_pixels = 20
 
-// `chosen` is a colony's id.
-pub view Chart(accounts: List<Account>, edit chosen: Int?) {
+// `account_id` is that of the colony whose account is open.
+pub view Chart(accounts: List<Account>, edit account_id: Int?) {
   live nights = chart.nights(accounts)
 
   <div class="chart">
     if chart.axis(@nights) is some(axis) {
       <Legend/>
       for night in @nights {
-        <Panel night={night} axis={axis} chosen={edit @chosen}/>
+        <Panel night={night} axis={axis} account_id={edit @account_id}/>
       }
     } else {
       <p class="no-eggs">{chart.without_eggs(accounts)}</p>
@@ -39,7 +39,7 @@ view Legend() {
   </ul>
 }
 
-view Panel(night: Night, axis: Axis, edit chosen: Int?) {
+view Panel(night: Night, axis: Axis, edit account_id: Int?) {
   var width = 300.0
 
   // The minutes that one mark covers.
@@ -61,14 +61,14 @@ view Panel(night: Night, axis: Axis, edit chosen: Int?) {
     for kind in Species.all {
       <div>
         <h4>{kind.title}</h4>
-        <Row marks={night.row(kind)} axis={axis} gap={@gap} chosen={edit @chosen}/>
+        <Row marks={night.row(kind)} axis={axis} gap={@gap} account_id={edit @account_id}/>
       </div>
     }
   </section>
 }
 
 // The marks are radio buttons, so Tab stops once in the chart, and the arrow keys go through it.
-view Row(marks: List<Mark>, axis: Axis, gap: Int, edit chosen: Int?) {
+view Row(marks: List<Mark>, axis: Axis, gap: Int, edit account_id: Int?) {
   live lanes = chart.lanes(marks.map(mark => mark.minute), gap)
 
   <div class="marks" style.height="{((@lanes.max() else 0) + 1) * mark_pixels}px">
@@ -85,8 +85,8 @@ view Row(marks: List<Mark>, axis: Axis, gap: Int, edit chosen: Int?) {
           name="mark"
           aria-label="{words.name(account.species, account.id)}, {words.clock(mark.minute)}"
           aria-describedby="statement"
-          checked={@chosen == account.id}
-          on.change={@chosen = account.id}
+          checked={@account_id == account.id}
+          on.change={@account_id = account.id}
         />
         <Glyph
           is_alone={account.timing is :alone(_)}

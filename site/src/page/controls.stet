@@ -49,13 +49,13 @@ var shows_help = false
 var shows_logbook = false
 
 pub fn press_key(event: KeyEvent) {
-  chosen = @listener.press(event, commands) else return
-  acts_once = chosen is :lamp | :again | :pause | :hurry
-  if not (acts_once and event.repeat) { run(chosen) }
+  wanted = @listener.press(event, commands) else return
+  acts_once = wanted is :lamp | :again | :pause | :hurry
+  if not (acts_once and event.repeat) { run(wanted) }
 }
 
-fn run(chosen: Action) {
-  match chosen {
+fn run(wanted: Action) {
+  match wanted {
     :moon_back => session.nudge_moon(-60)
     :moon_on => session.nudge_moon(60)
     :lamp => session.switch_lamp()

@@ -18,7 +18,7 @@ const columns = [
 
 pub view Logbook(on.close) {
   var year = session.sea.date.year
-  var chosen: Int? = none
+  var account_id: Int? = none
   live accounts = session.sea.accounts(@year)
   live years: List<Record> = [session.sea.this_year()] + session.sea.past_years.reversed()
   live table = data_table.table(@years, row => "{row.year}", columns, is_paged: false)
@@ -34,8 +34,8 @@ pub view Logbook(on.close) {
       </button>
     </header>
     <div class="year">
-      <Chart accounts={@accounts} chosen={edit @chosen}/>
-      <Statement accounts={@accounts} chosen={edit @chosen}/>
+      <Chart accounts={@accounts} account_id={edit @account_id}/>
+      <Statement accounts={@accounts} account_id={edit @account_id}/>
     </div>
     <data_table.Table
       table={@table}

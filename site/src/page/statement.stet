@@ -4,12 +4,13 @@ import ../rules/ledger { Account }
 import ./chart
 import ./words
 
-// The list also has the colonies that have no mark. `chosen` is a colony's id.
-pub view Statement(accounts: List<Account>, edit chosen: Int?) {
-  live shown = accounts.first_where(account => account.id == @chosen)
+// The list also has the colonies that have no mark. `account_id` is that of the colony whose
+// account is open.
+pub view Statement(accounts: List<Account>, edit account_id: Int?) {
+  live shown = accounts.first_where(account => account.id == @account_id)
 
   <aside class="statement" aria-label="Account">
-    <select aria-label="Colony" value={@shown?.id} on.change={@chosen = value}>
+    <select aria-label="Colony" value={@shown?.id} on.change={@account_id = value}>
       <option value="">"Choose a colony"</option>
       for account in accounts {
         <option value={account.id}>{words.name(account.species, account.id)}</option>

@@ -28,13 +28,14 @@ pub fn camera(aspect: F32) -> Camera2d {
   Camera2d { top_left: (vec2(width, height) - size) * vec2(0.5, 0.62), size }
 }
 
-// How a window lies over the stage. `pixel` is the size there of one of its pixels.
-pub data Viewport { top_left: Vec2, pixel: F32 }
+// How a window lies over the stage. `size` is in its own pixels, and `pixel` is the size of one of
+// those on the stage.
+pub data Viewport { size: Vec2, top_left: Vec2, pixel: F32 }
 
 pub fn Viewport.new(pixels_wide: F64, pixels_high: F64) -> Viewport {
   size = vec2(F32(max(pixels_wide, 1.0)), F32(max(pixels_high, 1.0)))
   seen = camera(size.x / size.y)
-  Viewport { top_left: seen.top_left, pixel: seen.size.x / size.x }
+  Viewport { size, top_left: seen.top_left, pixel: seen.size.x / size.x }
 }
 
 pub fn Viewport.to_stage(self, x: F64, y: F64) -> Vec2 { @top_left + vec2(F32(x), F32(y)) * @pixel }
