@@ -44,7 +44,8 @@ fn count_at(sea: World, stage: Stage) -> Int {
   sea.reef.colonies.count(coral => coral.stage == stage)
 }
 
-// One sentence on what's most worth noticing now.
+// One sentence on what's most worth noticing now. From here to the end of the file, the first line
+// that applies is the one that's told.
 pub fn story(sea: World) -> Text {
   if sea.reef.colonies.is_empty() {
     return "The last colony has died. You can found a new reef in the logbook."
@@ -53,6 +54,7 @@ pub fn story(sea: World) -> Text {
   spawning_story(sea) else waiting_story(sea) else resting_story(sea)
 }
 
+// News of what's in the water.
 fn spawning_story(sea: World) -> Text? {
   if count_at(sea, :spawning) > 0 and count_at(sea, :ready) > 0 {
     return "Rings of scent spread, and neighbors of the same kind answer."
@@ -66,26 +68,33 @@ fn spawning_story(sea: World) -> Text? {
     return "An egg turns gold if it meets another colony’s cloud in time."
   }
 
-  if count_at(sea, :ready) > 0 {
-    return crescent_story(sea) else "It has been dark for long enough. Which will go first?"
-  }
-
   none
 }
 
+// What keeps the colonies that have ripe eggs from spawning, if there are any.
 fn waiting_story(sea: World) -> Text? {
+  is_any_ready = count_at(sea, :ready) > 0
   primed = sea.reef.colonies.filter(coral => coral.stage == :primed)
-  if primed.is_empty() {
-    if count_at(sea, :ripe) == 0 { return none }
-    return crescent_story(sea)
-      else "Warm water has ripened the eggs. Now the corals wait for a bright evening."
-  }
+  if not is_any_ready and primed.is_empty() and count_at(sea, :ripe) == 0 { return none }
 
-  if primed.all(coral => sea.lamp.reaches(coral.spot)) {
+  is_night_hidden = not primed.is_empty() and primed.all(coral => sea.lamp.reaches(coral.spot))
+  if is_night_hidden and not is_any_ready {
     return "The lamp hides the night from {primed.size.with_noun("colony", "colonies")}."
   }
 
-  if crescent_story(sea) is some(told) { return told }
+  is_crescent_up = sea.moon.is_up(sea.date.minute) and not sea.moon.shines(sea.date.minute)
+  if is_crescent_up and not moon_display.would_flicker(sea) {
+    return "The moon is too thin for the corals to notice."
+  }
+
+  if is_any_ready {
+    return "It has been dark for long enough. Which will go first?"
+  }
+
+  if primed.is_empty() {
+    return "Warm water has ripened the eggs. Now the corals wait for a bright evening."
+  }
+
   if not calendar.is_watch(sea.date.minute) {
     return "The corals are waiting for a long darkness after sunset."
   }
@@ -95,13 +104,6 @@ fn waiting_story(sea: World) -> Text? {
   }
 
   "No moon shines. The corals are counting the minutes of darkness."
-}
-
-// The viewer can see a moon that the corals can't. While the days race by, this would flicker.
-fn crescent_story(sea: World) -> Text? {
-  is_unnoticed = sea.moon.is_up(sea.date.minute) and not sea.moon.shines(sea.date.minute)
-  if not is_unnoticed or moon_display.would_flicker(sea) { return none }
-  "The moon is too thin for the corals to notice."
 }
 
 fn resting_story(sea: World) -> Text {
