@@ -3,7 +3,7 @@ import shading { vec2 }
 import test_tabs { becomes_true, css, open_tab, wait }
 import ./page_tests/page_helpers {
   brightness, color, date_shown, look_after, open_reef, open_water, opening, point_at, row_of,
-  rows_shown, story_shown, tally_shown,
+  rows_shown, story_shown, tally_of, tally_shown, wait_for_date,
 }
 import ./sea/world_helpers { first_year }
 
@@ -32,6 +32,26 @@ test "the page tells the date, the cues and the count of eggs" {
 
   tab.click("Found a new reef")
   expect date_shown(tab) == opening
+}
+
+test "a first visit goes as README.md says" {
+  set_time_limit(900s)
+  tab = open_reef()
+  wait(50s)
+  expect becomes_true(15s, () => tally_shown(tab)[2] == "10")
+
+  // A reader takes a moment to find the key.
+  wait(5s)
+  tab.press("p")
+  expect tally_shown(tab) == tally_of(first_year)
+  tab.press("r")
+  expect date_shown(tab) == opening and tally_shown(tab) == ["0", "0", "0"]
+
+  tab.press("l")
+  tab.press("p")
+  wait_for_date(tab, "Year 2")
+  tab.press("b")
+  expect rows_shown(tab)[1] == "1 60 44 2862 1766 7"
 }
 
 const hint = "Drag the moon · Tap the lamp · Stir the water"
